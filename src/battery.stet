@@ -1,0 +1,28 @@
+// The owner's description of her battery.
+import json { Json }
+
+// MW or MWh, to the nearest kW or kWh. Two amounts of the largest size still add up within an Int
+// in the search's units.
+pub type Thousandths = Decimal(3)
+pub type Amount = Thousandths where 0 <= it <= 500_000
+
+pub type Percent = Decimal(2)
+pub type Loss = Percent where 0 <= it < 100
+
+// Power is measured at the grid meter, and charge inside the battery.
+pub data Battery {
+  capacity_mwh: Amount,
+  start_charge_mwh: Amount,
+  final_charge_mwh: Amount,
+  max_charge_mw: Amount,
+  max_discharge_mw: Amount,
+  charge_loss_percent: Loss,
+  discharge_loss_percent: Loss,
+}
+  where start_charge_mwh <= capacity_mwh, "start_charge_mwh is above capacity_mwh",
+    final_charge_mwh <= capacity_mwh, "final_charge_mwh is above capacity_mwh"
+
+Battery is Json
+
+// A field that isn't known is refused, since the plan would ignore whatever limit it states.
+pub fn parse(source: [u8]) -> Battery { json.decode_strict<Battery>(source) }
