@@ -1,0 +1,49 @@
+const lossy = Battery {
+  capacity_mwh: 400,
+  start_charge_mwh: 100,
+  final_charge_mwh: 0.001,
+  max_charge_mw: 100,
+  max_discharge_mw: 60,
+  charge_loss_percent: 10,
+  discharge_loss_percent: 25,
+}
+
+const scale = Scale { battery: lossy, minutes: 15 }
+
+test "charges convert back unchanged" {
+  limits = scale.limits()
+  expect scale.mwh(limits.capacity) == 400
+  expect scale.mwh(limits.start) == 100
+  expect scale.mwh(limits.end) == 0.001
+}
+
+test "charging at 100 MW for 15 minutes buys 25 MWh and stores 22.5" {
+  rise = scale.limits().max_rise
+  expect scale.charging_mw(rise) == 100
+  expect scale.mwh(rise) == 22.5
+  expect scale.money(scale.rates(40).cash(rise)) == -1000
+  expect scale.money(scale.rates(-40).cash(rise)) == 1000
+}
+
+test "discharging at 60 MW for 15 minutes sells 15 MWh and gives up 20" {
+  fall = scale.limits().max_fall
+  expect scale.discharging_mw(fall) == 60
+  expect scale.mwh(fall) == 20
+  expect scale.money(scale.rates(40).cash(-fall)) == 600
+  expect scale.money(scale.rates(-40).cash(-fall)) == -600
+}
+
+test "a move is no larger than the battery, however long the interval" {
+  limits = Scale { battery: lossy, minutes: Int.max_value() }.limits()
+  expect limits.max_rise == limits.capacity and limits.max_fall == limits.capacity
+}
+
+test "a trillion may be at stake, and no more" {
+  // Filling it buys 250 MWh, which counts once for the battery and once for the move.
+  battery = Battery { ..lossy, capacity_mwh: 225 }
+  daily = Scale { battery, minutes: 1440 }
+  expect daily.can_count([each(2_000_000_000, -2_000_000_000)])
+  expect not daily.can_count([each(2_000_000_000.0001, -2_000_000_000.0001)])
+  expect not daily.can_count([2_000_000_000, 0.0001])
+  expect not daily.can_count([Price.units(Int.min_value())])
+}
