@@ -1,0 +1,192 @@
+import random
+import ./battery { Percent, Thousandths }
+
+const lossless = Battery {
+  capacity_mwh: 10,
+  start_charge_mwh: 0,
+  final_charge_mwh: 0,
+  max_charge_mw: 10,
+  max_discharge_mw: 10,
+  charge_loss_percent: 0,
+  discharge_loss_percent: 0,
+}
+
+const lossy = Battery { ..lossless, charge_loss_percent: 20, discharge_loss_percent: 50 }
+
+fn actions(battery: Battery, prices: [Price]) -> List<Action> {
+  make(battery, 60, prices).steps.map(step => step.action)
+}
+
+test "buys low and sells high, with a loss each way" {
+  expect make(lossy, 60, [10, 20, 100]) == Plan {
+    steps: [
+      Step { action: :charge(10), charge_mwh: 8, cash: -100 },
+      Step { action: :charge(2.5), charge_mwh: 10, cash: -50 },
+      Step { action: :discharge(5), charge_mwh: 0, cash: 500 },
+    ],
+    profit: 350,
+  }
+}
+
+test "passes up a gap that only just covers the losses, and takes the next larger one" {
+  expect actions(lossy, [40, 100]) == [:idle, :idle]
+  expect actions(lossy, [40, 100.0001]) == [:charge(10), :discharge(4)]
+}
+
+test "rests when prices are flat, even with no losses" {
+  price: Price = each(-5, 0, 5)
+  expect actions(lossless, [price, price, price]) == [:idle, :idle, :idle]
+}
+
+test "a full battery can't earn from one negative price by burning energy" {
+  full = Battery { ..lossy, start_charge_mwh: 10, final_charge_mwh: 10 }
+  expect actions(full, [-1000]) == [:idle]
+  expect actions(full, [-1000, -1000]) == [:discharge(4), :charge(10)]
+}
+
+test "the final charge is met exactly, even at a loss" {
+  expect make(Battery { ..lossless, final_charge_mwh: 3 }, 60, [50]).profit == -150
+  expect make(Battery { ..lossless, final_charge_mwh: 3 }, 60, [-50]).profit == 150
+}
+
+// A twelfth of a MWh is no whole number of Wh, so a search on a decimal grid would fall short.
+test "a final charge that takes every interval at full power is reached" {
+  filling = Battery { ..lossless, final_charge_mwh: 10 }
+  expect make(filling, 5, List.filled(12, Price(6))).profit == -60
+  expect make(filling, 5, List.filled(11, Price(6))) fails Error.unreachable(9.166666)
+
+  emptying = Battery { ..lossless, start_charge_mwh: 10 }
+  expect make(emptying, 5, List.filled(12, Price(6))).profit == 60
+  expect make(emptying, 5, List.filled(11, Price(6))) fails Error.unreachable(0.833334)
+}
+
+test "a battery with no room or no power rests" {
+  battery = each(
+    Battery { ..lossy, capacity_mwh: 0 },
+    Battery { ..lossy, max_charge_mw: 0 },
+    Battery { ..lossy, max_discharge_mw: 0 },
+  )
+
+  expect actions(battery, [-10, 100]) == [:idle, :idle]
+}
+
+test "prices beyond the search's arithmetic are refused" {
+  expect make(lossless, 60, [1, 900_000_000_000_000]) fails Error.too_much_money
+}
+
+// Raises the prices until they're refused, so that the last plan is within half of the limit.
+test "no battery or price overflows the search" (battery: Battery, minutes: Minutes, seed: u32) {
+  var rng = random.new(seed)
+  shape = List.filled_by(1 + rng.below(6), _ => rng.below(7) - 3)
+  for bits in 0..=61 {
+    _ = make(battery, minutes, shape.map(height => Price.units(height * (1 << bits)))) catch _ {}
+  }
+}
+
+fn random_battery(edit rng: random.Rng) -> Battery {
+  capacity = rng.below(400_000)
+  Battery {
+    capacity_mwh: Thousandths.units(capacity),
+    start_charge_mwh: Thousandths.units(rng.below(capacity + 1)),
+    final_charge_mwh: Thousandths.units(rng.below(capacity + 1)),
+    max_charge_mw: Thousandths.units(rng.below(200_000)),
+    max_discharge_mw: Thousandths.units(rng.below(200_000)),
+    charge_loss_percent: Percent.units(rng.below(5000)),
+    discharge_loss_percent: Percent.units(rng.below(5000)),
+  }
+}
+
+// What each action does, worked out in floats from the meaning of the battery's fields.
+data Physics { battery: Battery, hours: F64 }
+
+fn Physics.stored(self, bought: F64) -> F64 {
+  bought * (1.0 - F64(@battery.charge_loss_percent) / 100.0)
+}
+
+fn Physics.drawn(self, sold: F64) -> F64 {
+  sold / (1.0 - F64(@battery.discharge_loss_percent) / 100.0)
+}
+
+// The tolerances are half of the last printed place, carried through at most two hours and a loss
+// of half, at a price of at most 200.
+fn Physics.check(self, prices: [Price], plan: Plan) {
+  expect plan.steps.size == prices.size
+  var before = F64(@battery.start_charge_mwh), profit = 0.0
+  for interval, step in plan.steps {
+    (bought_mw, sold_mw) = match step.action {
+      :idle => (Reading(0), Reading(0))
+      :charge(power) => (power, Reading(0))
+      :discharge(power) => (Reading(0), power)
+    }
+
+    expect 0.0 <= F64(bought_mw) <= F64(@battery.max_charge_mw)
+    expect 0.0 <= F64(sold_mw) <= F64(@battery.max_discharge_mw)
+    after = F64(step.charge_mwh)
+    expect 0.0 <= after <= F64(@battery.capacity_mwh)
+
+    bought = F64(bought_mw) * @hours
+    sold = F64(sold_mw) * @hours
+    expect (before + @stored(bought) - @drawn(sold) - after).abs() <= 0.000003
+    cash = (sold - bought) * F64(prices[interval])
+    expect (cash - F64(step.cash)).abs() <= 0.005 + 0.0002
+    before = after
+    profit += cash
+  }
+
+  expect before == F64(@battery.final_charge_mwh)
+  expect (profit - F64(plan.profit)).abs() <= 0.005 + 0.0002 * F64(prices.size)
+}
+
+// The most profit from this charge, with real-valued energy. Some best plan is a corner of a linear
+// program, and at a corner each charge is a whole number of full-power moves from empty, full, the
+// start or the end. So this tries every move between those charges.
+fn Physics.most_profit(self, prices: [Price]) -> F64? {
+  rise = @stored(F64(@battery.max_charge_mw) * @hours)
+  fall = @drawn(F64(@battery.max_discharge_mw) * @hours)
+  capacity = F64(@battery.capacity_mwh)
+  start = F64(@battery.start_charge_mwh)
+  end = F64(@battery.final_charge_mwh)
+  slack = 1e-9
+
+  var charges = List<F64>()
+  for anchor in [0.0, capacity, start, end] {
+    for rises in 0..=prices.size {
+      for falls in 0..=prices.size - rises {
+        shift = F64(rises) * rise - F64(falls) * fall
+        charges.extend([anchor + shift, anchor - shift])
+      }
+    }
+  }
+
+  charges.retain(charge => -slack <= charge <= capacity + slack)
+  var reached: List<(F64, F64)> = [(start, 0.0)]
+  for price in prices {
+    reached = charges.filter_map(after => {
+      profits = reached.filter_map(((before, profit)) => {
+        move = after - before
+        if move > rise + slack or -move > fall + slack { return none }
+        bought = if move > 0.0 { move / @stored(1.0) } else { move / @drawn(1.0) }
+        profit - bought * F64(price)
+      })
+
+      (after, try profits.max_by(profit => profit))
+    })
+  }
+
+  reached.first_where(((charge, _)) => (charge - end).abs() <= slack).map(((_, profit)) => profit)
+}
+
+test "a plan obeys physics, and earns what a search in floats does" (seed: u32) {
+  var rng = random.new(seed)
+  battery = random_battery(edit rng)
+  minutes = 1 + rng.below(120)
+  prices = List.filled_by(1 + rng.below(7), _ => Price.units(rng.below(4_000_001) - 2_000_000))
+  physics = Physics { battery, hours: F64(minutes) / 60.0 }
+  if physics.most_profit(prices) is some(most) {
+    plan = make(battery, minutes, prices)
+    physics.check(prices, plan)
+    expect (F64(plan.profit) - most).abs() <= 0.005001
+  } else {
+    expect make(battery, minutes, prices) fails Error.unreachable(_)
+  }
+}
