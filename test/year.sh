@@ -1,0 +1,46 @@
+#!/bin/sh
+# Plans a year of five-minute prices, about a quarter of them negative, with the built program,
+# $PROGRAM. Then it follows the printed plan, and checks the limits and the profit.
+set -eu
+
+cat > battery.json <<'JSON'
+{"capacity_mwh": 400.007, "start_charge_mwh": 13.371, "final_charge_mwh": 207.003,
+ "max_charge_mw": 100.003, "max_discharge_mw": 97.111,
+ "charge_loss_percent": 5.13, "discharge_loss_percent": 6.07}
+JSON
+
+awk 'BEGIN {
+  print "price"
+  seed = 1
+  for (i = 0; i < 105120; i++) {
+    seed = (seed * 16807) % 2147483647
+    noise = 0.9 * noise + 28 * (seed / 2147483647 - 0.5)
+    printf "%.2f\n", 30 + 45 * sin(i * 6.283185307 / 288) + noise
+  }
+}' > prices.csv
+
+"$PROGRAM" prices.csv battery.json --minutes 5 > plan
+
+# The tolerances allow for the rounding of the printed numbers.
+awk '
+  function check(holds, what) { if (!holds) { print "line " NR ": wrong " what; bad = 1; exit 1 } }
+  function near(a, b, tolerance) { return a - b <= tolerance && b - a <= tolerance }
+  BEGIN { charge = 13.371 }
+  NR > 1 && NF == 6 {
+    bought = $3 == "charge" ? $4 / 12 : 0
+    sold = $3 == "discharge" ? $4 / 12 : 0
+    check($4 >= 0 && $4 <= ($3 == "charge" ? 100.003 : $3 == "discharge" ? 97.111 : 0), "power")
+    check($5 >= 0 && $5 <= 400.007, "range of charge")
+    check(near(charge + bought * 0.9487 - sold / 0.9393, $5, 0.0000011), "charge")
+    charge = $5
+    profit += (sold - bought) * $2
+    rows++
+  }
+  /^Expected profit/ { printed = $3 }
+  END {
+    if (bad) exit 1
+    check(rows == 105120, "count of rows")
+    check(charge == 207.003, "final charge")
+    check(printed > 0 && near(profit, printed, 0.05), "profit")
+  }
+' plan
