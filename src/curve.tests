@@ -53,3 +53,8 @@ test "neighbors on one line are joined" {
   expect higher_of([piece(0, 3, 2, 1)], [piece(4, 4, 0, 9)]) == [piece(0, 4, 2, 1)]
   expect higher_of([piece(3, 3, 0, 7)], [piece(4, 9, 2, 1)]) == [piece(3, 9, 2, 1)]
 }
+
+test "a crossing below zero is rounded down too" {
+  expect higher_of([piece(-1, 0, 0, 2)], [piece(-1, 0, 2, 3)])
+    == [piece(-1, -1, 0, 2), piece(0, 0, 2, 3)]
+}
