@@ -1,10 +1,43 @@
 // Looks one interval ahead. Given the curve of the profit that's still to be made after an
 // interval, this finds the curve before it, and the move that makes that profit.
-import ./curve { Line, Piece }
+import ./curve { Line, Piece, Point, is_under, is_under_line, is_under_piece }
 import ./model { Limits, Rates }
 
 // One direction of trade: any move from `least` to `most`, at a cost of `rate` times the move.
 data Trade { least: Int, most: Int, rate: i128 } where least <= most
+
+// The charge after a move, and the part of the profit that's left to make.
+spec fn Trade.after(self, point: Point, move: Int) -> Point {
+  Point { charge: point.charge + move, profit: point.profit + @rate * move }
+}
+
+spec fn Trade.lands_under_piece(self, point: Point, piece: Piece) -> Bool {
+  any move in @least..=@most { is_under_piece(@after(point, move), piece) }
+}
+
+// A piece and a trade are both straight, so no move onto the piece beats the highest or the lowest.
+proof fn best_at_an_end(trade: Trade, point: Point, piece: Piece) {
+  spec best = if piece.line.slope >= trade.rate {
+    min(trade.most, piece.to - point.charge)
+  } else {
+    max(trade.least, piece.from - point.charge)
+  }
+
+  claim trade.lands_under_piece(point, piece)
+    == (trade.least <= best <= trade.most and is_under_piece(trade.after(point, best), piece))
+
+  prove every move in trade.least..=trade.most {
+    if is_under_piece(trade.after(point, move), piece) {
+      is_under_piece(trade.after(point, best), piece)
+    }
+  } by {
+    prove (piece.line.slope - trade.rate) * (best - move) >= 0
+  }
+}
+
+spec fn Trade.lands_under(self, point: Point, later: [Piece]) -> Bool {
+  any piece in later { @lands_under_piece(point, piece) }
+}
 
 fn charging(limits: Limits, rates: Rates) -> Trade {
   Trade { least: 0, most: limits.max_rise, rate: rates.buy }
@@ -26,6 +59,12 @@ fn Trade.moving_to(self, charge: Int, line: Line) -> Line {
 
 // Adds a line for the charges from `from` to `to` that the battery can hold, if there are any.
 fn append_within(edit pieces: List<Piece>, capacity: Int, from: Int, to: Int, line: Line) {
+  claim every point: Point {
+    is_under(point, pieces)
+      == (is_under(point, old pieces)
+        or (0 <= point.charge <= capacity and is_under_line(point, line, from, to)))
+  }
+
   low = max(from, 0)
   high = min(to, capacity)
   if low <= high {
@@ -33,9 +72,15 @@ fn append_within(edit pieces: List<Piece>, capacity: Int, from: Int, to: Int, li
   }
 }
 
-// The most profit from each charge, if the trade has to land on this piece. Both are straight, so
-// it's best to land as high as possible if stored energy is worth the rate, and otherwise as low.
+// The most profit from each charge, if the trade has to land on this piece. It lands as high
+// as it can if stored energy is worth the rate, and otherwise as low.
 fn Trade.before_piece(self, piece: Piece, capacity: Int) -> List<Piece> {
+  claim every point: Point {
+    is_under(point, result) == (0 <= point.charge <= capacity and @lands_under_piece(point, piece))
+  } by {
+    best_at_an_end(self, point, piece)
+  }
+
   Piece { from, to, line } = piece
   var pieces = List<Piece>()
   if line.slope >= @rate {
@@ -51,15 +96,34 @@ fn Trade.before_piece(self, piece: Piece, capacity: Int) -> List<Piece> {
 
 // The most profit from each charge, if the trade may land on any of these pieces.
 fn Trade.before_curve(self, later: [Piece], capacity: Int) -> List<Piece> {
+  claim every point: Point {
+    is_under(point, result) == (0 <= point.charge <= capacity and @lands_under(point, later))
+  }
+
   if later.is_empty() { return [] }
   if later.size == 1 { return @before_piece(later[0], capacity) }
   half = later.size / 2
   curve.higher_of(@before_curve(later[..half], capacity), @before_curve(later[half..], capacity))
 }
 
+// The charge after a move, and the part of the profit that's left to make.
+pub spec fn after(point: Point, rates: Rates, move: Int) -> Point {
+  Point { charge: point.charge + move, profit: point.profit - rates.earns(move) }
+}
+
+// Some move within the power limits leads from this point to one under the later curve.
+pub spec fn leads_under(point: Point, later: [Piece], limits: Limits, rates: Rates) -> Bool {
+  any move in -limits.max_fall..=limits.max_rise { is_under(after(point, rates, move), later) }
+}
+
 // Returns the curve before an interval, given the one after it. It takes the better of charging and
 // discharging and never a mix, which is what a negative price would otherwise reward.
 pub fn curve_before(later: [Piece], limits: Limits, rates: Rates) -> List<Piece> {
+  claim every point: Point {
+    is_under(point, result)
+      == (limits.holds(point.charge) and leads_under(point, later, limits, rates))
+  }
+
   curve.higher_of(
     charging(limits, rates).before_curve(later, limits.capacity),
     discharging(limits, rates).before_curve(later, limits.capacity),
@@ -68,6 +132,22 @@ pub fn curve_before(later: [Piece], limits: Limits, rates: Rates) -> List<Piece>
 
 // A move, and the profit of making it and then following the best plan to the end.
 pub data Choice { move: Int, profit: i128 }
+
+pub spec fn is_at_least(choice: Choice?, profit: Int) -> Bool {
+  choice is some(found) and found.profit >= profit
+}
+
+// The move is allowed, and its profit can really be made.
+pub spec fn is_sound(
+  choice: Choice,
+  later: [Piece],
+  limits: Limits,
+  rates: Rates,
+  charge: Int,
+) -> Bool {
+  limits.allows(choice.move)
+    and is_under(after(Point { charge, profit: choice.profit }, rates, choice.move), later)
+}
 
 // Of two moves with the same profit, the smaller one wins, so the battery rests if it gains
 // nothing.
@@ -84,6 +164,19 @@ fn Trade.choice(self, charge: Int, move: Int, line: Line) -> Choice {
 
 // The best move that lands on this piece, or none if it's out of reach.
 fn Trade.best_onto(self, piece: Piece, charge: Int) -> Choice? {
+  claim if result is some(choice) {
+    @least <= choice.move <= @most
+      and is_under_piece(@after(Point { charge, profit: choice.profit }, choice.move), piece)
+  }
+
+  claim every point: Point {
+    if point.charge == charge and @lands_under_piece(point, piece) {
+      is_at_least(result, point.profit)
+    }
+  } by {
+    best_at_an_end(self, point, piece)
+  }
+
   low = max(@least, piece.from - charge)
   high = min(@most, piece.to - charge)
   if low > high { return none }
@@ -92,8 +185,24 @@ fn Trade.best_onto(self, piece: Piece, charge: Int) -> Choice? {
 
 // Returns the best move from this charge, or none if no move lands on the curve.
 pub fn best_choice(later: [Piece], limits: Limits, rates: Rates, charge: Int) -> Choice? {
+  claim if result is some(choice) { is_sound(choice, later, limits, rates, charge) }
+  claim every point: Point {
+    if point.charge == charge and leads_under(point, later, limits, rates) {
+      is_at_least(result, point.profit)
+    }
+  }
+
   var best: Choice? = none
-  for piece in later {
+  for at, piece in later {
+    invariant if best is some(choice) { is_sound(choice, later, limits, rates, charge) }
+    invariant every point: Point {
+      if point.charge == charge
+          and (charging(limits, rates).lands_under(point, later[..at])
+            or discharging(limits, rates).lands_under(point, later[..at])) {
+        is_at_least(best, point.profit)
+      }
+    }
+
     best = better(best, charging(limits, rates).best_onto(piece, charge))
     best = better(best, discharging(limits, rates).best_onto(piece, charge))
   }
