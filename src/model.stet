@@ -21,3 +21,34 @@ pub fn Rates.cash(self, move: Int) -> i128 {
 
   if move > 0 { -@buy * move } else { -@sell * move }
 }
+
+pub spec fn Limits.charge_after(self, moves: [Int]) -> Int { @start + moves.sum() }
+
+// Every move is within the power limits, and leaves the battery between empty and full.
+pub spec fn Limits.are_kept_by(self, moves: [Int]) -> Bool {
+  every at in 0..moves.size {
+    @allows(moves[at]) and @holds(@charge_after(moves[..at + 1]))
+  }
+}
+
+pub spec fn is_plan(moves: [Int], limits: Limits, intervals: Int) -> Bool {
+  moves.size == intervals and limits.are_kept_by(moves) and limits.charge_after(moves) == limits.end
+}
+
+// The cash from each move, added up.
+pub spec fn profit(moves: [Int], rates: [Rates]) -> Int {
+  require moves.size <= rates.size
+
+  last = moves.last() else return 0
+  profit(moves[..moves.size - 1], rates) + rates[moves.size - 1].earns(last)
+}
+
+pub spec fn is_best_plan(moves: [Int], limits: Limits, rates: [Rates]) -> Bool {
+  is_plan(moves, limits, rates.size) and every rival: List<Int> {
+    if is_plan(rival, limits, rates.size) { profit(rival, rates) <= profit(moves, rates) }
+  }
+}
+
+pub spec fn has_no_plan(limits: Limits, intervals: Int) -> Bool {
+  every moves: List<Int> { not is_plan(moves, limits, intervals) }
+}

@@ -1,24 +1,71 @@
 // Finds the most profitable plan, by dynamic programming. It works back from the final charge to
 // get the curve of the profit that's still to be made after each interval, and then goes forward
 // and takes the best move in each.
-import ./curve { Line, Piece }
-import ./model { Limits, Rates }
+import ./curve { Line, Piece, Point, is_under }
+import ./model { Limits, Rates, has_no_plan, is_best_plan, is_plan, profit }
 import ./step
+
+// Once `done` intervals have passed, a battery with this point's charge can still make its profit.
+spec fn can_make(point: Point, limits: Limits, rates: [Rates], done: Int) -> Bool {
+  require 0 <= done <= rates.size
+  decreases rates.size - done
+
+  if done == rates.size { return point.charge == limits.end and point.profit <= 0 }
+  limits.holds(point.charge) and any move in -limits.max_fall..=limits.max_rise {
+    can_make(step.after(point, rates[done], move), limits, rates, done + 1)
+  }
+}
+
+spec fn is_exact(pieces: [Piece], limits: Limits, rates: [Rates], done: Int) -> Bool {
+  0 <= done <= rates.size and every point: Point {
+    is_under(point, pieces) == can_make(point, limits, rates, done)
+  }
+}
+
+// What's left of a plan's profit can be made from the charge that the plan has reached.
+proof fn rest_can_be_made(moves: [Int], limits: Limits, rates: [Rates], done: Int) {
+  require is_plan(moves, limits, rates.size), 0 <= done <= rates.size
+  decreases rates.size - done
+  claim can_make(rest_of(moves, limits, rates, done), limits, rates, done)
+
+  if done < rates.size {
+    rest_can_be_made(moves, limits, rates, done + 1)
+    prove step.after(rest_of(moves, limits, rates, done), rates[done], moves[done])
+      == rest_of(moves, limits, rates, done + 1)
+    prove if done > 0 { limits.holds(limits.charge_after(moves[..done - 1 + 1])) }
+    prove limits.allows(moves[done])
+  }
+}
+
+spec fn rest_of(moves: [Int], limits: Limits, rates: [Rates], done: Int) -> Point {
+  require 0 <= done <= moves.size <= rates.size
+
+  Point {
+    charge: limits.charge_after(moves[..done]),
+    profit: profit(moves, rates) - profit(moves[..done], rates),
+  }
+}
 
 // The curve of the profit that's still to be made once `done` intervals have passed.
 data Outlook { done: Size, curve: List<Piece> }
 
 // After the last interval, there's nothing more to earn, and only the final charge will do.
 fn final_outlook(limits: Limits, rates: [Rates]) -> Outlook {
+  claim is_exact(result.curve, limits, rates, result.done)
+
   nothing = Line { slope: 0, intercept: 0 }
   Outlook { done: rates.size, curve: [Piece { from: limits.end, to: limits.end, line: nothing }] }
 }
 
 fn work_back(limits: Limits, rates: [Rates], later: Outlook, done: Size) -> Outlook {
   require done <= later.done <= rates.size
+  proved require is_exact(later.curve, limits, rates, later.done)
+  claim result.done == done and is_exact(result.curve, limits, rates, done)
 
   var pieces = copy later.curve
   for interval in reverse done..later.done {
+    invariant is_exact(pieces, limits, rates, interval)
+
     pieces = step.curve_before(pieces, limits, rates[interval])
   }
 
@@ -30,12 +77,21 @@ fn work_back(limits: Limits, rates: [Rates], later: Outlook, done: Size) -> Outl
 // those in between again as their turn comes, which takes twice as long.
 type Outlooks { stride: Size, saved: List<Outlook> }
 
+spec fn Outlooks.are_exact(self, limits: Limits, rates: [Rates]) -> Bool {
+  every outlook in @saved { is_exact(outlook.curve, limits, rates, outlook.done) }
+}
+
 fn Outlooks.new(limits: Limits, rates: [Rates]) -> Outlooks {
   Outlooks { stride: rates.size.isqrt(), saved: [final_outlook(limits, rates)] }
 }
 
 fn Outlooks.take_after(edit self, limits: Limits, rates: [Rates], done: Size) -> Outlook {
+  proved require @are_exact(limits, rates)
+  claim @are_exact(limits, rates) and is_exact(result.curve, limits, rates, done)
+
   loop {
+    invariant @are_exact(limits, rates)
+
     nearest = @saved.pop() else panic("the final outlook is kept until the last interval")
     if nearest.done == done { return nearest }
     steps = if nearest.done - done > @stride { @stride } else { 1 }
@@ -47,8 +103,36 @@ fn Outlooks.take_after(edit self, limits: Limits, rates: [Rates], done: Size) ->
 
 // Returns a move for each interval, or none if no plan reaches the final charge.
 pub fn best_moves(limits: Limits, rates: [Rates]) -> List<Int>? {
+  claim if result is some(moves) { is_best_plan(moves, limits, rates) }
+  claim if result is none { has_no_plan(limits, rates.size) }
+
+  prove every rival: List<Int> {
+    if is_plan(rival, limits, rates.size) {
+      can_make(Point { charge: limits.start, profit: profit(rival, rates) }, limits, rates, 0)
+    }
+  } by {
+    rest_can_be_made(rival, limits, rates, 0)
+  }
+
   var outlooks = Outlooks.new(limits, rates), moves = List<Int>(), charge = limits.start
   for interval in 0..rates.size {
+    invariant outlooks.are_exact(limits, rates)
+    invariant moves.size == interval
+      and limits.are_kept_by(moves)
+      and charge == limits.charge_after(moves)
+
+    // The moves so far have given nothing away: any plan's profit is still within reach.
+    invariant every rival: List<Int> {
+      if is_plan(rival, limits, rates.size) {
+        can_make(
+          Point { charge, profit: profit(rival, rates) - profit(moves, rates) },
+          limits,
+          rates,
+          interval,
+        )
+      }
+    }
+
     later = outlooks.take_after(limits, rates, interval + 1)
     choice = try step.best_choice(later.curve, limits, rates[interval], charge)
     moves.push(choice.move)
