@@ -1,7 +1,7 @@
 // Makes the plan that the owner reads, in her units.
 import ./battery { Battery }
 import ./forecast { Price }
-import ./model { Limits }
+import ./model { Limits, Rates, has_no_plan, is_best_plan, is_plan }
 import ./search
 import ./units { Minutes, Money, Reading, Scale }
 
@@ -35,26 +35,111 @@ fn closest_mwh(scale: Scale, limits: Limits, intervals: Size) -> Reading {
   scale.mwh(closest, if limits.end > limits.start { :floor } else { :ceiling })
 }
 
+// The step's numbers, as they're printed, are within the ones in the battery's description.
+spec fn Step.is_safe_for(self, battery: Battery) -> Bool {
+  is_power_safe = match @action {
+    :idle => true
+    :charge(mw) => 0 <= mw.units <= battery.max_charge_mw.units * 1000
+    :discharge(mw) => 0 <= mw.units <= battery.max_discharge_mw.units * 1000
+  }
+
+  is_power_safe and 0 <= @charge_mwh.units <= battery.capacity_mwh.units * 1000
+}
+
+spec fn Plan.is_safe_for(self, battery: Battery) -> Bool {
+  (every step in @steps { step.is_safe_for(battery) })
+    and (if @steps.last() is some(last) {
+      last.charge_mwh.units == battery.final_charge_mwh.units * 1000
+    })
+}
+
+// The step is this move, which ends at this charge, with each number rounded to its last place.
+spec fn Step.shows(self, scale: Scale, rates: Rates, move: Int, charge: Int) -> Bool {
+  is_action_right = match @action {
+    :idle => move == 0
+    :charge(mw) => move > 0 and scale.is_charging_mw(mw, move)
+    :discharge(mw) => move < 0 and scale.is_discharging_mw(mw, -move)
+  }
+
+  is_action_right and scale.is_mwh(@charge_mwh, charge) and scale.is_money(@cash, rates.earns(move))
+}
+
+spec fn Plan.shows(self, moves: [Int], scale: Scale, rates: [Rates]) -> Bool {
+  @steps.size == moves.size == rates.size
+    and scale.is_money(@profit, model.profit(moves, rates))
+    and every at in 0..moves.size {
+      @steps[at].shows(scale, rates[at], moves[at], scale.limits().charge_after(moves[..at + 1]))
+    }
+}
+
+fn step_for(scale: Scale, rates: Rates, move: Int, charge: Int) -> Step {
+  claim result.shows(scale, rates, move, charge)
+  claim if scale.limits().allows(move) and scale.limits().holds(charge) {
+    result.is_safe_for(scale.battery)
+  }
+
+  Step {
+    action: action(scale, move),
+    charge_mwh: scale.mwh(charge),
+    cash: scale.money(rates.cash(move)),
+  }
+}
+
+fn describe(moves: [Int], scale: Scale, rates: [Rates]) -> Plan {
+  proved require is_plan(moves, scale.limits(), rates.size)
+  claim result.shows(moves, scale, rates) and result.is_safe_for(scale.battery)
+
+  var steps = List<Step>(), charge = scale.limits().start, profit: i128 = 0
+  for interval, move in moves {
+    invariant steps.size == interval and charge == scale.limits().charge_after(moves[..interval])
+    invariant profit == model.profit(moves[..interval], rates)
+    invariant every step in steps { step.is_safe_for(scale.battery) }
+    invariant if steps.last() is some(last) { last.charge_mwh == scale.mwh(charge) }
+    invariant every at in 0..interval {
+      steps[at].shows(scale, rates[at], moves[at], scale.limits().charge_after(moves[..at + 1]))
+    }
+
+    charge += move
+    profit += rates[interval].cash(move)
+    steps.push(step_for(scale, rates[interval], move, charge))
+  }
+
+  Plan { steps, profit: scale.money(profit) }
+}
+
 pub fn make(battery: Battery, minutes: Minutes, prices: [Price]) -> Plan {
+  spec given = Scale { battery, minutes }
+  spec given_rates = prices.map(price => given.rates(price))
+  claim if succeeds {
+    result.steps.size == prices.size and result.is_safe_for(battery)
+  }
+
+  claim if succeeds {
+    any moves: List<Int> {
+      is_best_plan(moves, given.limits(), given_rates) and result.shows(moves, given, given_rates)
+    }
+  }
+
+  claim if not given.can_count(prices) {
+    fails Error.too_much_money
+  } else if has_no_plan(given.limits(), prices.size) {
+    fails Error.unreachable(_)
+  } else {
+    succeeds
+  }
+
+  // If the owner could just leave the battery alone, she's never told to lose money.
+  claim if battery.start_charge_mwh == battery.final_charge_mwh and given.can_count(prices) {
+    succeeds and result.profit >= 0
+  }
+
   scale = Scale { battery, minutes }
   if not scale.can_count(prices) { fail Error.too_much_money }
 
   limits = scale.limits()
   rates = prices.map(price => scale.rates(price))
+  proof model.resting_is_a_plan(limits, rates)
   moves = search.best_moves(limits, rates)
     else fail Error.unreachable(closest_mwh(scale, limits, prices.size))
-
-  var steps = List<Step>(), charge = limits.start, profit: i128 = 0
-  for interval, move in moves {
-    cash = rates[interval].cash(move)
-    charge += move
-    profit += cash
-    steps.push(Step {
-      action: action(scale, move),
-      charge_mwh: scale.mwh(charge),
-      cash: scale.money(cash),
-    })
-  }
-
-  Plan { steps, profit: scale.money(profit) }
+  describe(moves, scale, rates)
 }

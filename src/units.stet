@@ -45,7 +45,27 @@ fn Scale.money_per_cent(self) -> i128 { i128(@round_trip()) * 60 * whole * whole
 
 fn Scale.energy(self, amount: Amount) -> Int { amount.units * @energy_per_kwh() }
 
+// Storing this much in an interval is within the top charging power. The meter sees the energy
+// before the loss, so that's rise / energy_per_kwh / share kWh, in minutes / 60 hours.
+spec fn Scale.can_store(self, rise: Int) -> Bool {
+  share = 10_000 - @battery.charge_loss_percent.units
+  rise * 10_000 * 60 <= @battery.max_charge_mw.units * @minutes * share * @energy_per_kwh()
+}
+
+// Giving up this much in an interval is within the top discharging power. The meter sees the energy
+// after the loss, so that's fall / energy_per_kwh * share kWh.
+spec fn Scale.can_give_up(self, fall: Int) -> Bool {
+  share = 10_000 - @battery.discharge_loss_percent.units
+  fall * share * 60 <= @battery.max_discharge_mw.units * @minutes * 10_000 * @energy_per_kwh()
+}
+
 pub fn Scale.limits(self) -> Limits {
+  claim result.capacity == @battery.capacity_mwh.units * @energy_per_kwh()
+  claim result.start == @battery.start_charge_mwh.units * @energy_per_kwh()
+  claim result.end == @battery.final_charge_mwh.units * @energy_per_kwh()
+  claim every rise in 0..=result.capacity { result.allows(rise) == @can_store(rise) }
+  claim every fall in 0..=result.capacity { result.allows(-fall) == @can_give_up(fall) }
+
   capacity = @energy(@battery.capacity_mwh)
 
   // Whatever the power, no move can be larger than the battery.
@@ -59,6 +79,13 @@ pub fn Scale.limits(self) -> Limits {
 }
 
 pub fn Scale.rates(self, price: Price) -> Rates {
+  // A kWh at the meter is worth price.units / 100,000 cents. Storing one takes 1 / share of them,
+  // and giving one up yields share of them.
+  claim result.buy * @energy_per_kwh() * (10_000 - @battery.charge_loss_percent.units) * 100_000
+    == price.units * 10_000 * @money_per_cent()
+  claim result.sell * @energy_per_kwh() * 10_000 * 100_000
+    == price.units * (10_000 - @battery.discharge_loss_percent.units) * @money_per_cent()
+
   Rates { buy: i128(price.units) * whole * whole, sell: i128(price.units) * @round_trip() }
 }
 
@@ -80,6 +107,29 @@ pub fn Scale.can_count(self, prices: [Price]) -> Bool {
   @stake(prices) is some(stake) and stake <= @money_per_cent() * 100 * max_stake
 }
 
+// No whole number is closer to the fraction than `rounded`.
+spec fn is_nearest(rounded: Int, numerator: Int, denominator: Int) -> Bool {
+  -denominator <= 2 * (rounded * denominator - numerator) <= denominator
+}
+
+pub spec fn Scale.is_mwh(self, mwh: Reading, energy: Int) -> Bool {
+  is_nearest(mwh.units, energy * 1000, @energy_per_kwh())
+}
+
+pub spec fn Scale.is_charging_mw(self, mw: Reading, rise: Int) -> Bool {
+  share = 10_000 - @battery.charge_loss_percent.units
+  is_nearest(mw.units, rise * 1000 * 10_000 * 60, @minutes * share * @energy_per_kwh())
+}
+
+pub spec fn Scale.is_discharging_mw(self, mw: Reading, fall: Int) -> Bool {
+  share = 10_000 - @battery.discharge_loss_percent.units
+  is_nearest(mw.units, fall * 1000 * share * 60, @minutes * 10_000 * @energy_per_kwh())
+}
+
+pub spec fn Scale.is_money(self, money: Money, cash: Int) -> Bool {
+  is_nearest(money.units, cash, @money_per_cent())
+}
+
 fn divide(amount: i128, unit: i128, rounding: Round) -> Int {
   require unit >= 1
 
@@ -87,19 +137,37 @@ fn divide(amount: i128, unit: i128, rounding: Round) -> Int {
 }
 
 pub fn Scale.mwh(self, energy: Int, rounding: Round = :half_even) -> Reading {
+  claim if rounding is :half_even { @is_mwh(result, energy) }
+
+  // Rounding never takes a charge outside the battery, or away from the final charge.
+  claim if @limits().holds(energy) { 0 <= result.units <= @battery.capacity_mwh.units * 1000 }
+  claim if energy == @limits().end { result.units == @battery.final_charge_mwh.units * 1000 }
+
   Reading.units(divide(i128(energy) * 1000, @energy_per_kwh(), rounding))
 }
 
 // The power at the meter that stores this much energy in an interval.
 pub fn Scale.charging_mw(self, rise: Int) -> Reading {
+  claim @is_charging_mw(result, rise)
+  claim if 0 <= rise <= @limits().max_rise {
+    0 <= result.units <= @battery.max_charge_mw.units * 1000
+  }
+
   Reading.units(divide(i128(rise) * 1000, @rise_per_kw(), :half_even))
 }
 
 // The power at the meter that takes this much energy out in an interval.
 pub fn Scale.discharging_mw(self, fall: Int) -> Reading {
+  claim @is_discharging_mw(result, fall)
+  claim if 0 <= fall <= @limits().max_fall {
+    0 <= result.units <= @battery.max_discharge_mw.units * 1000
+  }
+
   Reading.units(divide(i128(fall) * 1000, @fall_per_kw(), :half_even))
 }
 
 pub fn Scale.money(self, cash: i128) -> Money {
+  claim @is_money(result, cash)
+
   Money.units(divide(cash, @money_per_cent(), :half_even))
 }
