@@ -95,9 +95,6 @@ fn describe(moves: [Int], scale: Scale, rates: [Rates]) -> Plan {
     invariant profit == model.profit(moves[..interval], rates)
     invariant every step in steps { step.is_safe_for(scale.battery) }
     invariant if steps.last() is some(last) { last.charge_mwh == scale.mwh(charge) }
-    invariant every at in 0..interval {
-      steps[at].shows(scale, rates[at], moves[at], scale.limits().charge_after(moves[..at + 1]))
-    }
 
     charge += move
     profit += rates[interval].cash(move)

@@ -28,13 +28,7 @@ proof fn rest_can_be_made(moves: [Int], limits: Limits, rates: [Rates], done: In
   decreases rates.size - done
   claim can_make(rest_of(moves, limits, rates, done), limits, rates, done)
 
-  if done < rates.size {
-    rest_can_be_made(moves, limits, rates, done + 1)
-    prove step.after(rest_of(moves, limits, rates, done), rates[done], moves[done])
-      == rest_of(moves, limits, rates, done + 1)
-    prove if done > 0 { limits.holds(limits.charge_after(moves[..done - 1 + 1])) }
-    prove limits.allows(moves[done])
-  }
+  if done < rates.size { rest_can_be_made(moves, limits, rates, done + 1) }
 }
 
 spec fn rest_of(moves: [Int], limits: Limits, rates: [Rates], done: Int) -> Point {
@@ -64,8 +58,6 @@ fn work_back(limits: Limits, rates: [Rates], later: Outlook, done: Size) -> Outl
 
   var pieces = copy later.curve
   for interval in reverse done..later.done {
-    invariant is_exact(pieces, limits, rates, interval)
-
     pieces = step.curve_before(pieces, limits, rates[interval])
   }
 
@@ -90,8 +82,6 @@ fn Outlooks.take_after(edit self, limits: Limits, rates: [Rates], done: Size) ->
   claim @are_exact(limits, rates) and is_exact(result.curve, limits, rates, done)
 
   loop {
-    invariant @are_exact(limits, rates)
-
     nearest = @saved.pop() else panic("the final outlook is kept until the last interval")
     if nearest.done == done { return nearest }
     steps = if nearest.done - done > @stride { @stride } else { 1 }

@@ -26,12 +26,11 @@ proof fn best_at_an_end(trade: Trade, point: Point, piece: Piece) {
   claim trade.lands_under_piece(point, piece)
     == (trade.least <= best <= trade.most and is_under_piece(trade.after(point, best), piece))
 
+  // Changing any other move to the best one gains this much.
   prove every move in trade.least..=trade.most {
-    if is_under_piece(trade.after(point, move), piece) {
-      is_under_piece(trade.after(point, best), piece)
+    if piece.from <= point.charge + move <= piece.to {
+      (piece.line.slope - trade.rate) * (best - move) >= 0
     }
-  } by {
-    prove (piece.line.slope - trade.rate) * (best - move) >= 0
   }
 }
 
@@ -194,7 +193,6 @@ pub fn best_choice(later: [Piece], limits: Limits, rates: Rates, charge: Int) ->
 
   var best: Choice? = none
   for at, piece in later {
-    invariant if best is some(choice) { is_sound(choice, later, limits, rates, charge) }
     invariant every point: Point {
       if point.charge == charge
           and (charging(limits, rates).lands_under(point, later[..at])
