@@ -38,6 +38,10 @@ test "rests when prices are flat, even with no losses" {
   expect actions(lossless, [price, price, price]) == [:idle, :idle, :idle]
 }
 
+test "waits as long as it can when prices are tied" {
+  expect actions(lossless, [10, 10, 50, 50]) == [:idle, :charge(10), :idle, :discharge(10)]
+}
+
 test "a full battery can't earn from one negative price by burning energy" {
   full = Battery { ..lossy, start_charge_mwh: 10, final_charge_mwh: 10 }
   expect actions(full, [-1000]) == [:idle]
