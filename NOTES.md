@@ -18,4 +18,20 @@
 4. No plan within the limits earns more than the one I'm given. So it passes up any price gap that's
    too small to cover the losses.
 5. The printed charge and profit are what I'd get by following the printed plan, losses included.
-6. A mistake in my files is reported. It never turns into a plan for other prices or another battery.
+6. A price or a limit that's missing or malformed is reported, and never guessed or skipped.
+
+## Other rules
+
+- Of two moves that lead to the same profit, an interval gets the smaller. So the battery rests on a
+  gap that exactly covers the losses, and waits as long as it can when prices are tied.
+- The profit is rounded once, so it can differ a little from the sum of the rounded cash column.
+- A time is only a label. Nothing checks that times are in order, or `--minutes` apart. Without a
+  `time` column, rows are numbered from 1.
+- Column names may be in any case, and other columns are ignored. An unknown battery field is
+  refused.
+- A forecast with no prices is refused. So is a blank line between the header and the last price.
+- A battery's number with too many decimal places is refused, not rounded.
+- A starting or final charge above the capacity is a mistake in the file, and exits with 2.
+- A forecast is refused if it puts over 1,000,000,000,000 at stake, since the search counts in 128
+  bits. The stake is the cost of buying the battery's largest move in every interval, and one full
+  charge at the most extreme price, taking every price as positive.
