@@ -35,13 +35,15 @@ money per MWh, and may be negative. A `time` column, if there is one, labels the
 
 **The battery** is JSON, like [example/battery.json](example/battery.json), and needs every field.
 
-| Field | Meaning | Range | |-|-|-| | `capacity_mwh` | The most that it can hold | 0 to 500,000, in
-steps of 0.001 | | `start_charge_mwh` | What it holds at the start | 0 to the capacity, in steps of
-0.001 | | `final_charge_mwh` | Exactly what it must hold at the end | the same | | `max_charge_mw` |
-The top power that it takes from the grid | 0 to 500,000, in steps of 0.001 | | `max_discharge_mw` |
-The top power that it gives to the grid | the same | | `charge_loss_percent` | The share of bought
-energy that isn't stored | 0 to 99.99, in steps of 0.01 | | `discharge_loss_percent` | The share of
-energy taken out that isn't sold | the same |
+| Field | Meaning | Range |
+|-|-|-|
+| `capacity_mwh` | The most that it can hold | 0 to 500,000, in steps of 0.001 |
+| `start_charge_mwh` | What it holds at the start | 0 to the capacity, in steps of 0.001 |
+| `final_charge_mwh` | Exactly what it must hold at the end | the same |
+| `max_charge_mw` | The top power that it takes from the grid | 0 to 500,000, in steps of 0.001 |
+| `max_discharge_mw` | The top power that it gives to the grid | the same |
+| `charge_loss_percent` | The share of bought energy that isn't stored | 0 to 99.99, in steps of 0.01 |
+| `discharge_loss_percent` | The share of energy taken out that isn't sold | the same |
 
 ## Method and precision
 
