@@ -22,8 +22,10 @@
 
 ## Other rules
 
-- Of two moves that lead to the same profit, an interval gets the smaller. So the battery rests on a
-  gap that exactly covers the losses, and waits as long as it can when prices are tied.
+- Of the plans that earn the most, the first interval where two differ picks between them. It gets
+  the smaller change in stored energy, which may not be the lower power. If a charge and a discharge
+  change it by the same amount, it gets the discharge. So the battery rests on a gap that exactly
+  covers the losses, and waits as long as it can when prices are tied.
 - The profit is rounded once, so it can differ a little from the sum of the rounded cash column.
 - A time is only a label. Nothing checks that times are in order, or `--minutes` apart. Without a
   `time` column, rows are numbered from 1.

@@ -42,6 +42,32 @@ test "waits as long as it can when prices are tied" {
   expect actions(lossless, [10, 10, 50, 50]) == [:idle, :charge(10), :idle, :discharge(10)]
 }
 
+test "of a charge and a discharge that tie and move the same energy, the discharge goes first" {
+  battery = Battery {
+    ..lossless,
+    capacity_mwh: 18,
+    start_charge_mwh: 8,
+    final_charge_mwh: 8,
+    max_discharge_mw: 2,
+    discharge_loss_percent: 50,
+  }
+
+  expect actions(battery, [-40, -40]) == [:discharge(2), :charge(4)]
+}
+
+// Either order earns 240. Charging at 3 MW stores 3 MWh, and discharging at 2 MW gives up 4.
+test "a tie goes to the smaller change in stored energy, and not to the lower power" {
+  battery = Battery {
+    ..lossless,
+    start_charge_mwh: 5,
+    final_charge_mwh: 4,
+    max_charge_mw: 3,
+    discharge_loss_percent: 50,
+  }
+
+  expect actions(battery, [-240, -240]) == [:charge(3), :discharge(2)]
+}
+
 test "a full battery can't earn from one negative price by burning energy" {
   full = Battery { ..lossy, start_charge_mwh: 10, final_charge_mwh: 10 }
   expect actions(full, [-1000]) == [:idle]

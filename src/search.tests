@@ -105,3 +105,42 @@ test "there's no plan if the final charge is out of reach" {
   expect best_moves(slow, []) is none
   expect best_moves(empty, []) == []
 }
+
+// Every list of moves that keeps the limits and ends at the final charge.
+fn all_plans(limits: Limits, intervals: Int) -> List<List<Int>> {
+  var plans: List<List<Int>> = [[]]
+  for _ in 0..intervals {
+    var longer = List<List<Int>>()
+    for moves in plans {
+      for move in -limits.max_fall..=limits.max_rise {
+        if 0 <= limits.start + moves.sum() + move <= limits.capacity { longer.push(moves + [move]) }
+      }
+    }
+
+    plans = longer
+  }
+
+  plans.filter(moves => limits.start + moves.sum() == limits.end)
+}
+
+// Sorts plans by most profit. Then, from the first interval on, it puts the smaller move first, and
+// a discharge before a charge.
+fn preference(limits: Limits, rates: [Rates], moves: [Int]) -> (i128, List<(Int, Bool)>) {
+  (-follow(limits, rates, moves), moves.map(move => (move.abs(), move > 0)))
+}
+
+// So few rates and charges make ties common.
+type FewUnits = Int where 0 <= it <= 4
+type FewRates = Int where -3 <= it <= 1
+
+test "of all the best plans, the search picks the one that the rule for ties does" (
+  charges: [FewUnits; 2],
+  max_rise: FewUnits,
+  max_fall: FewUnits,
+  pairs: [(FewRates, FewRates); 4],
+) {
+  limits = Limits { capacity: 4, max_rise, max_fall, start: charges[0], end: charges[1] }
+  rates = pairs[..each(2..=4)].map(((buy, sell)) => Rates { buy, sell })
+  expect best_moves(limits, rates)
+    == all_plans(limits, rates.size).min_by(moves => preference(limits, rates, moves))
+}

@@ -149,12 +149,12 @@ pub spec fn is_sound(
 }
 
 // Of two moves with the same profit, the smaller one wins, so the battery rests if it gains
-// nothing.
+// nothing. If they're the same size too, the discharge wins, since its power is never the higher.
 fn better(a: Choice?, b: Choice?) -> Choice? {
   first = a else return b
   second = b else return a
-  is_smaller = second.move.abs() < first.move.abs()
-  if second.profit > first.profit or (second.profit == first.profit and is_smaller) { b } else { a }
+  wins_tie = (second.move.abs(), second.move) < (first.move.abs(), first.move)
+  if second.profit > first.profit or (second.profit == first.profit and wins_tie) { b } else { a }
 }
 
 fn Trade.choice(self, charge: Int, move: Int, line: Line) -> Choice {

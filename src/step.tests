@@ -23,3 +23,10 @@ test "the best move buys below the value of stored energy, sells above it, and e
 }
 
 expect best_choice([piece(10, 10, 0, 0)], limits, Rates { buy: 1, sell: 1 }, 5) is none
+
+test "a discharge wins a tie with a charge of the same size, on one piece or on two" {
+  even = Limits { ..limits, max_rise: 3 }
+  later: List<Piece> = each([piece(0, 10, -3, 0)], [piece(0, 5, -3, 0), piece(6, 10, -3, 0)])
+  expect best_choice(later, even, Rates { buy: -4, sell: -2 }, 5)
+    == Choice { move: -3, profit: -12 }
+}
