@@ -49,6 +49,22 @@ pub spec fn is_best_plan(moves: [Int], limits: Limits, rates: [Rates]) -> Bool {
   }
 }
 
+// The rule for ties: the smaller move wins, and a discharge beats a charge of the same size.
+pub spec fn wins_tie(move: Int, other: Int) -> Bool {
+  max(move, -move) < max(other, -other) or (move == -other and move <= 0) or move == other
+}
+
+// Wherever a plan with the same profit first differs from these moves, it loses the tie.
+pub spec fn wins_every_tie(moves: [Int], limits: Limits, rates: [Rates]) -> Bool {
+  moves.size == rates.size and every rival: List<Int> {
+    if is_plan(rival, limits, rates.size) and profit(rival, rates) == profit(moves, rates) {
+      every at in 0..moves.size {
+        if rival[..at] == moves[..at] { wins_tie(moves[at], rival[at]) }
+      }
+    }
+  }
+}
+
 pub spec fn has_no_plan(limits: Limits, intervals: Int) -> Bool {
   every moves: List<Int> { not is_plan(moves, limits, intervals) }
 }

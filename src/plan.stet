@@ -1,7 +1,7 @@
 // Makes the plan that the owner reads, in her units.
 import ./battery { Battery }
 import ./forecast { Price }
-import ./model { Limits, Rates, has_no_plan, is_best_plan, is_plan }
+import ./model { Limits, Rates, has_no_plan, is_best_plan, is_plan, wins_every_tie }
 import ./search
 import ./units { Minutes, Money, Reading, Scale }
 
@@ -113,7 +113,9 @@ pub fn make(battery: Battery, minutes: Minutes, prices: [Price]) -> Plan {
 
   claim if succeeds {
     any moves: List<Int> {
-      is_best_plan(moves, given.limits(), given_rates) and result.shows(moves, given, given_rates)
+      is_best_plan(moves, given.limits(), given_rates)
+        and wins_every_tie(moves, given.limits(), given_rates)
+        and result.shows(moves, given, given_rates)
     }
   }
 

@@ -2,7 +2,9 @@
 // get the curve of the profit that's still to be made after each interval, and then goes forward
 // and takes the best move in each.
 import ./curve { Line, Piece, Point, is_under }
-import ./model { Limits, Rates, has_no_plan, is_best_plan, is_plan, profit }
+import ./model {
+  Limits, Rates, has_no_plan, is_best_plan, is_plan, profit, wins_every_tie, wins_tie,
+}
 import ./step
 
 // Once `done` intervals have passed, a battery with this point's charge can still make its profit.
@@ -94,6 +96,7 @@ fn Outlooks.take_after(edit self, limits: Limits, rates: [Rates], done: Size) ->
 // Returns a move for each interval, or none if no plan reaches the final charge.
 pub fn best_moves(limits: Limits, rates: [Rates]) -> List<Int>? {
   claim if result is some(moves) { is_best_plan(moves, limits, rates) }
+  claim if result is some(moves) { wins_every_tie(moves, limits, rates) }
   claim if result is none { has_no_plan(limits, rates.size) }
 
   prove every rival: List<Int> {
@@ -123,8 +126,39 @@ pub fn best_moves(limits: Limits, rates: [Rates]) -> List<Int>? {
       }
     }
 
+    // A plan that has left these moves either lost a tie there, or earns less than can still be
+    // made.
+    invariant every rival: List<Int> {
+      if is_plan(rival, limits, rates.size) {
+        every at in 0..interval {
+          if rival[..at] == moves[..at] and not wins_tie(moves[at], rival[at]) {
+            can_make(
+              Point { charge, profit: profit(rival, rates) + 1 - profit(moves, rates) },
+              limits,
+              rates,
+              interval,
+            )
+          }
+        }
+      }
+    }
+
     later = outlooks.take_after(limits, rates, interval + 1)
     choice = try step.best_choice(later.curve, limits, rates[interval], charge)
+    prove every rival: List<Int> {
+      if is_plan(rival, limits, rates.size) and rival[..interval] == moves {
+        step.beats(choice, rival[interval], profit(rival, rates) - profit(moves, rates))
+      }
+    } by {
+      rest_can_be_made(rival, limits, rates, interval + 1)
+      prove step.after(
+        Point { charge, profit: profit(rival, rates) - profit(moves, rates) },
+        rates[interval],
+        rival[interval],
+      ) == rest_of(rival, limits, rates, interval + 1)
+      prove is_under(rest_of(rival, limits, rates, interval + 1), later.curve)
+    }
+
     moves.push(choice.move)
     charge += choice.move
   }

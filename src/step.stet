@@ -1,7 +1,7 @@
 // Looks one interval ahead. Given the curve of the profit that's still to be made after an
 // interval, this finds the curve before it, and the move that makes that profit.
 import ./curve { Line, Piece, Point, is_under, is_under_line, is_under_piece }
-import ./model { Limits, Rates }
+import ./model { Limits, Rates, wins_tie }
 
 // One direction of trade: any move from `least` to `most`, at a cost of `rate` times the move.
 data Trade { least: Int, most: Int, rate: i128 } where least <= most
@@ -132,8 +132,10 @@ pub fn curve_before(later: [Piece], limits: Limits, rates: Rates) -> List<Piece>
 // A move, and the profit of making it and then following the best plan to the end.
 pub data Choice { move: Int, profit: i128 }
 
-pub spec fn is_at_least(choice: Choice?, profit: Int) -> Bool {
-  choice is some(found) and found.profit >= profit
+// The choice makes more than this profit, or makes the same and wins the tie with this move.
+pub spec fn beats(choice: Choice?, move: Int, profit: Int) -> Bool {
+  choice is some(found)
+    and (found.profit > profit or (found.profit == profit and wins_tie(found.move, move)))
 }
 
 // The move is allowed, and its profit can really be made.
@@ -153,51 +155,83 @@ pub spec fn is_sound(
 fn better(a: Choice?, b: Choice?) -> Choice? {
   first = a else return b
   second = b else return a
-  wins_tie = (second.move.abs(), second.move) < (first.move.abs(), first.move)
-  if second.profit > first.profit or (second.profit == first.profit and wins_tie) { b } else { a }
+  is_preferred = (second.move.abs(), second.move) < (first.move.abs(), first.move)
+  if second.profit > first.profit or (second.profit == first.profit and is_preferred) {
+    b
+  } else {
+    a
+  }
 }
 
 fn Trade.choice(self, charge: Int, move: Int, line: Line) -> Choice {
   Choice { move, profit: line.at(charge + move) - @rate * move }
 }
 
+// Profit is straight in the move, so a move in between earns less than an end, or the same as both.
+proof fn an_end_wins(line: Line, rate: i128, charge: Int, low: Int, move: Int, high: Int) {
+  spec at_low = line.height(charge + low) - rate * low
+  spec at_move = line.height(charge + move) - rate * move
+  spec at_high = line.height(charge + high) - rate * high
+  claim if low < move < high {
+    at_low > at_move or at_high > at_move or at_low == at_move == at_high
+  }
+
+  prove at_high - at_move == (line.slope - rate) * (high - move)
+  prove at_move - at_low == (line.slope - rate) * (move - low)
+}
+
 // The best move that lands on this piece, or none if it's out of reach.
 fn Trade.best_onto(self, piece: Piece, charge: Int) -> Choice? {
+  proved require @least == 0 or @most == 0
   claim if result is some(choice) {
     @least <= choice.move <= @most
       and is_under_piece(@after(Point { charge, profit: choice.profit }, choice.move), piece)
   }
 
   claim every point: Point {
-    if point.charge == charge and @lands_under_piece(point, piece) {
-      is_at_least(result, point.profit)
+    every move in @least..=@most {
+      if point.charge == charge and is_under_piece(@after(point, move), piece) {
+        beats(result, move, point.profit)
+      }
     }
-  } by {
-    best_at_an_end(self, point, piece)
   }
 
   low = max(@least, piece.from - charge)
   high = min(@most, piece.to - charge)
   if low > high { return none }
-  better(@choice(charge, low, piece.line), @choice(charge, high, piece.line))
+  lowest = @choice(charge, low, piece.line)
+  highest = @choice(charge, high, piece.line)
+  prove every point: Point {
+    every move in low..=high {
+      if point.charge == charge and is_under_piece(@after(point, move), piece) {
+        beats(lowest, move, point.profit) or beats(highest, move, point.profit)
+      }
+    }
+  } by {
+    an_end_wins(piece.line, @rate, charge, low, move, high)
+  }
+
+  better(lowest, highest)
 }
 
 // Returns the best move from this charge, or none if no move lands on the curve.
 pub fn best_choice(later: [Piece], limits: Limits, rates: Rates, charge: Int) -> Choice? {
   claim if result is some(choice) { is_sound(choice, later, limits, rates, charge) }
   claim every point: Point {
-    if point.charge == charge and leads_under(point, later, limits, rates) {
-      is_at_least(result, point.profit)
+    every move in -limits.max_fall..=limits.max_rise {
+      if point.charge == charge and is_under(after(point, rates, move), later) {
+        beats(result, move, point.profit)
+      }
     }
   }
 
   var best: Choice? = none
   for at, piece in later {
     invariant every point: Point {
-      if point.charge == charge
-          and (charging(limits, rates).lands_under(point, later[..at])
-            or discharging(limits, rates).lands_under(point, later[..at])) {
-        is_at_least(best, point.profit)
+      every move in -limits.max_fall..=limits.max_rise {
+        if point.charge == charge and is_under(after(point, rates, move), later[..at]) {
+          beats(best, move, point.profit)
+        }
       }
     }
 
