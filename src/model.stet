@@ -31,8 +31,12 @@ pub spec fn Limits.are_kept_by(self, moves: [Int]) -> Bool {
   }
 }
 
+pub spec fn ends_at(charge: Int, moves: [Int], limits: Limits, intervals: Int) -> Bool {
+  moves.size == intervals and limits.are_kept_by(moves) and limits.charge_after(moves) == charge
+}
+
 pub spec fn is_plan(moves: [Int], limits: Limits, intervals: Int) -> Bool {
-  moves.size == intervals and limits.are_kept_by(moves) and limits.charge_after(moves) == limits.end
+  ends_at(limits.end, moves, limits, intervals)
 }
 
 // The cash from each move, added up.
@@ -68,6 +72,17 @@ pub spec fn wins_every_tie(moves: [Int], limits: Limits, rates: [Rates]) -> Bool
 pub spec fn has_no_plan(limits: Limits, intervals: Int) -> Bool {
   every moves: List<Int> { not is_plan(moves, limits, intervals) }
 }
+
+// Some moves that keep the limits end at this charge, and none end nearer to the final charge.
+pub spec fn is_closest_end(charge: Int, limits: Limits, intervals: Int) -> Bool {
+  (any moves: List<Int> { ends_at(charge, moves, limits, intervals) }) and every rival: List<Int> {
+    if rival.size == intervals and limits.are_kept_by(rival) {
+      distance(charge, limits.end) <= distance(limits.charge_after(rival), limits.end)
+    }
+  }
+}
+
+spec fn distance(a: Int, b: Int) -> Int { max(a - b, b - a) }
 
 // A battery that starts at its final charge can rest throughout, so its best plan loses nothing.
 pub proof fn resting_is_a_plan(limits: Limits, rates: [Rates]) {

@@ -1,7 +1,8 @@
 // Makes the plan that the owner reads, in her units.
 import ./battery { Battery }
 import ./forecast { Price }
-import ./model { Limits, Rates, has_no_plan, is_best_plan, is_plan, wins_every_tie }
+import ./model { Limits, Rates, has_no_plan, is_best_plan, is_closest_end, is_plan, wins_every_tie }
+import ./reach
 import ./search
 import ./units { Minutes, Money, Reading, Scale }
 
@@ -26,12 +27,29 @@ fn action(scale: Scale, move: Int) -> Action {
   }
 }
 
-// Where the battery ends if it heads for the final charge at full power. This rounds toward the
-// start, so that a near miss never prints as the final charge itself.
-fn closest_mwh(scale: Scale, limits: Limits, intervals: Size) -> Reading {
-  highest = limits.start + i128(limits.max_rise) * intervals
-  lowest = limits.start - i128(limits.max_fall) * intervals
-  closest = Int(i128(limits.end).clamp(lowest, highest))
+// This is the closest that the battery can get, to within a Wh, and the battery can really get that
+// far. It's short of the final charge, however near the miss.
+spec fn is_closest_mwh(mwh: Reading, scale: Scale, intervals: Int) -> Bool {
+  battery = scale.battery
+  (start, end) = (battery.start_charge_mwh.units * 1000, battery.final_charge_mwh.units * 1000)
+  any charge: Int {
+    is_closest_end(charge, scale.limits(), intervals)
+      and if end > start {
+        scale.is_mwh_rounded_down(mwh, charge) and start <= mwh.units < end
+      } else {
+        scale.is_mwh_rounded_up(mwh, charge) and end < mwh.units <= start
+      }
+  }
+}
+
+// This rounds toward the start, so that a near miss never prints as the final charge itself.
+fn closest_mwh(scale: Scale, intervals: Size) -> Reading {
+  proved require intervals <= 1 << 48, has_no_plan(scale.limits(), intervals)
+  claim is_closest_mwh(result, scale, intervals)
+
+  limits = scale.limits()
+  closest = reach.closest_charge(limits, intervals)
+  prove closest != limits.end
   scale.mwh(closest, if limits.end > limits.start { :floor } else { :ceiling })
 }
 
@@ -127,6 +145,8 @@ pub fn make(battery: Battery, minutes: Minutes, prices: [Price]) -> Plan {
     succeeds
   }
 
+  claim if fails Error.unreachable(closest) { is_closest_mwh(closest, given, prices.size) }
+
   // If the owner could just leave the battery alone, she's never told to lose money.
   claim if battery.start_charge_mwh == battery.final_charge_mwh and given.can_count(prices) {
     succeeds and result.profit >= 0
@@ -138,7 +158,7 @@ pub fn make(battery: Battery, minutes: Minutes, prices: [Price]) -> Plan {
   limits = scale.limits()
   rates = prices.map(price => scale.rates(price))
   proof model.resting_is_a_plan(limits, rates)
-  moves = search.best_moves(limits, rates)
-    else fail Error.unreachable(closest_mwh(scale, limits, prices.size))
+  moves =
+    search.best_moves(limits, rates) else fail Error.unreachable(closest_mwh(scale, prices.size))
   describe(moves, scale, rates)
 }

@@ -90,6 +90,27 @@ test "a final charge that takes every interval at full power is reached" {
   expect make(emptying, 5, List.filled(11, Price(6))) fails Error.unreachable(0.833334)
 }
 
+test "a miss by less than a Wh doesn't print as the final charge" {
+  // These store 0.9999 kWh, and give up 1.9996 kWh.
+  filling = Battery {
+    ..lossless,
+    final_charge_mwh: 0.001,
+    max_charge_mw: 0.001,
+    charge_loss_percent: 0.01,
+  }
+
+  expect make(filling, 60, [1]) fails Error.unreachable(0.000999)
+
+  emptying = Battery {
+    ..lossless,
+    start_charge_mwh: 0.002,
+    max_discharge_mw: 0.001,
+    discharge_loss_percent: 49.99,
+  }
+
+  expect make(emptying, 60, [1]) fails Error.unreachable(0.000001)
+}
+
 test "a battery with no room or no power rests" {
   battery = each(
     Battery { ..lossy, capacity_mwh: 0 },

@@ -116,6 +116,14 @@ pub spec fn Scale.is_mwh(self, mwh: Reading, energy: Int) -> Bool {
   is_nearest(mwh.units, energy * 1000, @energy_per_kwh())
 }
 
+pub spec fn Scale.is_mwh_rounded_down(self, mwh: Reading, energy: Int) -> Bool {
+  0 <= energy * 1000 - mwh.units * @energy_per_kwh() < @energy_per_kwh()
+}
+
+pub spec fn Scale.is_mwh_rounded_up(self, mwh: Reading, energy: Int) -> Bool {
+  0 <= mwh.units * @energy_per_kwh() - energy * 1000 < @energy_per_kwh()
+}
+
 pub spec fn Scale.is_charging_mw(self, mw: Reading, rise: Int) -> Bool {
   share = 10_000 - @battery.charge_loss_percent.units
   is_nearest(mw.units, rise * 1000 * 10_000 * 60, @minutes * share * @energy_per_kwh())
@@ -138,6 +146,8 @@ fn divide(amount: i128, unit: i128, rounding: Round) -> Int {
 
 pub fn Scale.mwh(self, energy: Int, rounding: Round = :half_even) -> Reading {
   claim if rounding is :half_even { @is_mwh(result, energy) }
+  claim if rounding is :floor { @is_mwh_rounded_down(result, energy) }
+  claim if rounding is :ceiling { @is_mwh_rounded_up(result, energy) }
 
   // Rounding never takes a charge outside the battery, or away from the final charge.
   claim if @limits().holds(energy) { 0 <= result.units <= @battery.capacity_mwh.units * 1000 }
