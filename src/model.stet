@@ -73,13 +73,22 @@ pub spec fn has_no_plan(limits: Limits, intervals: Int) -> Bool {
   every moves: List<Int> { not is_plan(moves, limits, intervals) }
 }
 
-// Some moves that keep the limits end at this charge, and none end nearer to the final charge.
+// Heads for the final charge at full power, and rests once it's there.
+pub spec fn Limits.full_power_moves(self, intervals: Int) -> [Int] {
+  if intervals <= 0 { return [] }
+  earlier = @full_power_moves(intervals - 1)
+  earlier + [max(-@max_fall, min(@max_rise, @end - @charge_after(earlier)))]
+}
+
+// Full power takes the battery to this charge, and no moves within the limits end nearer to the
+// final charge.
 pub spec fn is_closest_end(charge: Int, limits: Limits, intervals: Int) -> Bool {
-  (any moves: List<Int> { ends_at(charge, moves, limits, intervals) }) and every rival: List<Int> {
-    if rival.size == intervals and limits.are_kept_by(rival) {
-      distance(charge, limits.end) <= distance(limits.charge_after(rival), limits.end)
+  ends_at(charge, limits.full_power_moves(intervals), limits, intervals)
+    and every rival: List<Int> {
+      if rival.size == intervals and limits.are_kept_by(rival) {
+        distance(charge, limits.end) <= distance(limits.charge_after(rival), limits.end)
+      }
     }
-  }
 }
 
 spec fn distance(a: Int, b: Int) -> Int { max(a - b, b - a) }
