@@ -2,26 +2,27 @@
 import ./battery { Battery }
 import ./forecast { Price }
 import ./model { Limits, Rates, has_no_plan, is_best_plan, is_closest_end, is_plan, wins_every_tie }
+import ./power { Places, Power }
 import ./reach
 import ./search
 import ./units { Minutes, Money, Reading, Scale }
 
 // What to do for the whole of one interval, with the power at the meter in MW.
-pub type Action = idle | charge(Reading) | discharge(Reading)
+pub type Action = idle | charge(Power) | discharge(Power)
 
 // The charge is what the battery holds at the end of the interval.
 pub data Step { action: Action, charge_mwh: Reading, cash: Money }
 
 // The profit is rounded once, so it may differ from the sum of the steps' rounded cash.
-pub data Plan { steps: List<Step>, profit: Money }
+pub data Plan { steps: List<Step>, profit: Money, power_places: Places }
 
 pub type Error = unreachable(closest_mwh: Reading) | too_much_money
 
-fn action(scale: Scale, move: Int) -> Action {
+fn action(scale: Scale, move: Int, places: Places) -> Action {
   if move > 0 {
-    :charge(scale.charging_mw(move))
+    :charge(scale.charging_mw(move, places))
   } else if move < 0 {
-    :discharge(scale.discharging_mw(-move))
+    :discharge(scale.discharging_mw(-move, places))
   } else {
     :idle
   }
@@ -54,29 +55,36 @@ fn closest_mwh(scale: Scale, intervals: Size) -> Reading {
 }
 
 // The step's numbers, as they're printed, are within the ones in the battery's description.
-spec fn Step.is_safe_for(self, battery: Battery) -> Bool {
+spec fn Step.is_safe_for(self, battery: Battery, places: Places) -> Bool {
   is_power_safe = match @action {
     :idle => true
-    :charge(mw) => 0 <= mw.units <= battery.max_charge_mw.units * 1000
-    :discharge(mw) => 0 <= mw.units <= battery.max_discharge_mw.units * 1000
+    :charge(mw) => units.is_within(mw, places, battery.max_charge_mw)
+    :discharge(mw) => units.is_within(mw, places, battery.max_discharge_mw)
   }
 
   is_power_safe and 0 <= @charge_mwh.units <= battery.capacity_mwh.units * 1000
 }
 
 spec fn Plan.is_safe_for(self, battery: Battery) -> Bool {
-  (every step in @steps { step.is_safe_for(battery) })
+  (every step in @steps { step.is_safe_for(battery, @power_places) })
     and (if @steps.last() is some(last) {
       last.charge_mwh.units == battery.final_charge_mwh.units * 1000
     })
 }
 
 // The step is this move, which ends at this charge, with each number rounded to its last place.
-spec fn Step.shows(self, scale: Scale, rates: Rates, move: Int, charge: Int) -> Bool {
+spec fn Step.shows(
+  self,
+  scale: Scale,
+  rates: Rates,
+  move: Int,
+  charge: Int,
+  places: Places,
+) -> Bool {
   is_action_right = match @action {
     :idle => move == 0
-    :charge(mw) => move > 0 and scale.is_charging_mw(mw, move)
-    :discharge(mw) => move < 0 and scale.is_discharging_mw(mw, -move)
+    :charge(mw) => move > 0 and scale.is_charging_mw(mw, places, move)
+    :discharge(mw) => move < 0 and scale.is_discharging_mw(mw, places, -move)
   }
 
   is_action_right and scale.is_mwh(@charge_mwh, charge) and scale.is_money(@cash, rates.earns(move))
@@ -86,24 +94,25 @@ spec fn Plan.shows(self, moves: [Int], scale: Scale, rates: [Rates]) -> Bool {
   @steps.size == moves.size == rates.size
     and scale.is_money(@profit, model.profit(moves, rates))
     and every at in 0..moves.size {
-      @steps[at].shows(scale, rates[at], moves[at], scale.limits().charge_after(moves[..at + 1]))
+      charge = scale.limits().charge_after(moves[..at + 1])
+      @steps[at].shows(scale, rates[at], moves[at], charge, @power_places)
     }
 }
 
-fn step_for(scale: Scale, rates: Rates, move: Int, charge: Int) -> Step {
-  claim result.shows(scale, rates, move, charge)
+fn step_for(scale: Scale, rates: Rates, move: Int, charge: Int, places: Places) -> Step {
+  claim result.shows(scale, rates, move, charge, places)
   claim if scale.limits().allows(move) and scale.limits().holds(charge) {
-    result.is_safe_for(scale.battery)
+    result.is_safe_for(scale.battery, places)
   }
 
   Step {
-    action: action(scale, move),
+    action: action(scale, move, places),
     charge_mwh: scale.mwh(charge),
     cash: scale.money(rates.cash(move)),
   }
 }
 
-fn describe(moves: [Int], scale: Scale, rates: [Rates]) -> Plan {
+fn describe(moves: [Int], scale: Scale, rates: [Rates], places: Places) -> Plan {
   proved require is_plan(moves, scale.limits(), rates.size)
   claim result.shows(moves, scale, rates) and result.is_safe_for(scale.battery)
 
@@ -111,15 +120,15 @@ fn describe(moves: [Int], scale: Scale, rates: [Rates]) -> Plan {
   for interval, move in moves {
     invariant steps.size == interval and charge == scale.limits().charge_after(moves[..interval])
     invariant profit == model.profit(moves[..interval], rates)
-    invariant every step in steps { step.is_safe_for(scale.battery) }
+    invariant every step in steps { step.is_safe_for(scale.battery, places) }
     invariant if steps.last() is some(last) { last.charge_mwh == scale.mwh(charge) }
 
     charge += move
     profit += rates[interval].cash(move)
-    steps.push(step_for(scale, rates[interval], move, charge))
+    steps.push(step_for(scale, rates[interval], move, charge, places))
   }
 
-  Plan { steps, profit: scale.money(profit) }
+  Plan { steps, profit: scale.money(profit), power_places: places }
 }
 
 pub fn make(battery: Battery, minutes: Minutes, prices: [Price]) -> Plan {
@@ -160,5 +169,5 @@ pub fn make(battery: Battery, minutes: Minutes, prices: [Price]) -> Plan {
   proof model.resting_is_a_plan(limits, rates)
   moves =
     search.best_moves(limits, rates) else fail Error.unreachable(closest_mwh(scale, prices.size))
-  describe(moves, scale, rates)
+  describe(moves, scale, rates, power.fewest_places)
 }

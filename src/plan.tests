@@ -13,24 +13,31 @@ const lossless = Battery {
 
 const lossy = Battery { ..lossless, charge_loss_percent: 20, discharge_loss_percent: 50 }
 
+// These give a power to six places.
+fn charge(mw: Reading) -> Action { :charge(mw.units) }
+fn discharge(mw: Reading) -> Action { :discharge(mw.units) }
+
 fn actions(battery: Battery, prices: [Price]) -> List<Action> {
-  make(battery, 60, prices).steps.map(step => step.action)
+  plan = make(battery, 60, prices)
+  expect plan.power_places == 6
+  plan.steps.map(step => step.action)
 }
 
 test "buys low and sells high, with a loss each way" {
   expect make(lossy, 60, [10, 20, 100]) == Plan {
     steps: [
-      Step { action: :charge(10), charge_mwh: 8, cash: -100 },
-      Step { action: :charge(2.5), charge_mwh: 10, cash: -50 },
-      Step { action: :discharge(5), charge_mwh: 0, cash: 500 },
+      Step { action: charge(10), charge_mwh: 8, cash: -100 },
+      Step { action: charge(2.5), charge_mwh: 10, cash: -50 },
+      Step { action: discharge(5), charge_mwh: 0, cash: 500 },
     ],
     profit: 350,
+    power_places: 6,
   }
 }
 
 test "passes up a gap that only just covers the losses, and takes the next larger one" {
   expect actions(lossy, [40, 100]) == [:idle, :idle]
-  expect actions(lossy, [40, 100.0001]) == [:charge(10), :discharge(4)]
+  expect actions(lossy, [40, 100.0001]) == [charge(10), discharge(4)]
 }
 
 test "rests when prices are flat, even with no losses" {
@@ -39,7 +46,7 @@ test "rests when prices are flat, even with no losses" {
 }
 
 test "waits as long as it can when prices are tied" {
-  expect actions(lossless, [10, 10, 50, 50]) == [:idle, :charge(10), :idle, :discharge(10)]
+  expect actions(lossless, [10, 10, 50, 50]) == [:idle, charge(10), :idle, discharge(10)]
 }
 
 test "of a charge and a discharge that tie and move the same energy, the discharge goes first" {
@@ -52,7 +59,7 @@ test "of a charge and a discharge that tie and move the same energy, the dischar
     discharge_loss_percent: 50,
   }
 
-  expect actions(battery, [-40, -40]) == [:discharge(2), :charge(4)]
+  expect actions(battery, [-40, -40]) == [discharge(2), charge(4)]
 }
 
 // Either order earns 240. Charging at 3 MW stores 3 MWh, and discharging at 2 MW gives up 4.
@@ -65,13 +72,13 @@ test "a tie goes to the smaller change in stored energy, and not to the lower po
     discharge_loss_percent: 50,
   }
 
-  expect actions(battery, [-240, -240]) == [:charge(3), :discharge(2)]
+  expect actions(battery, [-240, -240]) == [charge(3), discharge(2)]
 }
 
 test "a full battery can't earn from one negative price by burning energy" {
   full = Battery { ..lossy, start_charge_mwh: 10, final_charge_mwh: 10 }
   expect actions(full, [-1000]) == [:idle]
-  expect actions(full, [-1000, -1000]) == [:discharge(4), :charge(10)]
+  expect actions(full, [-1000, -1000]) == [discharge(4), charge(10)]
 }
 
 test "the final charge is met exactly, even at a loss" {
@@ -162,21 +169,22 @@ fn Physics.drawn(self, sold: F64) -> F64 {
 // of half, at a price of at most 200.
 fn Physics.check(self, prices: [Price], plan: Plan) {
   expect plan.steps.size == prices.size
+  per_mw = F64(10.pow(plan.power_places))
   var before = F64(@battery.start_charge_mwh), profit = 0.0
   for interval, step in plan.steps {
     (bought_mw, sold_mw) = match step.action {
-      :idle => (Reading(0), Reading(0))
-      :charge(power) => (power, Reading(0))
-      :discharge(power) => (Reading(0), power)
+      :idle => (0.0, 0.0)
+      :charge(count) => (F64(Int(count)) / per_mw, 0.0)
+      :discharge(count) => (0.0, F64(Int(count)) / per_mw)
     }
 
-    expect 0.0 <= F64(bought_mw) <= F64(@battery.max_charge_mw)
-    expect 0.0 <= F64(sold_mw) <= F64(@battery.max_discharge_mw)
+    expect 0.0 <= bought_mw <= F64(@battery.max_charge_mw)
+    expect 0.0 <= sold_mw <= F64(@battery.max_discharge_mw)
     after = F64(step.charge_mwh)
     expect 0.0 <= after <= F64(@battery.capacity_mwh)
 
-    bought = F64(bought_mw) * @hours
-    sold = F64(sold_mw) * @hours
+    bought = bought_mw * @hours
+    sold = sold_mw * @hours
     expect (before + @stored(bought) - @drawn(sold) - after).abs() <= 0.000003
     cash = (sold - bought) * F64(prices[interval])
     expect (cash - F64(step.cash)).abs() <= 0.005 + 0.0002

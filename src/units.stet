@@ -6,11 +6,12 @@
 import ./battery { Amount, Battery, Loss }
 import ./forecast { Price }
 import ./model { Limits, Rates }
+import ./power { Places, Power }
 
 // The length of an interval.
 pub type Minutes = Int where it >= 1
 
-// MW or MWh as they're printed, to the nearest W or Wh.
+// MWh as they're printed, to the nearest Wh.
 pub type Reading = Decimal(6)
 pub type Money = Decimal(2)
 
@@ -124,14 +125,18 @@ pub spec fn Scale.is_mwh_rounded_up(self, mwh: Reading, energy: Int) -> Bool {
   0 <= mwh.units * @energy_per_kwh() - energy * 1000 < @energy_per_kwh()
 }
 
-pub spec fn Scale.is_charging_mw(self, mw: Reading, rise: Int) -> Bool {
+pub spec fn Scale.is_charging_mw(self, mw: Power, places: Places, rise: Int) -> Bool {
   share = 10_000 - @battery.charge_loss_percent.units
-  is_nearest(mw.units, rise * 1000 * 10_000 * 60, @minutes * share * @energy_per_kwh())
+  is_nearest(mw, rise * pow10(places) * 10_000 * 60, 1000 * @minutes * share * @energy_per_kwh())
 }
 
-pub spec fn Scale.is_discharging_mw(self, mw: Reading, fall: Int) -> Bool {
+pub spec fn Scale.is_discharging_mw(self, mw: Power, places: Places, fall: Int) -> Bool {
   share = 10_000 - @battery.discharge_loss_percent.units
-  is_nearest(mw.units, fall * 1000 * share * 60, @minutes * 10_000 * @energy_per_kwh())
+  is_nearest(mw, fall * pow10(places) * share * 60, 1000 * @minutes * 10_000 * @energy_per_kwh())
+}
+
+pub spec fn is_within(mw: Power, places: Places, top_mw: Amount) -> Bool {
+  0 <= mw * 1000 <= top_mw.units * pow10(places)
 }
 
 pub spec fn Scale.is_money(self, money: Money, cash: Int) -> Bool {
@@ -156,24 +161,40 @@ pub fn Scale.mwh(self, energy: Int, rounding: Round = :half_even) -> Reading {
   Reading.units(divide(i128(energy) * 1000, @energy_per_kwh(), rounding))
 }
 
-// The power at the meter that stores this much energy in an interval.
-pub fn Scale.charging_mw(self, rise: Int) -> Reading {
-  claim @is_charging_mw(result, rise)
-  claim if 0 <= rise <= @limits().max_rise {
-    0 <= result.units <= @battery.max_charge_mw.units * 1000
+fn power_for(energy: Int, energy_per_kw: i128, places: Places) -> Power {
+  require energy_per_kw >= 1
+  claim is_nearest(result, energy * pow10(places), 1000 * energy_per_kw)
+  claim every top_mw: Amount {
+    if 0 <= energy <= top_mw.units * energy_per_kw { is_within(result, places, top_mw) }
   }
 
-  Reading.units(divide(i128(rise) * 1000, @rise_per_kw(), :half_even))
+  per_kw = power.per_kw(places)
+  rounded = i128(energy).mul_div(per_kw, energy_per_kw, :half_even)
+    else panic("a power has only as many places as the plan needs")
+  prove is_nearest(rounded, energy * per_kw, energy_per_kw)
+  prove every top_mw: Amount {
+    if 0 <= energy <= top_mw.units * energy_per_kw { 0 <= rounded <= top_mw.units * per_kw }
+  } by {
+    prove energy * per_kw <= top_mw.units * per_kw * energy_per_kw
+  }
+
+  rounded
+}
+
+// The power at the meter that stores this much energy in an interval.
+pub fn Scale.charging_mw(self, rise: Int, places: Places) -> Power {
+  claim @is_charging_mw(result, places, rise)
+  claim if 0 <= rise <= @limits().max_rise { is_within(result, places, @battery.max_charge_mw) }
+
+  power_for(rise, @rise_per_kw(), places)
 }
 
 // The power at the meter that takes this much energy out in an interval.
-pub fn Scale.discharging_mw(self, fall: Int) -> Reading {
-  claim @is_discharging_mw(result, fall)
-  claim if 0 <= fall <= @limits().max_fall {
-    0 <= result.units <= @battery.max_discharge_mw.units * 1000
-  }
+pub fn Scale.discharging_mw(self, fall: Int, places: Places) -> Power {
+  claim @is_discharging_mw(result, places, fall)
+  claim if 0 <= fall <= @limits().max_fall { is_within(result, places, @battery.max_discharge_mw) }
 
-  Reading.units(divide(i128(fall) * 1000, @fall_per_kw(), :half_even))
+  power_for(fall, @fall_per_kw(), places)
 }
 
 pub fn Scale.money(self, cash: i128) -> Money {

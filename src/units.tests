@@ -19,7 +19,7 @@ test "charges convert back unchanged" {
 
 test "charging at 100 MW for 15 minutes buys 25 MWh and stores 22.5" {
   rise = scale.limits().max_rise
-  expect scale.charging_mw(rise) == 100
+  expect scale.charging_mw(rise, 6) == 100_000_000
   expect scale.mwh(rise) == 22.5
   expect scale.money(scale.rates(40).cash(rise)) == -1000
   expect scale.money(scale.rates(-40).cash(rise)) == 1000
@@ -27,10 +27,16 @@ test "charging at 100 MW for 15 minutes buys 25 MWh and stores 22.5" {
 
 test "discharging at 60 MW for 15 minutes sells 15 MWh and gives up 20" {
   fall = scale.limits().max_fall
-  expect scale.discharging_mw(fall) == 60
+  expect scale.discharging_mw(fall, 6) == 60_000_000
   expect scale.mwh(fall) == 20
   expect scale.money(scale.rates(40).cash(-fall)) == 600
   expect scale.money(scale.rates(-40).cash(-fall)) == -600
+}
+
+test "a power is rounded to the places that are asked for" {
+  kwh = scale.limits().end
+  expect [6, 9].map(places => scale.charging_mw(kwh, places)) == [4444, 4_444_444]
+  expect [6, 9].map(places => scale.discharging_mw(kwh, places)) == [3000, 3_000_000]
 }
 
 test "a move is no larger than the battery, however long the interval" {
