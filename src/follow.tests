@@ -1,0 +1,56 @@
+import ./plan { Step }
+import ./units { Money, Reading }
+
+const lossy = Battery {
+  capacity_mwh: 20,
+  start_charge_mwh: 2,
+  final_charge_mwh: 0,
+  max_charge_mw: 10,
+  max_discharge_mw: 10,
+  charge_loss_percent: 20,
+  discharge_loss_percent: 50,
+}
+
+// Half an hour at 10 MW buys 5 MWh and stores 4. Half an hour at 6 MW sells 3 and gives up 6.
+const exact = Plan {
+  steps: [
+    Step { action: :charge(10_000_000), charge_mwh: 6, cash: -50 },
+    Step { action: :idle, charge_mwh: 6, cash: 0 },
+    Step { action: :discharge(6_000_000), charge_mwh: 0, cash: 300 },
+  ],
+  profit: 250,
+  power_places: 6,
+}
+
+fn passes(plan: Plan) -> Bool { check(plan, lossy, 30, [10, 40, 100]) }
+
+test "each printed number may be off by one in its last place, and no more" {
+  (at, error) = (each(0..3), each(-2..=2))
+  var plan = exact
+  match each("charge", "cash", "profit") {
+    "charge" => plan.steps[at].charge_mwh += Reading.units(error)
+    "cash" => plan.steps[at].cash += Money.units(error)
+    else => plan.profit += Money.units(error)
+  }
+
+  expect passes(plan) == (error.abs() <= 1)
+}
+
+// The extra 2 W stores 0.8 Wh, and the missing 1 W leaves 1 Wh more.
+test "errors that are each small enough can add up to too much" {
+  var plan = exact
+  plan.steps[0].action = :charge(10_000_002)
+  expect passes(plan)
+  plan.steps[2].action = :discharge(5_999_999)
+  expect not passes(plan)
+  plan.steps[0].action = exact.steps[0].action
+  expect passes(plan)
+}
+
+test "a row can't charge or discharge at no power" {
+  var plan = exact
+  plan.steps[1].action = each(Action.charge(0), Action.discharge(0))
+  expect not passes(plan)
+}
+
+expect not passes(Plan { ..exact, power_places: 7 })
