@@ -18,6 +18,9 @@
 4. No plan within the limits earns more than the one I'm given. So it passes up any price gap that's
    too small to cover the losses.
 5. The printed charge and profit are what I'd get by following the printed plan, losses included.
+   If I hold just the printed powers from start to end, each printed charge is right to within
+   0.000001 MWh, and each row's cash and the profit to within 0.01. No row tells me to charge or
+   discharge at a power of zero.
 6. A price or a limit that's missing or malformed is reported, and never guessed or skipped.
 
 ## Other rules

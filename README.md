@@ -49,7 +49,12 @@ money per MWh, and may be negative. A `time` column, if there is one, labels the
 
 The search is dynamic programming over piecewise-linear profit curves (src/search.stet), in exact
 integer arithmetic. Prices are rounded to four places as they're read. After that, nothing is
-rounded until it's printed: MW and MWh to six places, and money to two.
+rounded until it's printed: MWh to six places, and money to two.
+
+Power is printed to six places, or to as many more as it takes to follow the plan. Holding just the
+printed powers from start to end gives every printed charge to within 0.000001 MWh, and each row's
+cash and the profit to within 0.01. So a battery that's run that way may pass empty or full, or miss
+the final charge, by up to 1 Wh.
 
 Energy is counted in units of under 0.002 Wh, chosen so that every limit is a whole number of them.
 So finer steps would earn nothing more: once each interval's direction is fixed, what's left is a

@@ -43,6 +43,28 @@ test "prints the example's plan" with scenarios {
   })
 }
 
+test "a power that's under a watt is printed" with scenarios {
+  leaky = """
+    \{"capacity_mwh": 1, "start_charge_mwh": 0.004, "final_charge_mwh": 0, "max_charge_mw": 1,
+     "max_discharge_mw": 1, "charge_loss_percent": 0, "discharge_loss_percent": 99.99}
+    """
+
+  expected = """
+    time   price  action      power_mw  charge_mwh  cash
+    1     1.0000  idle       0.0000000    0.004000  0.00
+    2     2.0000  discharge  0.0000004    0.000000  0.00
+
+    Expected profit: 0.00
+
+    """
+
+  with_tool(() => {
+    write_file("battery.json", leaky)
+    write_file("prices.csv", "price\n1\n2\n")
+    expect run_command(hourly) == CommandResult { stdout: expected }
+  })
+}
+
 test "a final charge that's out of reach gets a message and no plan" with scenarios {
   with_tool(() => {
     write_file(

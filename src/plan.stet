@@ -1,5 +1,6 @@
 // Makes the plan that the owner reads, in her units.
 import ./battery { Battery }
+import ./follow { can_be_followed }
 import ./forecast { Price }
 import ./model { Limits, Rates, has_no_plan, is_best_plan, is_closest_end, is_plan, wins_every_tie }
 import ./power { Places, Power }
@@ -131,6 +132,23 @@ fn describe(moves: [Int], scale: Scale, rates: [Rates], places: Places) -> Plan 
   Plan { steps, profit: scale.money(profit), power_places: places }
 }
 
+// Gives the powers to the fewest places at which the plan can be followed. A rounded power misses
+// the exact charge by a little, and losses, long intervals and many rows all make that larger.
+fn describe_closely(moves: [Int], scale: Scale, rates: [Rates], prices: [Price]) -> Plan {
+  proved require is_plan(moves, scale.limits(), rates.size)
+  claim result.shows(moves, scale, rates) and result.is_safe_for(scale.battery)
+  claim can_be_followed(result, scale.battery, scale.minutes, prices)
+
+  for places in power.fewest_places..=power.most_places {
+    plan = describe(moves, scale, rates, places)
+    if follow.check(plan, scale.battery, scale.minutes, prices) { return plan }
+  }
+
+  // At worst, the charge needs 28 places and one more for each digit in the number of rows. The
+  // limit on the stake means that the cash needs at most 35.
+  panic("the most places are enough for any plan")
+}
+
 pub fn make(battery: Battery, minutes: Minutes, prices: [Price]) -> Plan {
   spec given = Scale { battery, minutes }
   spec given_rates = prices.map(price => given.rates(price))
@@ -138,6 +156,7 @@ pub fn make(battery: Battery, minutes: Minutes, prices: [Price]) -> Plan {
     result.steps.size == prices.size and result.is_safe_for(battery)
   }
 
+  claim if succeeds { can_be_followed(result, battery, minutes, prices) }
   claim if succeeds {
     any moves: List<Int> {
       is_best_plan(moves, given.limits(), given_rates)
@@ -169,5 +188,5 @@ pub fn make(battery: Battery, minutes: Minutes, prices: [Price]) -> Plan {
   proof model.resting_is_a_plan(limits, rates)
   moves =
     search.best_moves(limits, rates) else fail Error.unreachable(closest_mwh(scale, prices.size))
-  describe(moves, scale, rates, power.fewest_places)
+  describe_closely(moves, scale, rates, prices)
 }

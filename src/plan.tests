@@ -128,6 +128,69 @@ test "a battery with no room or no power rests" {
   expect actions(battery, [-10, 100]) == [:idle, :idle]
 }
 
+test "a power gets more places if six would miss the charge" {
+  leaky = Battery { ..lossless, start_charge_mwh: 0.004, discharge_loss_percent: 99.99 }
+  expect make(leaky, 60, [1]) == Plan {
+    steps: [Step { action: :discharge(4), charge_mwh: 0, cash: 0 }],
+    profit: 0,
+    power_places: 7,
+  }
+}
+
+// It buys 1.111… MWh, and at this price, a tenth of a Wh is worth 20 cents.
+test "a power gets more places if six would miss the profit" {
+  battery = Battery { ..lossless, final_charge_mwh: 1, charge_loss_percent: 10 }
+  expect make(battery, 60, [2_000_000]) == Plan {
+    steps: [Step { action: :charge(111_111_111), charge_mwh: 1, cash: -2_222_222.22 }],
+    profit: -2_222_222.22,
+    power_places: 8,
+  }
+}
+
+// Full power stores 0.9999 kWh, which leaves a tenth of a Wh for the other hour.
+test "a power gets more places if six would show it as zero" {
+  battery = Battery {
+    ..lossless,
+    final_charge_mwh: 0.001,
+    max_charge_mw: 0.001,
+    charge_loss_percent: 0.01,
+  }
+
+  plan = make(battery, 60, [1, 2])
+  expect plan.power_places == 7
+  expect plan.steps.map(step => step.action) == [:charge(10_000), :charge(1)]
+}
+
+// Each cycle buys 11.111… MWh, so at six places, each would store a tenth of a Wh too little.
+test "a power gets more places if its rounding would add up over many rows" {
+  battery = Battery { ..lossless, max_charge_mw: 20, charge_loss_percent: 10 }
+  (cycles, places) = each((9, 6), (11, 7), (99, 7), (101, 8))
+  prices = List.filled_by(2 * cycles, at => Price(at % 2))
+  expect make(battery, 60, prices).power_places == places
+}
+
+test "the most extreme batteries get a plan at every price that can be counted" {
+  capacity: battery.Amount = each(0.001, 499_999.999)
+  top_mw: battery.Amount = each(0.001, 500_000)
+  extreme = Battery {
+    ..lossless,
+    capacity_mwh: capacity,
+    max_charge_mw: top_mw,
+    max_discharge_mw: top_mw,
+    charge_loss_percent: each(0.01, 99.99),
+    discharge_loss_percent: each(0.01, 99.99),
+  }
+
+  minutes = each(1, 7, 1_000_000_007, Int.max_value())
+  for bits in 0..=62 {
+    price = Price.units(1 << bits)
+    prices = [-price, price, -price, price]
+    if Scale { battery: extreme, minutes }.can_count(prices) {
+      expect make(extreme, minutes, prices).steps[0].action is :charge(_)
+    }
+  }
+}
+
 test "prices beyond the search's arithmetic are refused" {
   expect make(lossless, 60, [1, 900_000_000_000_000]) fails Error.too_much_money
 }
@@ -166,11 +229,12 @@ fn Physics.drawn(self, sold: F64) -> F64 {
 }
 
 // The tolerances are half of the last printed place, carried through at most two hours and a loss
-// of half, at a price of at most 200.
+// of half, at a price of at most 200. `followed` never looks at a printed charge, so it keeps every
+// earlier row's error, and gets a Wh.
 fn Physics.check(self, prices: [Price], plan: Plan) {
   expect plan.steps.size == prices.size
   per_mw = F64(10.pow(plan.power_places))
-  var before = F64(@battery.start_charge_mwh), profit = 0.0
+  var before = F64(@battery.start_charge_mwh), followed = before, profit = 0.0
   for interval, step in plan.steps {
     (bought_mw, sold_mw) = match step.action {
       :idle => (0.0, 0.0)
@@ -186,6 +250,8 @@ fn Physics.check(self, prices: [Price], plan: Plan) {
     bought = bought_mw * @hours
     sold = sold_mw * @hours
     expect (before + @stored(bought) - @drawn(sold) - after).abs() <= 0.000003
+    followed += @stored(bought) - @drawn(sold)
+    expect (followed - after).abs() <= 0.000001 + 1e-12
     cash = (sold - bought) * F64(prices[interval])
     expect (cash - F64(step.cash)).abs() <= 0.005 + 0.0002
     before = after

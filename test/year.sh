@@ -21,11 +21,12 @@ awk 'BEGIN {
 
 "$PROGRAM" prices.csv battery.json --minutes 5 > plan
 
-# The tolerances allow for the rounding of the printed numbers.
+# The tolerances allow for the rounding of the printed numbers. `followed` and `profit` come from the
+# printed powers alone, and have to stay within a Wh and a cent all year, give or take awk's floats.
 awk '
   function check(holds, what) { if (!holds) { print "line " NR ": wrong " what; bad = 1; exit 1 } }
   function near(a, b, tolerance) { return a - b <= tolerance && b - a <= tolerance }
-  BEGIN { charge = 13.371 }
+  BEGIN { followed = charge = 13.371 }
   NR > 1 && NF == 6 {
     bought = $3 == "charge" ? $4 / 12 : 0
     sold = $3 == "discharge" ? $4 / 12 : 0
@@ -33,6 +34,10 @@ awk '
     check($5 >= 0 && $5 <= 400.007, "range of charge")
     check(near(charge + bought * 0.9487 - sold / 0.9393, $5, 0.0000011), "charge")
     charge = $5
+    followed += bought * 0.9487 - sold / 0.9393
+    check(near(followed, $5, 0.00000101), "charge when followed from the start")
+    check($3 == "idle" || $4 > 0, "power of zero")
+    check(near((sold - bought) * $2, $6, 0.010001), "cash")
     profit += (sold - bought) * $2
     rows++
   }
@@ -41,6 +46,6 @@ awk '
     if (bad) exit 1
     check(rows == 105120, "count of rows")
     check(charge == 207.003, "final charge")
-    check(printed > 0 && near(profit, printed, 0.05), "profit")
+    check(printed > 0 && near(profit, printed, 0.0101), "profit")
   }
 ' plan
