@@ -24,8 +24,15 @@ pub fn per_kw(places: Places) -> Power {
 
 pub fn text(power: Power, places: Places) -> Text {
   require power >= 0
+  claim result == fixed_point_text(power, places)
 
   per_mw = per_kw(places) * 1000
+  whole = "{power / per_mw}"
   fraction = "{power % per_mw}"
-  "{power / per_mw}.{fraction.pad_start(places, '0')}"
+  zeros = "0".repeat(places - fraction.size)
+  prove whole == signed_decimal(power / pow10(places))
+  prove fraction == signed_decimal(power % pow10(places))
+  prove zeros == repeated_byte(48, places - fraction.size)
+  prove zeros.bytes + fraction.bytes == zero_padded(power % pow10(places), places)
+  "{whole}.{zeros}{fraction}"
 }
