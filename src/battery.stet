@@ -25,4 +25,14 @@ pub data Battery {
 Battery is Json
 
 // A field that isn't known is refused, since the plan would ignore whatever limit it states.
-pub fn parse(source: [u8]) -> Battery { json.decode_strict<Battery>(source) }
+pub fn parse(source: [u8]) -> Battery {
+  // The battery is just what the file says, and a file that describes a battery is accepted.
+  claim if succeeds { json.means_strictly(json.unmarked(source), result) }
+  claim every battery: Battery {
+    if is_utf8(json.unmarked(source)) and json.means_strictly(json.unmarked(source), battery) {
+      succeeds and result == battery
+    }
+  }
+
+  json.decode_strict<Battery>(source)
+}
