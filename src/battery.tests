@@ -42,3 +42,29 @@ test "a missing, repeated or unknown field is refused" {
   expect refusal("200", `200, "reserve_mwh": 5`)
     == "line 1: the name at column 75 isn't allowed here"
 }
+
+const fields: List<Text> = [
+  "capacity_mwh", "start_charge_mwh", "final_charge_mwh", "max_charge_mw", "max_discharge_mw",
+  "charge_loss_percent", "discharge_loss_percent",
+]
+
+// A file in which every field is 1, but for one that has another value or is left out.
+fn file_with(changed: Str, value: Str?) -> Text {
+  members =
+    fields.filter_map(field => "\"{field}\": {if field == changed { try value } else { "1" }}")
+  "\{{members.join(", ")}}"
+}
+
+// A default would keep the claims on `parse` true, since it changes what a file means.
+test "no field has a default, or is guessed from what isn't a number in its range" {
+  field = fields[each(0..fields.size)]
+  expect parse(file_with(field, "1")) succeeds
+
+  value: Str? = each(none, "null", "true", "[1]", `""`, `"one"`, `"1 MW"`, "-1", "0.0001", "1e6")
+  _ = parse(file_with(field, value)) catch e {
+    expect "{e}".starts_with("\"{field}\": ")
+    return
+  }
+
+  panic("{field} was accepted")
+}

@@ -1,3 +1,5 @@
+import big { Integer }
+
 fn prices(text: Str) -> List<Price> { parse(text).map(interval => interval.price) }
 
 test "intervals are labeled by their time, or else numbered" {
@@ -36,4 +38,79 @@ test "a file needs one price column and a price" {
   expect parse(each("", "10\n20\n", "time,cost\na,1\n")) fails Error.no_price_column
   expect parse("price,Price\n1,2\n") fails csv.ParseError { kind: :duplicate_column, .. }
   expect parse("price\n") fails Error.no_prices
+}
+
+fn without_sign(text: Str) -> Str { text.strip_prefix("-") else text.strip_prefix("+") else text }
+
+fn is_digits(text: Str) -> Bool {
+  not text.is_empty() and text.bytes.all(byte => byte.is_digit())
+}
+
+// A price is a sign, digits with at most one point, and an exponent. This reads it with no floats.
+fn plain_price(text: Str) -> Price? {
+  (number, exponent) = text.cut('e')
+  (whole, fraction) = without_sign(number).cut('.')
+  digits = whole + (fraction else "")
+  if not is_digits(digits) or not is_digits(without_sign(exponent else "0")) { return none }
+
+  shift = (try (exponent else "0").to_int()) + 4 - (fraction else "").size
+  ten = Integer.from_int(10)
+  scaled = (try Integer.parse_decimal(digits)).mul(ten.pow(max(shift, 0)))
+  units = try (try scaled.div_rounded(ten.pow(max(-shift, 0)), :half_even)).to_int()
+  Price.units(if number.starts_with("-") { -units } else { units })
+}
+
+test "every short cell is either a number, read to its nearest price, or refused" {
+  var cells: List<Text> = [""]
+  for _ in 1..=5 {
+    cells = cells.flat_map(cell => "015.-+e, ".char_list().map(char => "{cell}{char}"))
+    for cell in cells {
+      expect (cell, parse_price(cell)) == (cell, plain_price(cell))
+    }
+  }
+}
+
+type Line = priced(Price) | priced_over_two_lines(Price) | blank | empty_price | word | short
+
+test "a file gives every price in order, or the line of its first fault" (
+  lines: List<Line>,
+  is_price_first: Bool,
+  is_windows: Bool,
+) {
+  var text: Text = if is_price_first { "price,load,time" } else { "time,load,price" }
+  var expected = List<Interval>(), fault: Text? = none, number = 2, is_after_blank = false
+  for line in lines {
+    (time, price): (Text, Text) = match line {
+      :priced(price) => ("t{number}", "{price}")
+      :priced_over_two_lines(price) => ("a\n\nb", "{price}")
+      :word => ("t", "n/a")
+      else => ("t", "")
+    }
+
+    text.add(if is_windows { "\r\n" } else { "\n" })
+    text.add(match line {
+      :blank => ""
+      :short => "1,2"
+      else => if is_price_first { "{price},7,\"{time}\"" } else { "\"{time}\",7,{price}" }
+    })
+
+    match line {
+      :blank => is_after_blank = true
+      :short => fault = fault else "{csv.ParseError { line: number, kind: :wrong_cell_count }}"
+      _ if is_after_blank => fault = fault else "{Error.blank_line(number)}"
+      :empty_price | :word => fault = fault else "{Error.bad_price(number)}"
+      :priced(given) | :priced_over_two_lines(given) =>
+        expected.push(Interval { time, price: given })
+    }
+
+    number += 1 + time.count("\n")
+  }
+
+  if expected.is_empty() { fault = fault else "{Error.no_prices}" }
+  intervals = parse(text) catch e {
+    expect fault == "{e}"
+    return
+  }
+
+  expect fault is none and intervals == expected
 }
