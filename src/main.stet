@@ -5,7 +5,7 @@ import cli
 import io
 import system
 import ./battery { Battery }
-import ./forecast
+import ./forecast { Interval }
 import ./plan
 import ./report
 import ./units
@@ -27,6 +27,12 @@ Options is cli.Cli {
 type Failure = unreachable(Text) | bad_input(Text) | write_failed(Text)
 
 fn read_text(file: cli.File) -> Text {
+  claim if succeeds {
+    any io.read_text(path, _) returned text {
+      path.display() == file.path().display() and text == result
+    }
+  }
+
   io.read_text(file.path()) catch e { fail Failure.bad_input(e.unquoted()) }
 }
 
@@ -43,7 +49,48 @@ fn explain(error: plan.Error, battery: Battery) -> Failure {
   }
 }
 
+// The forecast and the battery are the ones that were read from the files that the owner named.
+spec fn was_forecast_in(file: cli.File, intervals: [Interval]) -> Bool {
+  any read_text(named) returned text {
+    identical(named, file)
+      and any forecast.parse(source) returned parsed { source == text and parsed == intervals }
+  }
+}
+
+spec fn was_battery_in(file: cli.File, description: Battery) -> Bool {
+  any read_text(named) returned text {
+    identical(named, file) and any battery.parse(source) returned parsed {
+      source == text.bytes and parsed == description
+    }
+  }
+}
+
 fn run(options: Options) {
+  claim forecast.parse.calls.size <= 1
+
+  // Nothing is planned unless both files were read without a fault, and then it's for just them.
+  claim before plan.make(description, minutes, prices) {
+    minutes == options.minutes
+      and was_battery_in(options.battery, description)
+      and any forecast.parse(_) returned intervals {
+        was_forecast_in(options.prices, intervals)
+          and prices == intervals.map(interval => interval.price)
+      }
+  }
+
+  // What's printed is the table of that plan, and nothing else.
+  claim before report.format(intervals, best) {
+    was_forecast_in(options.prices, intervals) and plan.make returned best
+  }
+
+  claim if succeeds {
+    any report.format(_, _) returned table { io.printed() == table.bytes }
+  }
+
+  claim if fails Failure.unreachable(_) | Failure.bad_input(_) { io.printed() == "".bytes }
+  claim (fails Failure.unreachable(_)) == (plan.make failed plan.Error.unreachable(_))
+  claim if plan.make returned _ { succeeds or fails Failure.write_failed(_) }
+
   prices_text = read_text(options.prices)
   battery_text = read_text(options.battery)
   intervals = forecast.parse(prices_text) catch e {
@@ -73,6 +120,17 @@ fn report_error(exit_code: u8, message: Str) -> u8 {
 }
 
 fn main() -> u8 {
+  claim before run(options) {
+    any cli.read<Options>(_, _, _, _, _) returned given { identical(given, options) }
+  }
+
+  claim never uses Stdout except [run, cli.read, cli.report]
+  claim run.calls.size <= 1
+  claim if run returned _ { result == 0 }
+  claim if run failed Failure.unreachable(_) { result == 1 }
+  claim if run failed Failure.bad_input(_) { result == 2 }
+  claim if run failed Failure.write_failed(_) { result == 3 }
+
   options = cli.read<Options>("dispatch") catch e { return cli.report(e) }
   run(options) catch failure {
     return match failure {
