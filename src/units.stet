@@ -90,14 +90,59 @@ pub fn Scale.rates(self, price: Price) -> Rates {
   Rates { buy: i128(price.units) * whole * whole, sell: i128(price.units) * @round_trip() }
 }
 
+spec fn are_within(prices: [Price], highest: Price) -> Bool {
+  highest >= 0 and every price in prices { -highest.units <= price.units <= highest.units }
+}
+
+// The cost of filling the battery at this price, so many times.
+spec fn Scale.cost_of_fills(self, price: Price, fills: Int) -> Int {
+  price.units * 10_000 * 10_000 * @limits().capacity * fills
+}
+
 // The cost of the largest move in every interval, and of a full battery at the most extreme price,
 // with no regard to sign. It's none if that overflows.
 fn Scale.stake(self, prices: [Price]) -> i128? {
+  claim every highest: Price {
+    most = @cost_of_fills(highest, prices.size + 1)
+    if are_within(prices, highest) and most <= i128.max_value() {
+      result is some(stake) and stake <= most
+    }
+  }
+
   limits = @limits()
   rates = prices.map(price => @rates(price).buy.abs())
-  var total = try (rates.max() else 0).checked_mul(limits.capacity)
-  for rate in rates {
-    total = try total.checked_add(try rate.checked_mul(max(limits.max_rise, limits.max_fall)))
+  top_rate = rates.max() else 0
+  largest_move = max(limits.max_rise, limits.max_fall)
+  prove every highest: Price {
+    if are_within(prices, highest) {
+      0
+        <= top_rate * limits.capacity
+        <= @cost_of_fills(highest, 1)
+        <= @cost_of_fills(highest, prices.size + 1)
+    }
+  } by {
+    prove 0 <= top_rate <= highest.units * 10_000 * 10_000
+  }
+
+  var total = try top_rate.checked_mul(limits.capacity)
+  for at, rate in rates {
+    invariant total >= 0 and every highest: Price {
+      if are_within(prices, highest) { total <= @cost_of_fills(highest, at + 1) }
+    }
+
+    prove every highest: Price {
+      if are_within(prices, highest) {
+        0 <= rate * largest_move
+          and total + rate * largest_move
+            <= @cost_of_fills(highest, at + 2)
+            <= @cost_of_fills(highest, prices.size + 1)
+      }
+    } by {
+      prove 0 <= rate <= highest.units * 10_000 * 10_000
+      prove rate * largest_move <= @cost_of_fills(highest, 1)
+    }
+
+    total = try total.checked_add(try rate.checked_mul(largest_move))
   }
 
   total
@@ -105,6 +150,16 @@ fn Scale.stake(self, prices: [Price]) -> i128? {
 
 // Returns whether the search can do its arithmetic on these prices.
 pub fn Scale.can_count(self, prices: [Price]) -> Bool {
+  // Prices are accepted if filling the battery at the highest, once for each interval and once
+  // more, would cost no more than the limit.
+  claim every highest: Price {
+    if are_within(prices, highest)
+        and highest.units * @battery.capacity_mwh.units * (prices.size + 1)
+          <= max_stake * 1000 * (10_000 - @battery.charge_loss_percent.units) {
+      result
+    }
+  }
+
   @stake(prices) is some(stake) and stake <= @money_per_cent() * 100 * max_stake
 }
 
