@@ -92,6 +92,14 @@ spec fn Sweep.has(self, point: Point) -> Bool {
   any at in @next..@pieces.size { is_under_piece(point, @pieces[at]) }
 }
 
+spec fn charges_in(pieces: [Piece]) -> Int { pieces.sum(piece => piece.to - piece.from + 1) }
+
+spec fn Sweep.charges_left(self) -> Int {
+  claim result >= 0
+
+  charges_in(@pieces[min(@next, @pieces.size)..])
+}
+
 fn Sweep.peek(self) -> Piece? {
   if @next < @pieces.size { @pieces[@next] } else { none }
 }
@@ -103,6 +111,8 @@ fn Sweep.cut(edit self, to: Int) -> Piece {
   claim every point: Point {
     (old self).has(point) == (is_under_piece(point, result) or @has(point))
   }
+
+  claim @charges_left() < (old self).charges_left()
 
   piece = @pieces[@next]
   if piece.to <= to {
@@ -124,6 +134,7 @@ pub fn higher_of(take a: List<Piece>, take b: List<Piece>) -> List<Piece> {
   merged.reserve(a.size + b.size)
   var left = Sweep { pieces: a }, right = Sweep { pieces: b }
   loop {
+    decreases left.charges_left() + right.charges_left()
     invariant every point: Point {
       (is_under(point, merged) or left.has(point) or right.has(point))
         == (is_under(point, old a) or is_under(point, old b))

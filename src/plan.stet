@@ -152,6 +152,7 @@ fn describe_closely(moves: [Int], scale: Scale, rates: [Rates], prices: [Price])
 pub fn make(battery: Battery, minutes: Minutes, prices: [Price]) -> Plan {
   spec given = Scale { battery, minutes }
   spec given_rates = prices.map(price => given.rates(price))
+  claim terminates
   claim if succeeds {
     result.steps.size == prices.size and result.is_safe_for(battery)
   }

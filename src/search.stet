@@ -69,14 +69,14 @@ fn work_back(limits: Limits, rates: [Rates], later: Outlook, done: Size) -> Outl
 // Hands out each interval's outlook in order of time, though they're worked out in the opposite
 // order. Keeping them all could take gigabytes. So this keeps one in every `stride`, and works out
 // those in between again as their turn comes, which takes twice as long.
-type Outlooks { stride: Size, saved: List<Outlook> }
+type Outlooks { stride: Size, saved: List<Outlook> } where stride >= 1
 
 spec fn Outlooks.are_exact(self, limits: Limits, rates: [Rates]) -> Bool {
   every outlook in @saved { is_exact(outlook.curve, limits, rates, outlook.done) }
 }
 
 fn Outlooks.new(limits: Limits, rates: [Rates]) -> Outlooks {
-  Outlooks { stride: rates.size.isqrt(), saved: [final_outlook(limits, rates)] }
+  Outlooks { stride: max(rates.size.isqrt(), 1), saved: [final_outlook(limits, rates)] }
 }
 
 fn Outlooks.take_after(edit self, limits: Limits, rates: [Rates], done: Size) -> Outlook {
@@ -84,6 +84,8 @@ fn Outlooks.take_after(edit self, limits: Limits, rates: [Rates], done: Size) ->
   claim @are_exact(limits, rates) and is_exact(result.curve, limits, rates, done)
 
   loop {
+    decreases if @saved.last() is some(outlook) { outlook.done } else { 0 }
+
     nearest = @saved.pop() else panic("the final outlook is kept until the last interval")
     if nearest.done == done { return nearest }
     steps = if nearest.done - done > @stride { @stride } else { 1 }
