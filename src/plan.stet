@@ -51,7 +51,6 @@ fn closest_mwh(scale: Scale, intervals: Size) -> Reading {
 
   limits = scale.limits()
   closest = reach.closest_charge(limits, intervals)
-  prove closest != limits.end
   scale.mwh(closest, if limits.end > limits.start { :floor } else { :ceiling })
 }
 

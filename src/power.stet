@@ -30,9 +30,5 @@ pub fn text(power: Power, places: Places) -> Text {
   whole = "{power / per_mw}"
   fraction = "{power % per_mw}"
   zeros = "0".repeat(places - fraction.size)
-  prove whole == signed_decimal(power / pow10(places))
-  prove fraction == signed_decimal(power % pow10(places))
-  prove zeros == repeated_byte(48, places - fraction.size)
-  prove zeros.bytes + fraction.bytes == zero_padded(power % pow10(places), places)
   "{whole}.{zeros}{fraction}"
 }

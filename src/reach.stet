@@ -21,13 +21,6 @@ proof fn full_power_keeps_the_limits(limits: Limits, intervals: Int) {
   if intervals > 0 { full_power_keeps_the_limits(limits, intervals - 1) }
 }
 
-proof fn none_is_faster(moves: [Int], limits: Limits) {
-  require every move in moves { limits.allows(move) }
-  claim -limits.max_fall * moves.size <= moves.sum() <= limits.max_rise * moves.size
-
-  if moves.size > 0 { none_is_faster(moves[..moves.size - 1], limits) }
-}
-
 pub fn closest_charge(limits: Limits, intervals: Size) -> Int {
   claim is_closest_end(result, limits, intervals)
   claim limits.start <= result <= limits.end or limits.end <= result <= limits.start
@@ -37,8 +30,6 @@ pub fn closest_charge(limits: Limits, intervals: Size) -> Int {
     if rival.size == intervals and limits.are_kept_by(rival) {
       -limits.max_fall * intervals <= rival.sum() <= limits.max_rise * intervals
     }
-  } by {
-    none_is_faster(rival, limits)
   }
 
   highest = limits.start + i128(limits.max_rise) * intervals

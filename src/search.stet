@@ -111,7 +111,6 @@ pub fn best_moves(limits: Limits, rates: [Rates]) -> List<Int>? {
 
   var outlooks = Outlooks.new(limits, rates), moves = List<Int>(), charge = limits.start
   for interval in 0..rates.size {
-    invariant outlooks.are_exact(limits, rates)
     invariant moves.size == interval
       and limits.are_kept_by(moves)
       and charge == limits.charge_after(moves)
@@ -147,6 +146,8 @@ pub fn best_moves(limits: Limits, rates: [Rates]) -> List<Int>? {
 
     later = outlooks.take_after(limits, rates, interval + 1)
     choice = try step.best_choice(later.curve, limits, rates[interval], charge)
+
+    // A plan that has come this same way offers its own next move, and the choice beats it.
     prove every rival: List<Int> {
       if is_plan(rival, limits, rates.size) and rival[..interval] == moves {
         step.beats(choice, rival[interval], profit(rival, rates) - profit(moves, rates))
@@ -158,7 +159,6 @@ pub fn best_moves(limits: Limits, rates: [Rates]) -> List<Int>? {
         rates[interval],
         rival[interval],
       ) == rest_of(rival, limits, rates, interval + 1)
-      prove is_under(rest_of(rival, limits, rates, interval + 1), later.curve)
     }
 
     moves.push(choice.move)

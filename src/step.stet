@@ -176,8 +176,9 @@ proof fn an_end_wins(line: Line, rate: i128, charge: Int, low: Int, move: Int, h
     at_low > at_move or at_high > at_move or at_low == at_move == at_high
   }
 
+  // The gain from the move up to one end has the same sign as the gain from the other up to it.
   prove at_high - at_move == (line.slope - rate) * (high - move)
-  prove at_move - at_low == (line.slope - rate) * (move - low)
+    and at_move - at_low == (line.slope - rate) * (move - low)
 }
 
 // The best move that lands on this piece, or none if it's out of reach.
@@ -227,6 +228,7 @@ pub fn best_choice(later: [Piece], limits: Limits, rates: Rates, charge: Int) ->
 
   var best: Choice? = none
   for at, piece in later {
+    // The best so far beats every move onto the pieces that have been tried.
     invariant every point: Point {
       every move in -limits.max_fall..=limits.max_rise {
         if point.charge == charge and is_under(after(point, rates, move), later[..at]) {

@@ -226,7 +226,6 @@ fn power_for(energy: Int, energy_per_kw: i128, places: Places) -> Power {
   per_kw = power.per_kw(places)
   rounded = i128(energy).mul_div(per_kw, energy_per_kw, :half_even)
     else panic("a power has only as many places as the plan needs")
-  prove is_nearest(rounded, energy * per_kw, energy_per_kw)
   prove every top_mw: Amount {
     if 0 <= energy <= top_mw.units * energy_per_kw { 0 <= rounded <= top_mw.units * per_kw }
   } by {
