@@ -7,6 +7,10 @@
   discharge far enough in time.
 - **Where is power measured?** We take it at the grid meter. A battery that charges at 10 MW for an
   hour buys 10 MWh and stores less. One that discharges at 10 MW sells 10 MWh and gives up more.
+- **How closely does the printed plan have to be followable?** A power such as a third of a MW can't
+  be printed exactly. We allow one in the last printed place of a charge or an amount of money
+  (rule 5). So the plan's own numbers keep rules 2 and 3 exactly, but a battery that holds just the
+  printed powers may be out by up to 1 Wh.
 
 ## Rules that must always hold
 
@@ -30,6 +34,9 @@
   change it by the same amount, it gets the discharge. So the battery rests on a gap that exactly
   covers the losses, and waits as long as it can when prices are tied.
 - The profit is rounded once, so it can differ a little from the sum of the rounded cash column.
+- Every power in a plan has the same number of places: the fewest, from six up, that keep rule 5.
+- A price with more than four places is read as a float, so only its first 15 digits are sure to
+  count. It's then rounded to four places, with a tie going to the even digit.
 - A time is only a label. Nothing checks that times are in order, or `--minutes` apart. Without a
   `time` column, rows are numbered from 1.
 - Column names may be in any case, and other columns are ignored. An unknown battery field is

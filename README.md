@@ -60,30 +60,71 @@ Energy is counted in units of under 0.002 Wh, chosen so that every limit is a wh
 So finer steps would earn nothing more: once each interval's direction is fixed, what's left is a
 network flow problem, and that has a best answer in whole numbers.
 
-A year of five-minute prices takes about 2 seconds and 50 MB for a four-hour battery, and 30 seconds
+A year of five-minute prices takes about 2 seconds and 55 MB for a four-hour battery, and 30 seconds
 for a 100-hour one. The slow case is an unbroken run of thousands of negative prices that keep
 falling. A month of those takes 10 seconds for the first battery, and minutes for the second.
 
 ## What's proved, and what's tested
 
-These are proved for every battery and list of prices, whenever the planner finishes. The claims are
-on `make` in src/plan.stet, and those that tie its units to MW, MWh and losses are in
-src/units.stet.
+### Proved
+
+These hold for every battery and list of prices, in any run that doesn't stop on one of the checks
+below.
+
+**The plan.** The claims are on `make` in src/plan.stet, and those that tie its units to MW, MWh and
+losses are in src/units.stet.
 
 - No interval both charges and discharges.
 - Every power is within its limit, every charge is between empty and full, and the last is the final
   charge. That holds before and after rounding.
-- No plan in whole units of energy that keeps those limits earns more.
+- No plan in whole units of energy that keeps those limits earns more. Of those that earn the same,
+  it's the one that the rule for ties in NOTES.md picks.
 - The final charge is called unreachable only if no such plan reaches it. If one does, there's a
   plan, unless the prices are refused as too large to count.
+- They're never refused if filling the battery at the most extreme price, once for each interval and
+  once more, would cost at most 1,000,000,000,000.
+- When the final charge is unreachable, the closest charge is the one that full power reaches, and
+  no such plan gets nearer. It's rounded toward the start by under 1 Wh, so it's never the final
+  charge itself.
 - Each power, charge and amount of money is the exact one, rounded to its last place.
 - If the final charge is the starting one, the profit is never below zero.
+- Planning comes to an end, though the proof doesn't say how soon.
 
-These are only tested:
+**Reading the files** (src/forecast.stet, src/battery.stet). The proof starts from the rows that
+Stet's CSV reader finds.
 
-- Reading the two files, laying out the table, and the messages and exit codes.
+- Every row to the end of the file gives one interval, in order, with the price that's read from its
+  `price` cell. If a cell can't be read, or the reader skipped a blank line above a row, there's no
+  forecast. A price that fits in four places is read exactly.
+- The battery is just what its JSON says, and JSON that describes a valid battery is accepted.
+
+**Printing** (src/report.stet, src/main.stet). The proof stops at the cells that it hands to Stet's
+table layout.
+
+- There's a row for each interval, in order. The cell under each heading is that interval's time,
+  price, action, power, charge or cash, digit for digit, and the last line has the plan's profit.
+- A run that succeeds prints that table and nothing else, for the two files and the minutes that it
+  was given, and exits with 0. If a file is refused or the final charge can't be reached, no plan is
+  printed, and just the second of those exits with 1.
+
+### Checked on every run
+
+- Before a plan is printed, its powers are followed from start to end in exact arithmetic
+  (src/follow.stet). They have to give every charge to within 1 Wh, and each row's cash and the
+  profit to within 0.01, and no charge or discharge may have a power of zero. It's proved that this
+  check is right, and that only a plan that passes it is given. If it fails, the powers get another
+  place. If 38 weren't enough, the program would stop.
+- An overflow would stop the program, and not give a wrong plan.
+
+### Only tested
+
+- That neither of those checks ever stops the program, on generated batteries and the most extreme
+  ones.
 - That finer steps of energy earn nothing more, by comparing with a separate search in floats.
-- That the battery rests when a move would gain nothing.
-- Which prices are too large to count, and that the rest never overflow. The arithmetic is also
-  checked as it runs, so an overflow would stop the program and not give a wrong plan.
-- That the planner finishes. test/year.sh plans a whole year, and follows the printed plan.
+- Which cells count as numbers, and how a price with more than four places is rounded. Every short
+  cell is compared with a separate reader.
+- Splitting the CSV into rows and cells, reading the times, and that no battery field has a default.
+- Lining up the columns, by reading generated tables back.
+- Exactly which prices are too large to count.
+- Reading the command line, and the wording of messages, with the numbers in them.
+- The largest input. test/year.sh plans a whole year, and follows the printed powers to its end.
