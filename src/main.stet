@@ -126,6 +126,7 @@ fn main() -> u8 {
 
   claim never uses Stdout except [run, cli.read, cli.report]
   claim run.calls.size <= 1
+  claim run called or cli.read failed _
   claim if run returned _ { result == 0 }
   claim if run failed Failure.unreachable(_) { result == 1 }
   claim if run failed Failure.bad_input(_) { result == 2 }
