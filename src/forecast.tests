@@ -14,6 +14,11 @@ test "a spreadsheet's export is read" {
     == [Interval { time: "Jan 6, 00:00", price: 4.25 }]
 }
 
+test "columns that aren't used may share a name" {
+  expect parse("time,price,wind,unit,load,unit\n09:00,42,310,MW,5.2,GW\n")
+    == [Interval { time: "09:00", price: 42 }]
+}
+
 test "any price reads back" (price: Price) { expect prices("price\n{price}\n") == [price] }
 
 test "a price is rounded to four places" {
