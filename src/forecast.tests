@@ -119,3 +119,42 @@ test "a file gives every price in order, or the line of its first fault" (
 
   expect fault is none and intervals == expected
 }
+
+// The few set names make repeats and near misses common.
+type Heading = unit | shouted_unit | spaces | near_miss | other(Text)
+
+fn Heading.name(self) -> Text {
+  match self {
+    :unit => "unit"
+    :shouted_unit => " UNIT"
+    :spaces => " "
+    :near_miss => "price time"
+    :other(name) => "x{name}"
+  }
+}
+
+test "adding other columns never changes a forecast, whatever they're named or hold" (
+  others: List<(Heading, Text, u8)>,
+  has_times: Bool,
+) {
+  var rows: List<List<Text>> = if has_times {
+    [["time", "price"], ["09:00", "42"], ["10:00", "-15"]]
+  } else {
+    [["price"], ["42"], ["-15"]]
+  }
+
+  expected = parse(file_of(rows))
+  for (heading, cell, position) in others {
+    column = Int(position) % (rows[0].size + 1)
+    rows[0].insert(column, heading.name())
+    for edit row in rows[1..] { row.insert(column, cell) }
+  }
+
+  expect parse(file_of(rows)) == expected
+}
+
+fn file_of(rows: [List<Text>]) -> Text {
+  var writer = csv.Writer.for_programs(',')
+  for row in rows { writer.write_row(row) }
+  writer.take_text()
+}
