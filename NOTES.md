@@ -39,8 +39,8 @@
   count. It's then rounded to four places, with a tie going to the even digit.
 - A time is only a label. Nothing checks that times are in order, or `--minutes` apart. Without a
   `time` column, rows are numbered from 1.
-- Column names may be in any case, and other columns are ignored. An unknown battery field is
-  refused.
+- Column names may be in any case, and other columns are ignored, even if they share a name. A
+  second `price` or `time` column is refused, and so is an unknown battery field.
 - A forecast with no prices is refused. So is a blank line between the header and the last price.
 - A battery's number with too many decimal places is refused, not rounded.
 - A starting or final charge above the capacity is a mistake in the file, and exits with 2.

@@ -7,12 +7,18 @@ pub type Price = Decimal(4)
 // The time is only a label, which is printed as it was given.
 pub data Interval { time: Text, price: Price }
 
-pub type Error = no_price_column | no_prices | blank_line(before: Int) | bad_price(Int)
+pub type Error =
+  | no_price_column
+  | repeated_column(name: Text)
+  | no_prices
+  | blank_line(before: Int)
+  | bad_price(Int)
 
 pub Error is Shown {
   fn text(self) -> LogLine {
     match self {
       :no_price_column => "the first line has to be a header with a column named price"
+      :repeated_column(name) => "the header has more than one column named {name}"
       :no_prices => "there are no prices"
       :blank_line(line) => "there's a blank line above line {line}, so a price may be missing"
       :bad_price(line) => "line {line}: the price is too large or isn't a number, such as -12.5"
@@ -31,10 +37,40 @@ fn parse_price(text: Str) -> Price? {
   Price.read(text) else Price.from_float(try text.to_float(), :half_even)
 }
 
+// How many cells each row has, and where the ones that the planner uses are.
+data Columns { count: Size, price: Size, time: Size? }
+
+fn is_named(heading: Str, name: Str) -> Bool { heading.trim().lower_ascii() == name }
+
+// A name that's there twice is refused, since taking either column would be a guess.
+fn find_column(headings: [Text], name: Str) -> Size? {
+  claim if succeeds and result is some(column) {
+    column < headings.size and is_named(headings[column], name)
+  }
+
+  column = try headings.find_where(heading => is_named(heading, name))
+  if headings[column + 1..].any(heading => is_named(heading, name)) {
+    fail Error.repeated_column(name)
+  }
+
+  column
+}
+
+// This doesn't use `csv.named_reader`, which refuses a repeated name even among unused columns.
+fn read_header(edit reader: csv.Reader) -> Columns {
+  claim if succeeds {
+    result.price < reader.row.size and is_named(reader.row[result.price], "price")
+  }
+
+  if not reader.next() { fail Error.no_price_column }
+  price = find_column(reader.row, "price") else fail Error.no_price_column
+  Columns { count: reader.row.size, price, time: find_column(reader.row, "time") }
+}
+
 // A row below the header, with the cells that the planner uses.
 data Row { line: Size, follows_blank_line: Bool, time: Text?, price: Text }
 
-fn next_row(edit reader: csv.Reader, price_column: Size) -> Row? {
+fn next_row(edit reader: csv.Reader, columns: Columns) -> Row? {
   claim if succeeds {
     csv.Reader.next.calls.size == 1
       and last csv.Reader.next returned has_row
@@ -42,36 +78,45 @@ fn next_row(edit reader: csv.Reader, price_column: Size) -> Row? {
   }
 
   claim if succeeds and result is some(row) {
-    price_column < reader.row.size
-      and row.price == reader.row[price_column].trim()
+    columns.price < reader.row.size == columns.count
+      and row.price == reader.row[columns.price].trim()
       and row.line == reader.line
       and row.follows_blank_line == (reader.row_number > (old reader).row_number + 1)
   }
 
   last_row = reader.row_number
   if not reader.next() { return none }
+  if reader.row.size != columns.count {
+    fail csv.ParseError { line: reader.line, kind: :wrong_cell_count }
+  }
+
   Row {
     line: reader.line,
     follows_blank_line: reader.row_number > last_row + 1,
-    time: reader.get("time").map(label => Text(label.trim())),
-    price: reader.row[price_column].trim(),
+    time: columns.time.map(column => Text(reader.row[column].trim())),
+    price: reader.row[columns.price].trim(),
+  }
+}
+
+// Each interval is from the row that was read in its turn, and has that row's own price.
+spec fn are_from_rows(intervals: [Interval]) -> Bool {
+  intervals.size <= next_row.calls.size and every at, interval in intervals {
+    next_row.calls[at].result is some(some(row))
+      and not row.follows_blank_line
+      and parse_price(row.price) == interval.price
   }
 }
 
 // Without a `time` column, the intervals are numbered from 1. Other columns are ignored.
 pub fn parse(text: Str) -> List<Interval> {
-  claim before next_row(reader, column) { reader.names.get(column) == "price" }
+  claim before next_row(_, columns) { read_header returned columns }
 
-  // Every row to the end of the file gives one interval, in order, with that row's own price.
+  // Every row to the end of the file gives one interval, in order.
   claim if succeeds {
     result.size >= 1
       and next_row.calls.size == result.size + 1
       and last next_row returned none
-      and every at, interval in result {
-        next_row.calls[at].result is some(some(row))
-          and not row.follows_blank_line
-          and parse_price(row.price) == interval.price
-      }
+      and are_from_rows(result)
   }
 
   // A row is only refused for a fault that it has, and by its own line.
@@ -85,12 +130,13 @@ pub fn parse(text: Str) -> List<Interval> {
 
   claim if fails Error.no_prices { next_row.calls.size == 1 and last next_row returned none }
 
-  var reader = csv.named_reader(text, ',')
-  reader.rename_columns(name => name.trim().lower_ascii())
-  price_column = reader.names.find("price") else fail Error.no_price_column
+  var reader = csv.reader(text, ',')
+  columns = read_header(edit reader)
 
   var intervals = List<Interval>()
-  while next_row(edit reader, price_column) is some(row) {
+  while next_row(edit reader, columns) is some(row) {
+    invariant next_row.calls.size == intervals.size and are_from_rows(intervals)
+
     // The reader skips blank lines, which would move every later price to an earlier interval.
     if row.follows_blank_line { fail Error.blank_line(row.line) }
     price = parse_price(row.price) else fail Error.bad_price(row.line)

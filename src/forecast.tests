@@ -41,8 +41,12 @@ test "a missing price doesn't shift the ones after it" {
 
 test "a file needs one price column and a price" {
   expect parse(each("", "10\n20\n", "time,cost\na,1\n")) fails Error.no_price_column
-  expect parse("price,Price\n1,2\n") fails csv.ParseError { kind: :duplicate_column, .. }
+  expect parse("price,Price\n1,2\n") fails Error.repeated_column("price")
   expect parse("price\n") fails Error.no_prices
+}
+
+test "a file can't have two time columns" {
+  expect parse("time,price, Time\na,1,b\n") fails Error.repeated_column("time")
 }
 
 fn without_sign(text: Str) -> Str { text.strip_prefix("-") else text.strip_prefix("+") else text }

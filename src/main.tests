@@ -94,6 +94,10 @@ test "a mistake in a file is reported with the file's name" with scenarios {
     write_file("prices.csv", "price\n1\n\n3\n")
     expect run_command(hourly)
       == refused(2, "prices.csv: there's a blank line above line 4, so a price may be missing")
+
+    write_file("prices.csv", "price,Price\n1,2\n")
+    expect run_command(hourly)
+      == refused(2, "prices.csv: the header has more than one column named price")
   })
 }
 
