@@ -59,7 +59,9 @@ fn find_column(headings: [Text], name: Str) -> Size? {
 // This doesn't use `csv.named_reader`, which refuses a repeated name even among unused columns.
 fn read_header(edit reader: csv.Reader) -> Columns {
   claim if succeeds {
-    result.price < reader.row.size and is_named(reader.row[result.price], "price")
+    csv.Reader.next.calls.size == 1
+      and result.price < reader.row.size
+      and is_named(reader.row[result.price], "price")
   }
 
   if not reader.next() { fail Error.no_price_column }
@@ -109,6 +111,8 @@ spec fn are_from_rows(intervals: [Interval]) -> Bool {
 
 // Without a `time` column, the intervals are numbered from 1. Other columns are ignored.
 pub fn parse(text: Str) -> List<Interval> {
+  claim csv.reader.calls.size <= 1
+  claim before csv.reader(source, separator) { source == text and separator == ',' }
   claim before next_row(_, columns) { read_header returned columns }
 
   // Every row to the end of the file gives one interval, in order.
@@ -118,6 +122,9 @@ pub fn parse(text: Str) -> List<Interval> {
       and last next_row returned none
       and are_from_rows(result)
   }
+
+  // Nothing else takes a row from the reader. It's asked for the header, each row and the end.
+  claim if succeeds { csv.Reader.next.calls.size == result.size + 2 }
 
   // A row is only refused for a fault that it has, and by its own line.
   claim if fails Error.bad_price(line) {
@@ -136,6 +143,7 @@ pub fn parse(text: Str) -> List<Interval> {
   var intervals = List<Interval>()
   while next_row(edit reader, columns) is some(row) {
     invariant next_row.calls.size == intervals.size and are_from_rows(intervals)
+    invariant csv.Reader.next.calls.size == intervals.size + 1
 
     // The reader skips blank lines, which would move every later price to an earlier interval.
     if row.follows_blank_line { fail Error.blank_line(row.line) }
