@@ -31,6 +31,8 @@ fn read_text(file: cli.File) -> Text {
     any io.read_text(path, _) returned text {
       path.display() == file.path().display() and text == result
     }
+  } else {
+    io.read_text failed _
   }
 
   io.read_text(file.path()) catch e { fail Failure.bad_input(e.unquoted()) }
@@ -78,6 +80,14 @@ fn run(options: Options) {
       }
   }
 
+  // The input is only called bad if a file couldn't be read or parsed, or its prices counted.
+  claim if fails Failure.bad_input(_) {
+    read_text failed _
+      or forecast.parse failed _
+      or battery.parse failed _
+      or plan.make failed plan.Error.too_much_money
+  }
+
   // What's printed is the table of that plan, and nothing else.
   claim before report.format(intervals, best) {
     was_forecast_in(options.prices, intervals) and plan.make returned best
@@ -90,6 +100,7 @@ fn run(options: Options) {
   claim if fails Failure.unreachable(_) | Failure.bad_input(_) { io.printed() == "".bytes }
   claim (fails Failure.unreachable(_)) == (plan.make failed plan.Error.unreachable(_))
   claim if plan.make returned _ { succeeds or fails Failure.write_failed(_) }
+  claim if fails Failure.write_failed(_) { io.with_stdout failed _ }
 
   prices_text = read_text(options.prices)
   battery_text = read_text(options.battery)
