@@ -95,19 +95,12 @@ spec fn distance(a: Int, b: Int) -> Int { max(a - b, b - a) }
 
 // A battery that starts at its final charge can rest throughout, so its best plan loses nothing.
 pub proof fn resting_is_a_plan(limits: Limits, rates: [Rates]) {
-  require rates.size <= 1 << 48
+  spec resting = rates.map(_ => 0)
   claim if limits.start == limits.end {
-    any moves: List<Int> {
-      is_plan(moves, limits, rates.size) and profit(moves, rates) == 0
-    }
+    is_plan(resting, limits, rates.size) and profit(resting, rates) == 0
   }
 
-  spec resting = rates.map(_ => 0)
   prove every done in 0..=rates.size {
     resting[..done].sum() == 0 and profit(resting[..done], rates) == 0
-  }
-
-  prove if limits.start == limits.end {
-    is_plan(resting, limits, rates.size) and profit(resting, rates) == 0
   }
 }
