@@ -79,6 +79,20 @@ test "every short cell is either a number, read to its nearest price, or refused
   }
 }
 
+type FourteenDigits = Int where 0 <= it < 100_000_000_000_000
+type ExtraPlaces = Int where 5 <= it <= 15
+
+// With five places, a last digit of 5 is a tie.
+test "a price of up to 15 digits is rounded as it's written, and not as its float is" (
+  leading: FourteenDigits,
+  places: ExtraPlaces,
+) {
+  digits = "{leading}{each(0, 4, 5, 6)}".pad_start(16, '0')
+  point = digits.size - each(5, places)
+  cell = "{each("", "-")}{digits[..point]}.{digits[point..]}"
+  expect plain_price(cell) is not none and parse_price(cell) == plain_price(cell)
+}
+
 type Line = priced(Price) | priced_over_two_lines(Price) | blank | empty_price | word | short
 
 test "a file gives every price in order, or the line of its first fault" (
