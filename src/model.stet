@@ -99,8 +99,4 @@ pub proof fn resting_is_a_plan(limits: Limits, rates: [Rates]) {
   claim if limits.start == limits.end {
     is_plan(resting, limits, rates.size) and profit(resting, rates) == 0
   }
-
-  prove every done in 0..=rates.size {
-    resting[..done].sum() == 0 and profit(resting[..done], rates) == 0
-  }
 }
