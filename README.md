@@ -26,12 +26,14 @@ and the money made or spent. `--minutes` is the length of every interval.
 
 The exit code is 0 for a plan, 1 if the final charge can't be reached (the message says how close
 the battery can get), 2 for a mistake in the command or a file, and 3 if the plan couldn't be
-written.
+written. A closed pipe, as after `| head`, ends it quietly with 141.
 
 ## The files
 
-**The prices** are CSV with a header, and one row for each interval, in order. The `price` column is
-money per MWh, and may be negative. A `time` column, if there is one, labels the rows.
+**The prices** are CSV in UTF-8, with a header, and one row for each interval, earliest first. The
+`price` column is money per MWh, and may be negative. A `time` column, if there is one, only labels
+the rows. So a row that's missing, repeated or out of order isn't noticed, and nor is the wrong
+`--minutes`.
 
 **The battery** is JSON, like [example/battery.json](example/battery.json), and needs every field.
 
@@ -60,9 +62,16 @@ Energy is counted in units of under 0.002 Wh, chosen so that every limit is a wh
 So finer steps would earn nothing more: once each interval's direction is fixed, what's left is a
 network flow problem, and that has a best answer in whole numbers.
 
-A year of five-minute prices takes about 2 seconds and 55 MB for a four-hour battery, and 30 seconds
-for a 100-hour one. The slow case is an unbroken run of thousands of negative prices that keep
-falling. A month of those takes 10 seconds for the first battery, and minutes for the second.
+A year of five-minute prices takes about 4 seconds and 55 MB for a four-hour battery, and 40 seconds
+for a 100-hour one. The slow case is hundreds of negative prices in a row that change smoothly,
+above all if they rise:
+
+| Prices | Battery | Time | Memory |
+|-|-|-|-|
+| A week of one-minute prices, below zero for nine hours a day | four-hour | 10 s | 80 MB |
+| A month of five-minute prices, all negative and falling | four-hour | 10 s | 30 MB |
+| The same, but rising | four-hour | 95 s | 450 MB |
+| A week of those that rise | 100-hour | 65 s | 830 MB |
 
 ## What's proved, and what's tested
 
@@ -90,8 +99,8 @@ losses are in src/units.stet.
 - If the final charge is the starting one, the profit is never below zero.
 - Planning comes to an end, though the proof doesn't say how soon.
 
-**Reading the files** (src/forecast.stet, src/battery.stet). The proof starts from the rows that
-Stet's CSV reader finds.
+**Reading the files** (src/forecast.stet, src/battery.stet). The proof hands the whole file to
+Stet's CSV reader, and starts from the rows that it finds.
 
 - Every row to the end of the file gives one interval, in order, with the price that's read from its
   `price` cell. If a cell can't be read, or the reader skipped a blank line above a row, there's no
@@ -106,6 +115,7 @@ table layout.
 - A run that succeeds prints that table and nothing else, for the two files and the minutes that it
   was given, and exits with 0. If a file is refused or the final charge can't be reached, no plan is
   printed, and just the second of those exits with 1.
+- If both files are accepted and there's a plan, it's printed, unless the write fails.
 
 ### Checked on every run
 
@@ -122,8 +132,9 @@ table layout.
   ones.
 - That finer steps of energy earn nothing more, by comparing with a separate search in floats.
 - Which cells count as numbers, and how a price with more than four places is rounded. Every short
-  cell is compared with a separate reader.
-- Splitting the CSV into rows and cells, reading the times, and that no battery field has a default.
+  cell, and generated ones of up to 15 digits, are compared with a separate reader.
+- Splitting the CSV into rows and cells, reading the times, and which headers are accepted.
+- That other columns make no difference, and that no battery field has a default.
 - Lining up the columns, by reading generated tables back.
 - Exactly which prices are too large to count.
 - Reading the command line, and the wording of messages, with the numbers in them.
