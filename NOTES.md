@@ -2,6 +2,12 @@
 
 ## Open questions about the spec
 
+- **Should the times be checked?** We take them as labels. So a file that's newest first, lacks an
+  hour, has a row for each of several zones, or doesn't match `--minutes` gets a wrong plan with no
+  warning. Checking would mean choosing formats for times, and a rule for when the clocks change.
+- **Is a blank line at the end a missing price?** We ignore it, since editors often leave one. But
+  in a file with just a `price` column, an empty last price looks the same, and the plan then ends
+  an interval early. We could refuse it in such files.
 - **Is the final charge exact, or a minimum?** We take it as exact. The two differ only when it
   would pay to end fuller, such as when the last prices are negative, or when the battery can't
   discharge far enough in time.
@@ -10,7 +16,10 @@
 - **How closely does the printed plan have to be followable?** A power such as a third of a MW can't
   be printed exactly. We allow one in the last printed place of a charge or an amount of money
   (rule 5). So the plan's own numbers keep rules 2 and 3 exactly, but a battery that holds just the
-  printed powers may be out by up to 1 Wh.
+  printed powers may be out by up to 1 Wh. README.md's example overfills by 0.2 Wh.
+- **Do long runs of negative prices have to be fast?** We keep the search exact, which can take
+  minutes on weeks of them (README.md has the times). A search on a coarser grid of charges would be
+  quicker, but could miss some profit.
 
 ## Rules that must always hold
 
@@ -37,8 +46,7 @@
 - Every power in a plan has the same number of places: the fewest, from six up, that keep rule 5.
 - A price with more than four places is read as a float, so only its first 15 digits are sure to
   count. It's then rounded to four places, with a tie going to the even digit.
-- A time is only a label. Nothing checks that times are in order, or `--minutes` apart. Without a
-  `time` column, rows are numbered from 1.
+- Without a `time` column, rows are numbered from 1. Every row is padded to the longest time.
 - Column names may be in any case, and other columns are ignored, even if they share a name. A
   second `price` or `time` column is refused, and so is an unknown battery field.
 - A forecast with no prices is refused. So is a blank line between the header and the last price.
