@@ -8,32 +8,23 @@
 - **Is a blank line at the end a missing price?** We ignore it, since editors often leave one. But
   in a file with just a `price` column, an empty last price looks the same, and the plan then ends
   an interval early. We could refuse it in such files.
-- **Is the final charge exact, or a minimum?** We take it as exact. The two differ only when it
-  would pay to end fuller, such as when the last prices are negative, or when the battery can't
-  discharge far enough in time.
-- **Where is power measured?** We take it at the grid meter. A battery that charges at 10 MW for an
-  hour buys 10 MWh and stores less. One that discharges at 10 MW sells 10 MWh and gives up more.
-- **How closely does the printed plan have to be followable?** A power such as a third of a MW can't
-  be printed exactly. We allow one in the last printed place of a charge or an amount of money
-  (rule 5). So the plan's own numbers keep rules 2 and 3 exactly, but a battery that holds just the
-  printed powers may be out by up to 1 Wh. README.md's example overfills by 0.2 Wh.
-- **Do long runs of negative prices have to be fast?** We keep the search exact, which can take
-  minutes on weeks of them (README.md has the times). A search on a coarser grid of charges would be
-  quicker, but could miss some profit.
 
 ## Rules that must always hold
 
 1. No interval both charges and discharges, however negative its price.
 2. The battery is never asked for more than it can do. Its charge stays between empty and its
-   capacity, and its power stays within the top power for that direction.
-3. The plan ends at the final charge. If no plan can, I'm told so and get no plan, and I'm never
-   told so when one can.
+   capacity, and its power stays within the top power for that direction. Power is measured at the
+   grid meter: charging at 10 MW for an hour buys 10 MWh and stores less, and discharging at 10 MW
+   sells 10 MWh and gives up more.
+3. The plan ends at exactly the final charge, even when it would pay to end fuller. If no plan can,
+   I'm told so and get no plan, and I'm never told so when one can.
 4. No plan within the limits earns more than the one I'm given. So it passes up any price gap that's
-   too small to cover the losses.
+   too small to cover the losses. The search stays exact, even where that's slow.
 5. The printed charge and profit are what I'd get by following the printed plan, losses included.
    If I hold just the printed powers from start to end, each printed charge is right to within
-   0.000001 MWh, and each row's cash and the profit to within 0.01. No row tells me to charge or
-   discharge at a power of zero.
+   0.000001 MWh (1 Wh), and each row's cash and the profit to within 0.01. That's close enough, even
+   if it passes empty or full, or misses the final charge, by that much. No row tells me to charge
+   or discharge at a power of zero.
 6. A price or a limit that's missing or malformed is reported, and never guessed or skipped.
 
 ## Other rules
