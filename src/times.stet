@@ -1,0 +1,52 @@
+// Reads the times in a forecast.
+import time { Date }
+
+// These are like 09:00, 2027-01-06 09:00 and 2027-01-06T09:00+01:00.
+pub type Kind = clock | dated | with_offset
+
+// A real time. The seconds count from midnight for a clock time, and otherwise from the start of
+// 1970, which is UTC's if there's an offset.
+pub data Time { kind: Kind, seconds: Int }
+
+const seconds_per_day = 24 * 60 * 60
+const zone_marks = ascii_set("Z+-")
+
+fn read_minute_or_second(digits: [u8]) -> Int? {
+  number = try digits.parse_digits(10)
+  if digits.size == 2 and number < 60 { number } else { none }
+}
+
+// Returns the seconds since midnight. Stet's own reader doesn't accept 9:00 or 24:00.
+fn read_clock(text: [u8]) -> Int? {
+  (hour, some(rest)) = text.cut(':') else return none
+  (minute, second) = rest.cut(':')
+  if hour.size > 2 { return none }
+
+  seconds = (try hour.parse_digits(10)) * 3600
+    + (try read_minute_or_second(minute)) * 60
+    + (try read_minute_or_second(second else "00".bytes))
+  if seconds <= seconds_per_day { seconds } else { none }
+}
+
+// Returns how many seconds the clocks are ahead of UTC.
+fn read_offset(text: [u8]) -> Int? {
+  if text == "Z".bytes { return 0 }
+  if text.size != "+01:00".size or text[0] is not '+' | '-' { return none }
+  seconds = try read_clock(text[1..])
+  if seconds == seconds_per_day { return none }
+  if text[0] == '+' { seconds } else { -seconds }
+}
+
+// Returns none if the cell isn't a real time. Its spaces have already been trimmed.
+pub fn read(cell: Str) -> Time? {
+  if read_clock(cell) is some(seconds) { return Time { kind: :clock, seconds } }
+
+  date_size = "2027-01-06".size
+  if cell.get(date_size) is not some(' ' | 'T') { return none }
+  midnight = (try Date.parse(cell.bytes[..date_size])).day_number() * seconds_per_day
+  rest = cell.bytes[date_size + 1..]
+  zone = rest.find_in(zone_marks) else rest.size
+  seconds = midnight + (try read_clock(rest[..zone]))
+  if zone == rest.size { return Time { kind: :dated, seconds } }
+  Time { kind: :with_offset, seconds: seconds - (try read_offset(rest[zone..])) }
+}
