@@ -120,6 +120,32 @@ test "the length of an interval is never guessed" with scenarios {
   })
 }
 
+// Runs the command on these prices, with the example's battery.
+fn run_on(prices: Str, options: Str = "--minutes 60") -> CommandResult {
+  write_file("prices.csv", prices)
+  run_command("prices.csv battery.json {options}")
+}
+
+fn out_of_step(line: Int, fault: Str) -> CommandResult {
+  refused(
+    2,
+    "prices.csv: line {line}: the time is {fault} (--no-time-check makes any times labels)",
+  )
+}
+
+fn wrong_distance(line: Int, minutes: Int) -> CommandResult {
+  out_of_step(line, "the wrong distance from the row above, for --minutes {minutes}")
+}
+
+test "rows that are newest first, have a gap or don't match --minutes are refused" with scenarios {
+  newest_first = "time,price\n" + sample_prices.lines()[1..].reversed().join("\n")
+  with_tool(() => {
+    expect run_on(newest_first) == wrong_distance(3, 60)
+    expect run_on(sample_prices.replace("12:00,-30\n", "")) == wrong_distance(5, 60)
+    expect run_on(sample_prices, "--minutes 15") == wrong_distance(3, 15)
+  })
+}
+
 test "a time can't add a row to the plan" with scenarios {
   with_tool(() => {
     write_file("prices.csv", "time,price\n\"a\nb\",1\n")
