@@ -1,5 +1,6 @@
 // Reads a price forecast: CSV with a header, and then a row for each interval.
 import csv
+import ./times
 
 // Money for each MWh.
 pub type Price = Decimal(4)
@@ -107,6 +108,17 @@ spec fn are_from_rows(intervals: [Interval]) -> Bool {
       and not row.follows_blank_line
       and parse_price(row.price) == interval.price
   }
+}
+
+// No interval has a real time, or else they all do, and each is that long after the one above.
+pub spec fn line_up(intervals: [Interval], minutes: Int) -> Bool {
+  (every interval in intervals { times.read(interval.time) is none })
+    or every at, interval in intervals {
+      times.read(interval.time) is some(time)
+        and if at > 0 {
+          times.read(intervals[at - 1].time) is some(above) and time.is_after(above, minutes)
+        }
+    }
 }
 
 // Without a `time` column, the intervals are numbered from 1. Other columns are ignored.

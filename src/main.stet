@@ -80,6 +80,11 @@ fn run(options: Options) {
       }
   }
 
+  // A forecast with real times is only planned if each row is one interval after the row above.
+  claim before plan.make(_, minutes, _) {
+    every forecast.parse(_) returned intervals { forecast.line_up(intervals, minutes) }
+  }
+
   // The input is only called bad if a file couldn't be read or parsed, or its prices counted.
   claim if fails Failure.bad_input(_) {
     read_text failed _

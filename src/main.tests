@@ -1,6 +1,8 @@
 // These tests run the real main on a simulated machine.
 import tasks
+import time
 import server/scenarios { CommandResult, run_command, start_command, write_file }
+import ./times { Kind }
 
 const sample_prices: Str = embed "../example/prices.csv"
 const sample_battery: Str = embed "../example/battery.json"
@@ -133,6 +135,14 @@ fn out_of_step(line: Int, fault: Str) -> CommandResult {
   )
 }
 
+fn not_real(line: Int) -> CommandResult {
+  out_of_step(line, "not a real time, such as 09:00 or 2027-01-06 09:00, though another row's is")
+}
+
+fn another_kind(line: Int) -> CommandResult {
+  out_of_step(line, "of another kind than the first row's: it adds or lacks a date or an offset")
+}
+
 fn wrong_distance(line: Int, minutes: Int) -> CommandResult {
   out_of_step(line, "the wrong distance from the row above, for --minutes {minutes}")
 }
@@ -144,6 +154,90 @@ test "rows that are newest first, have a gap or don't match --minutes are refuse
     expect run_on(sample_prices.replace("12:00,-30\n", "")) == wrong_distance(5, 60)
     expect run_on(sample_prices, "--minutes 15") == wrong_distance(3, 15)
   })
+}
+
+type OffsetMinutes = Int where -1440 < it < 1440
+type Spelling { is_short: Bool, has_t: Bool, prefers_24: Bool, offset: OffsetMinutes }
+
+// Writes the time that's so many seconds after the start of 1970.
+fn Spelling.write(self, kind: Kind, seconds: Int) -> Text {
+  local = seconds + if kind == :with_offset { @offset * 60 } else { 0 }
+  in_day = if @prefers_24 and local % 86400 == 0 { 86400 } else { local.floor_mod(86400) }
+  hour = (in_day / 3600).zero_pad(if @is_short { 1 } else { 2 })
+  second = if @is_short and in_day % 60 == 0 { "" } else { ":{(in_day % 60).zero_pad(2)}" }
+  clock = "{hour}:{(in_day / 60 % 60).zero_pad(2)}{second}"
+  dated = "{time.date(Moment.from_seconds(local - in_day))}{if @has_t { "T" } else { " " }}{clock}"
+  offset = "{(@offset.abs() / 60).zero_pad(2)}:{(@offset.abs() % 60).zero_pad(2)}"
+  match kind {
+    :clock => clock
+    :dated => dated
+    :with_offset if @offset == 0 and @is_short => "{dated}Z"
+    :with_offset => "{dated}{if @offset < 0 { "-" } else { "+" }}{offset}"
+  }
+}
+
+// What can happen to one row of a forecast that lines up.
+type Slip = intact | label | of_kind(Kind) | off_by_seconds(i16) | off_by_rows(i8) | off_by_days(i8)
+
+type UpToTwoDays = Int where 1 <= it <= 2880
+
+test "real times are planned just when every row lines up, and else the first fault is named" (
+  kind: Kind,
+  start_day: i16,
+  start_second: u16,
+  minutes: UpToTwoDays,
+  spellings: List<Spelling>,
+  slips: List<(u8, Slip)>,
+) with scenarios {
+  if spellings.is_empty() { return }
+
+  // Each row is its kind and its seconds, or none for a label.
+  start = Int(start_day) * 86400 + each(0, Int(start_second))
+  var rows: List<(Kind, Int)?> =
+    List.filled_by(spellings.size, at => (kind, start + at * minutes * 60))
+  for (position, slip) in slips.first_items(each(0, 1, slips.size)) {
+    at = Int(position) % rows.size
+    due = start + at * minutes * 60
+    rows[at] = match slip {
+      :intact => (kind, due)
+      :label => none
+      :of_kind(other) => (other, due)
+      :off_by_seconds(count) => (kind, due + Int(count))
+      :off_by_rows(count) => (kind, due + Int(count) * minutes * 60)
+      :off_by_days(count) => (kind, due + Int(count) * 86400)
+    }
+  }
+
+  var prices: Text = "time,price\n", cells = List<Text>()
+  for at, row in rows {
+    cells.push(if row is some((own, seconds)) { spellings[at].write(own, seconds) } else { "soon" })
+    prices.add(" {cells[at]} ,{at % 3 * 20}\n")
+  }
+
+  with_tool(() => {
+    outcome = run_on(prices, "--minutes {minutes}")
+    if first_fault(rows, minutes) is some(refusal) {
+      expect outcome == refusal
+    } else {
+      expect outcome.exit_code == 0 and outcome.stderr == ""
+      for at, cell in cells { expect outcome.stdout.lines()[at + 1].starts_with("{cell} ") }
+    }
+  })
+}
+
+// This compares each row with the first, where the program compares it with the one above.
+fn first_fault(rows: [(Kind, Int)?], minutes: Int) -> CommandResult? {
+  if rows.all(row => row is none) { return none }
+  (first_kind, start) = rows[0] else return not_real(2)
+  for at, row in rows {
+    (kind, seconds) = row else return not_real(at + 2)
+    if kind != first_kind { return another_kind(at + 2) }
+    due = start + at * minutes * 60
+    looks_due = kind == :clock and seconds.floor_mod(86400) == due.floor_mod(86400)
+    if seconds != due and not looks_due { return wrong_distance(at + 2, minutes) }
+  }
+
+  none
 }
 
 test "a time can't add a row to the plan" with scenarios {

@@ -50,3 +50,10 @@ pub fn read(cell: Str) -> Time? {
   if zone == rest.size { return Time { kind: :dated, seconds } }
   Time { kind: :with_offset, seconds: seconds - (try read_offset(rest[zone..])) }
 }
+
+// The time is of the same kind as the one above it, and exactly that many minutes later. Clock
+// times go round a 24-hour dial.
+pub spec fn Time.is_after(self, above: Time, minutes: Int) -> Bool {
+  miss = @seconds - (above.seconds + 60 * minutes)
+  @kind == above.kind and if @kind == :clock { miss % 86_400 == 0 } else { miss == 0 }
+}
