@@ -2,9 +2,6 @@
 
 ## Open questions about the spec
 
-- **Should the times be checked?** We take them as labels. So a file that's newest first, lacks an
-  hour, has a row for each of several zones, or doesn't match `--minutes` gets a wrong plan with no
-  warning. Checking would mean choosing formats for times, and a rule for when the clocks change.
 - **Is a blank line at the end a missing price?** We ignore it, since editors often leave one. But
   in a file with just a `price` column, an empty last price looks the same, and the plan then ends
   an interval early. We could refuse it in such files.
@@ -26,6 +23,10 @@
    if it passes empty or full, or misses the final charge, by that much. No row tells me to charge
    or discharge at a power of zero.
 6. A price or a limit that's missing or malformed is reported, and never guessed or skipped.
+7. Unless I turn the check off, a forecast with real times is planned only if each row is exactly one
+   interval after the row above.
+8. Checking the times never changes the plan for a forecast that's accepted, and its times are
+   printed as I wrote them.
 
 ## Other rules
 
@@ -37,6 +38,11 @@
 - Every power in a plan has the same number of places: the fewest, from six up, that keep rule 5.
 - A price with more than four places is read as a float, so only its first 15 digits are sure to
   count. It's then rounded to four places, with a tie going to the even digit.
+- A real time's hour may have one digit, even after a date, but an offset's needs two. `T` and `Z`
+  have to be capitals, and years run from 0000 to 9999.
+- An interval of a day or more goes round the dial too, so with `--minutes 1440`, 09:00 follows 09:00.
+- A forecast is read from the top, and only the first fault that's found is reported. In one row, a
+  bad price comes before a bad time. A label is only found to be at fault once a real time is read.
 - Without a `time` column, rows are numbered from 1. Every row is padded to the longest time.
 - Column names may be in any case, and other columns are ignored, even if they share a name. A
   second `price` or `time` column is refused, and so is an unknown battery field.

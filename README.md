@@ -31,9 +31,27 @@ written. A closed pipe, as after `| head`, ends it quietly with 141.
 ## The files
 
 **The prices** are CSV in UTF-8, with a header, and one row for each interval, earliest first. The
-`price` column is money per MWh, and may be negative. A `time` column, if there is one, only labels
-the rows. So a row that's missing, repeated or out of order isn't noticed, and nor is the wrong
-`--minutes`.
+`price` column is money per MWh, and may be negative.
+
+**The times** are in a `time` column, if there is one. A cell, without the spaces around it, is a
+real time if it's one of these three kinds:
+
+| Kind | Examples | How they're compared |
+|-|-|-|
+| A clock time, from 0:00:00 to 23:59:59, or 24:00 for the midnight that ends the day | `09:00`, `9:00`, `09:00:00`, `24:00:00` | Round a 24-hour dial, so they may run through midnight |
+| A date that exists, then one space or a `T`, then a clock time | `2027-01-06 09:00`, `2027-01-06T9:00:00` | As if the clocks never change |
+| Such a date and time, then `Z` or an offset of under 24 hours | `2027-01-06T09:00Z`, `2027-01-06 09:00-05:00` | As instants, so they may cross a change of the clocks |
+
+If any row has a real time, every row needs one, of the same kind as the first row's, and exactly
+`--minutes` after the one above. Spelling may vary within a kind. A file that breaks this gets no
+plan and exit code 2, and the message names the first line at fault.
+
+Times in any other form, such as `06/01/2027 09:00` or `2027-01-06T09:00:00.000Z`, aren't checked.
+If no row has a real time, they only label the rows. Then a row that's missing, repeated or out of
+order isn't noticed, and nor is the wrong `--minutes`.
+
+`--no-time-check` makes any times labels, and turns off no other check. Use it for local times on
+the days when the clocks change.
 
 **The battery** is JSON, like [example/battery.json](example/battery.json), and needs every field.
 
@@ -105,6 +123,9 @@ Stet's CSV reader, and starts from the rows that it finds.
 - Every row to the end of the file gives one interval, in order, with the price that's read from its
   `price` cell. If a cell can't be read, or the reader skipped a blank line above a row, there's no
   forecast. A price that fits in four places is read exactly.
+- Unless `--no-time-check` is given, a forecast in which any time is read as real is planned only if
+  they all are, and each is of the same kind as the one above and exactly `--minutes` after it. With
+  the option, no time is refused. Finding the times and reading them is only tested.
 - The battery is just what its JSON says, and JSON that describes a valid battery is accepted.
 
 **Printing** (src/report.stet, src/main.stet). The proof stops at the cells that it hands to Stet's
@@ -133,9 +154,13 @@ table layout.
 - That finer steps of energy earn nothing more, by comparing with a separate search in floats.
 - Which cells count as numbers, and how a price with more than four places is rounded. Every short
   cell, and generated ones of up to 15 digits, are compared with a separate reader.
-- Splitting the CSV into rows and cells, reading the times, and which headers are accepted.
+- Splitting the CSV into rows and cells, finding the times, and which headers are accepted.
+- Which cells are real times, and what time each one is, by comparing with a separate reader.
+- That times which line up get the same plan as with no check, and that a refusal names the first
+  line at fault and what's wrong with it, on generated forecasts of each kind.
 - That other columns make no difference, and that no battery field has a default.
 - Lining up the columns, by reading generated tables back.
 - Exactly which prices are too large to count.
 - Reading the command line, and the wording of messages, with the numbers in them.
 - The largest input. test/year.sh plans a whole year, and follows the printed powers to its end.
+  It plans it again with times, and checks that a missing row is noticed.

@@ -1,11 +1,12 @@
 // Reads a price forecast: CSV with a header, and then a row for each interval.
 import csv
 import ./times
+import ./units { Minutes }
 
 // Money for each MWh.
 pub type Price = Decimal(4)
 
-// The time is only a label, which is printed as it was given.
+// The time is kept as text, since it may be just a label, and is printed as it was given.
 pub data Interval { time: Text, price: Price }
 
 pub type Error =
@@ -14,6 +15,7 @@ pub type Error =
   | no_prices
   | blank_line(before: Int)
   | bad_price(Int)
+  | bad_time(line: Int, fault: times.Fault)
 
 pub Error is Shown {
   fn text(self) -> LogLine {
@@ -23,6 +25,8 @@ pub Error is Shown {
       :no_prices => "there are no prices"
       :blank_line(line) => "there's a blank line above line {line}, so a price may be missing"
       :bad_price(line) => "line {line}: the price is too large or isn't a number, such as -12.5"
+      :bad_time(line, fault) =>
+        "line {line}: the time is {fault} (--no-time-check makes any times labels)"
     }
   }
 }
@@ -101,12 +105,13 @@ fn next_row(edit reader: csv.Reader, columns: Columns) -> Row? {
   }
 }
 
-// Each interval is from the row that was read in its turn, and has that row's own price.
+// Each interval is from the row that was read in its turn, and has that row's own price and time.
 spec fn are_from_rows(intervals: [Interval]) -> Bool {
   intervals.size <= next_row.calls.size and every at, interval in intervals {
     next_row.calls[at].result is some(some(row))
       and not row.follows_blank_line
       and parse_price(row.price) == interval.price
+      and if row.time is some(time) { interval.time == time }
   }
 }
 
@@ -121,8 +126,30 @@ pub spec fn line_up(intervals: [Interval], minutes: Int) -> Bool {
     }
 }
 
-// Without a `time` column, the intervals are numbered from 1. Other columns are ignored.
-pub fn parse(text: Str) -> List<Interval> {
+// Checks the last interval's time. The lines are those of the first interval and the last.
+fn check_last_time(intervals: [Interval], minutes: Minutes, first_line: Int, last_line: Int) {
+  proved require intervals.size >= 1 and line_up(intervals[..intervals.size - 1], minutes)
+  claim succeeds == line_up(intervals, minutes)
+  claim if fails Error.bad_time(line, _) {
+    line == if times.read(intervals[0].time) is none { first_line } else { last_line }
+  }
+
+  [.., above, last] = intervals else return
+  match (times.read(above.time), times.read(last.time)) {
+    (none, none) => {}
+
+    // Every row above passed as a label, and they're now all at fault.
+    (none, some(_)) => fail Error.bad_time(first_line, :not_real)
+    (some(_), none) => fail Error.bad_time(last_line, :not_real)
+    (some(earlier), some(time)) => if time.fault_after(earlier, minutes) is some(fault) {
+      fail Error.bad_time(last_line, fault)
+    }
+  }
+}
+
+// Without a `time` column, the intervals are numbered from 1. Other columns are ignored. Real times
+// have to be `minutes_apart`, and if that's none, any times are labels.
+pub fn parse(text: Str, minutes_apart: Minutes? = none) -> List<Interval> {
   claim csv.reader.calls.size <= 1
   claim before csv.reader(source, separator) { source == text and separator == ',' }
   claim before next_row(_, columns) { read_header returned columns }
@@ -134,6 +161,8 @@ pub fn parse(text: Str) -> List<Interval> {
       and last next_row returned none
       and are_from_rows(result)
   }
+
+  claim if succeeds and minutes_apart is some(minutes) { line_up(result, minutes) }
 
   // Nothing else takes a row from the reader. It's asked for the header, each row and the end.
   claim if succeeds { csv.Reader.next.calls.size == result.size + 2 }
@@ -147,20 +176,25 @@ pub fn parse(text: Str) -> List<Interval> {
     last next_row returned some(row) and row.line == line and row.follows_blank_line
   }
 
+  claim if fails Error.bad_time(_, _) { minutes_apart is not none and check_last_time failed _ }
   claim if fails Error.no_prices { next_row.calls.size == 1 and last next_row returned none }
 
   var reader = csv.reader(text, ',')
   columns = read_header(edit reader)
 
-  var intervals = List<Interval>()
+  var intervals = List<Interval>(), first_line = 0
   while next_row(edit reader, columns) is some(row) {
     invariant next_row.calls.size == intervals.size and are_from_rows(intervals)
     invariant csv.Reader.next.calls.size == intervals.size + 1
+    invariant if minutes_apart is some(minutes) { line_up(intervals, minutes) }
 
     // The reader skips blank lines, which would move every later price to an earlier interval.
     if row.follows_blank_line { fail Error.blank_line(row.line) }
     price = parse_price(row.price) else fail Error.bad_price(row.line)
     intervals.push(Interval { time: row.time else "{intervals.size + 1}", price })
+
+    if intervals.size == 1 { first_line = row.line }
+    if minutes_apart is some(minutes) { check_last_time(intervals, minutes, first_line, row.line) }
   }
 
   if intervals.is_empty() { fail Error.no_prices }

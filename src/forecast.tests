@@ -49,6 +49,32 @@ test "a file can't have two time columns" {
   expect parse("time,price, Time\na,1,b\n") fails Error.repeated_column("time")
 }
 
+test "times in other forms are labels, and aren't checked" {
+  expect parse("time,price\n6 Jan 11:00,1\n2027-01-06,2\n,3\n25:00,4\n", 60).size == 4
+  expect parse("price,start\n1,11:00\n2,09:00\n", 60).size == 2
+}
+
+test "a time is refused by its own line, however many lines are above it" {
+  expect parse("\ntime,price,note\n9:00,1,\"a\nb\"\n11:00,2,\n", 60) fails Error.bad_time(5, _)
+  expect parse("\ntime,price\nnine,1\nten,2\n11:00,3\n", 60) fails Error.bad_time(3, :not_real)
+}
+
+test "the higher of a bad time and a bad price is reported" {
+  expect parse("time,price\n9:00,1\n9:00,2\n10:00,x\n", 60) fails Error.bad_time(3, _)
+  expect parse("time,price\n9:00,1\n10:00,x\n10:00,2\n", 60) fails Error.bad_price(3)
+}
+
+test "an interval of a day or more goes round the dial" {
+  expect parse("time,price\n09:00,1\n09:00,2\n", each(1440, 2880)).size == 2
+  expect parse("time,price\n09:00,1\n10:00,2\n", 1500).size == 2
+  expect parse("time,price\n00:00,1\n24:00,2\n", 60) fails Error.bad_time(3, _)
+}
+
+test "the longest interval doesn't overflow" {
+  time = each("09:00", "2027-01-06 09:00")
+  expect parse("time,price\n{time},1\n{time},2\n", Int.max_value()) fails Error.bad_time(3, _)
+}
+
 fn without_sign(text: Str) -> Str { text.strip_prefix("-") else text.strip_prefix("+") else text }
 
 fn is_digits(text: Str) -> Bool {

@@ -1,4 +1,4 @@
-// dispatch PRICES BATTERY --minutes N
+// dispatch PRICES BATTERY --minutes N [--no-time-check]
 //
 // Reads the two files, and prints the most profitable plan. Only this module reads or prints.
 import cli
@@ -17,6 +17,7 @@ data Options {
   // charge_loss_percent and discharge_loss_percent
   battery: cli.File,
   minutes: units.Minutes,  // the length of each interval
+  no_time_check: Bool,     // make any times labels, such as local times when the clocks change
 }
 
 Options is cli.Cli {
@@ -55,7 +56,7 @@ fn explain(error: plan.Error, battery: Battery) -> Failure {
 spec fn was_forecast_in(file: cli.File, intervals: [Interval]) -> Bool {
   any read_text(named) returned text {
     identical(named, file)
-      and any forecast.parse(source) returned parsed { source == text and parsed == intervals }
+      and any forecast.parse(source, _) returned parsed { source == text and parsed == intervals }
   }
 }
 
@@ -74,16 +75,20 @@ fn run(options: Options) {
   claim before plan.make(description, minutes, prices) {
     minutes == options.minutes
       and was_battery_in(options.battery, description)
-      and any forecast.parse(_) returned intervals {
+      and any forecast.parse(_, _) returned intervals {
         was_forecast_in(options.prices, intervals)
           and prices == intervals.map(interval => interval.price)
       }
   }
 
-  // A forecast with real times is only planned if each row is one interval after the row above.
+  // Unless the owner turns the check off, a forecast with real times is only planned if each row is
+  // one interval after the row above.
   claim before plan.make(_, minutes, _) {
-    every forecast.parse(_) returned intervals { forecast.line_up(intervals, minutes) }
+    options.no_time_check
+      or every forecast.parse(_, _) returned intervals { forecast.line_up(intervals, minutes) }
   }
+
+  claim if options.no_time_check { forecast.parse never failed forecast.Error.bad_time(_, _) }
 
   // The input is only called bad if a file couldn't be read or parsed, or its prices counted.
   claim if fails Failure.bad_input(_) {
@@ -109,7 +114,8 @@ fn run(options: Options) {
 
   prices_text = read_text(options.prices)
   battery_text = read_text(options.battery)
-  intervals = forecast.parse(prices_text) catch e {
+  minutes_apart: units.Minutes? = if options.no_time_check { none } else { options.minutes }
+  intervals = forecast.parse(prices_text, minutes_apart) catch e {
     fail Failure.bad_input("{options.prices.text()}: {e}")
   }
 

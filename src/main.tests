@@ -73,11 +73,14 @@ test "a final charge that's out of reach gets a message and no plan" with scenar
       "battery.json",
       sample_battery.replace(`final_charge_mwh": 50`, `final_charge_mwh": 200`),
     )
-    expect run_command("prices.csv battery.json -m 6") == refused(
+    expect run_command("prices.csv battery.json -m 6 --no-time-check") == refused(
       1,
       "the final charge of 200.000 MWh can't be reached: "
         + "at full power in every interval, the battery only gets to 145.000000 MWh",
     )
+
+    // The example's rows are hourly, and that fault comes first.
+    expect run_command("prices.csv battery.json -m 6") == wrong_distance(3, 6)
   })
 }
 
@@ -156,6 +159,117 @@ test "rows that are newest first, have a gap or don't match --minutes are refuse
   })
 }
 
+// Gives each time the price in the same position.
+fn forecast_of(cells: [Str], prices: [Int] = [10, 50, 30]) -> Text {
+  var text: Text = "time,price\n"
+  for at, cell in cells { text.add("{cell},{prices[at]}\n") }
+  text
+}
+
+test "each kind of real time is checked" with scenarios {
+  with_tool(() => {
+    expect run_on(forecast_of(["11:00", "10:00", "09:00"])) == wrong_distance(3, 60)
+    expect run_on(forecast_of(["2028-02-28 22:00", "2028-02-28 23:00", "2028-03-01 00:00"]))
+      == wrong_distance(4, 60)
+    expect run_on(forecast_of(["2027-01-06T09:00Z", "2027-01-06T09:15Z", "2027-01-06T09:30Z"]))
+      == wrong_distance(3, 60)
+    expect run_on(forecast_of(["2027-02-29 23:00", "2027-03-01 00:00", "2027-03-01 01:00"]))
+      == not_real(2)
+    expect run_on(forecast_of(["09:00", "10:00", ""])) == not_real(4)
+    expect run_on(forecast_of(["2027-01-06 09:00", "2027-01-06 10:00Z"])) == another_kind(3)
+  })
+}
+
+const small_battery = """
+  \{"capacity_mwh": 10, "start_charge_mwh": 0, "final_charge_mwh": 0, "max_charge_mw": 10,
+   "max_discharge_mw": 10, "charge_loss_percent": 20, "discharge_loss_percent": 0}
+  """
+
+test "clock times may run through midnight" with scenarios {
+  expected = """
+    time        price  action      power_mw  charge_mwh    cash
+    23:30     10.0000  charge     10.000000    4.000000  -50.00
+    24:00     50.0000  discharge   8.000000    0.000000  200.00
+    0:30      -5.0000  charge     10.000000    4.000000   25.00
+    01:00:00  40.0000  discharge   8.000000    0.000000  160.00
+
+    Expected profit: 335.00
+
+    """
+
+  with_tool(() => {
+    write_file("battery.json", small_battery)
+    expect run_on("time,price\n23:30,10\n24:00,50\n0:30,-5\n01:00:00,40\n\n", "--minutes 30")
+      == CommandResult { stdout: expected }
+  })
+}
+
+test "times with offsets may cross a change of the clocks" with scenarios {
+  prices = forecast_of(
+    [
+      "2026-10-25T01:00+02:00",
+      "2026-10-25T02:00+02:00",
+      "2026-10-25 02:00+01:00",
+      "2026-10-25T02:00:00Z",
+    ],
+    [20, 10, 30, 60],
+  )
+
+  expected = """
+    time                      price  action      power_mw  charge_mwh     cash
+    2026-10-25T01:00+02:00  20.0000  charge      2.500000    2.000000   -50.00
+    2026-10-25T02:00+02:00  10.0000  charge     10.000000   10.000000  -100.00
+    2026-10-25 02:00+01:00  30.0000  idle        0.000000   10.000000     0.00
+    2026-10-25T02:00:00Z    60.0000  discharge  10.000000    0.000000   600.00
+
+    Expected profit: 450.00
+
+    """
+
+  with_tool(() => {
+    write_file("battery.json", small_battery)
+    expect run_on(prices) == CommandResult { stdout: expected }
+  })
+}
+
+test "local times need --no-time-check to cross a change of the clocks" with scenarios {
+  prices = forecast_of(
+    ["2026-10-25 01:00", "2026-10-25 02:00", "2026-10-25 02:00", "2026-10-25 03:00"],
+    [20, 10, 30, 60],
+  )
+
+  expected = """
+    time                price  action      power_mw  charge_mwh     cash
+    2026-10-25 01:00  20.0000  charge      2.500000    2.000000   -50.00
+    2026-10-25 02:00  10.0000  charge     10.000000   10.000000  -100.00
+    2026-10-25 02:00  30.0000  idle        0.000000   10.000000     0.00
+    2026-10-25 03:00  60.0000  discharge  10.000000    0.000000   600.00
+
+    Expected profit: 450.00
+
+    """
+
+  with_tool(() => {
+    write_file("battery.json", small_battery)
+    expect run_on(prices) == wrong_distance(4, 60)
+    expect run_on(prices, "--minutes 60 --no-time-check") == CommandResult { stdout: expected }
+  })
+}
+
+test "--no-time-check turns off no other check" with scenarios {
+  prices = each(
+    "time,price\n09:00,1\n10:00,\n",
+    "time,price\n09:00,1\n\n10:00,2\n",
+    "time,price\n09:00,1\n10:00\n",
+    "time,price,time\n09:00,1,09:00\n",
+  )
+
+  with_tool(() => {
+    checked = run_on(prices)
+    expect checked.exit_code == 2 and run_on(prices, "--minutes 60 --no-time-check") == checked
+  })
+}
+
 type OffsetMinutes = Int where -1440 < it < 1440
 type Spelling { is_short: Bool, has_t: Bool, prefers_24: Bool, offset: OffsetMinutes }
 
@@ -215,13 +329,13 @@ test "real times are planned just when every row lines up, and else the first fa
   }
 
   with_tool(() => {
-    outcome = run_on(prices, "--minutes {minutes}")
-    if first_fault(rows, minutes) is some(refusal) {
-      expect outcome == refusal
-    } else {
-      expect outcome.exit_code == 0 and outcome.stderr == ""
-      for at, cell in cells { expect outcome.stdout.lines()[at + 1].starts_with("{cell} ") }
+    unchecked = run_on(prices, "--minutes {minutes} --no-time-check")
+    expect unchecked.exit_code == 0 and unchecked.stderr == ""
+    for at, cell in cells {
+      expect unchecked.stdout.lines()[at + 1].starts_with("{cell} ")
     }
+
+    expect run_on(prices, "--minutes {minutes}") == (first_fault(rows, minutes) else unchecked)
   })
 }
 
@@ -269,7 +383,7 @@ test "a damaged file doesn't hang or crash the planner" (position: u16, new_byte
     (Text(sample_prices), damaged(sample_battery, position, new_byte)),
   )
 
-  intervals = forecast.parse(prices_text) catch _ { return }
+  intervals = forecast.parse(prices_text, each(none, 60)) catch _ { return }
   description = battery.parse(battery_text) catch _ { return }
   _ = tasks.isolated(limits: tasks.Limits { cpu: :total(1s), memory: 1 << 28 }, () => {
     best = plan.make(description, 60, intervals.map(interval => interval.price)) catch _ {

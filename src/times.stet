@@ -1,5 +1,6 @@
-// Reads the times in a forecast.
+// Reads the times in a forecast, and compares each with the one above it.
 import time { Date }
+import ./units { Minutes }
 
 // These are like 09:00, 2027-01-06 09:00 and 2027-01-06T09:00+01:00.
 pub type Kind = clock | dated | with_offset
@@ -7,6 +8,19 @@ pub type Kind = clock | dated | with_offset
 // A real time. The seconds count from midnight for a clock time, and otherwise from the start of
 // 1970, which is UTC's if there's an offset.
 pub data Time { kind: Kind, seconds: Int }
+
+// What can be wrong with a row's time, in a file that has real times.
+pub type Fault = not_real | another_kind | wrong_distance(Minutes)
+
+pub Fault is Shown {
+  fn text(self) -> LogLine {
+    match self {
+      :not_real => "not a real time, such as 09:00 or 2027-01-06 09:00, though another row's is"
+      :another_kind => "of another kind than the first row's: it adds or lacks a date or an offset"
+      :wrong_distance(minutes) => "the wrong distance from the row above, for --minutes {minutes}"
+    }
+  }
+}
 
 const seconds_per_day = 24 * 60 * 60
 const zone_marks = ascii_set("Z+-")
@@ -56,4 +70,16 @@ pub fn read(cell: Str) -> Time? {
 pub spec fn Time.is_after(self, above: Time, minutes: Int) -> Bool {
   miss = @seconds - (above.seconds + 60 * minutes)
   @kind == above.kind and if @kind == :clock { miss % 86_400 == 0 } else { miss == 0 }
+}
+
+pub fn Time.fault_after(self, above: Time, minutes: Minutes) -> Fault? {
+  claim (result is none) == @is_after(above, minutes)
+  claim (result is some(:another_kind)) == (@kind != above.kind)
+
+  if @kind != above.kind { return :another_kind }
+
+  // An Int can't hold the seconds in the longest interval.
+  miss = i128(@seconds) - above.seconds - i128(minutes) * 60
+  is_due = if @kind == :clock { miss % seconds_per_day == 0 } else { miss == 0 }
+  if is_due { none } else { :wrong_distance(minutes) }
 }

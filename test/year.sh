@@ -49,3 +49,25 @@ awk '
     check(printed > 0 && near(profit, printed, 0.0101), "profit")
   }
 ' plan
+
+# With the times of 2027 beside them, the prices get the same plan.
+awk '
+  BEGIN { split("31 28 31 30 31 30 31 31 30 31 30 31", days); month = day = 1 }
+  NR == 1 { print "time,price"; next }
+  {
+    printf "2027-%02d-%02dT%02d:%02d+01:00,%s\n", month, day, minute / 60, minute % 60, $0
+    minute = (minute + 5) % 1440
+    if (minute == 0 && ++day > days[month]) { day = 1; month++ }
+  }
+' prices.csv > timed.csv
+"$PROGRAM" timed.csv battery.json --minutes 5 > timed_plan
+awk '{ $1 = ""; print }' plan > expected
+awk '{ $1 = ""; print }' timed_plan | cmp - expected
+
+# One row that's missing at the very end is noticed.
+sed /2027-12-31T23:50/d timed.csv > gap.csv
+code=0
+"$PROGRAM" gap.csv battery.json --minutes 5 > out 2> err || code=$?
+test "$code" = 2
+test ! -s out
+grep -q 'line 105120: the time is the wrong distance' err
