@@ -354,6 +354,15 @@ fn first_fault(rows: [(Kind, Int)?], minutes: Int) -> CommandResult? {
   none
 }
 
+test "an empty last price is refused" with scenarios {
+  with_tool(() => {
+    expect run_on("price\n10\n50\n\n", "--minutes 60{each("", " --no-time-check")}") == refused(
+      2,
+      "prices.csv: there's a blank line after the last price, so a price may be missing",
+    )
+  })
+}
+
 test "a time can't add a row to the plan" with scenarios {
   with_tool(() => {
     write_file("prices.csv", "time,price\n\"a\nb\",1\n")
