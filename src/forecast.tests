@@ -164,6 +164,29 @@ test "a file gives every price in order, or the line of its first fault" (
   expect fault is none and intervals == expected
 }
 
+test "a file gives a price for every row that was written, or is refused if any is empty" (
+  cells: List<(Price?, Bool)>,
+  is_last_ended: Bool,
+) {
+  (header, before, after) = each(("price", "", ""), ("time,price", "t,", ""), ("price,", "", ","))
+  empty = each("", " ", `""`)
+  var text = Text(header)
+  for (price, is_windows) in cells {
+    text.add(if is_windows { "\r\n" } else { "\n" })
+    text.add("{before}{if price is some(given) { "{given}" } else { empty }}{after}")
+  }
+
+  // A row with nothing on it is only there if its line is ended.
+  if is_last_ended or text.ends_with("\n") { text.add(each("\n", "\r\n")) }
+
+  written = cells.filter_map(((price, _)) => price)
+  if written.is_empty() or written.size < cells.size {
+    expect prices(text) fails _
+  } else {
+    expect prices(text) == written
+  }
+}
+
 // The few set names make repeats and near misses common.
 type Heading = unit | shouted_unit | spaces | near_miss | other(Text)
 
