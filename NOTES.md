@@ -2,9 +2,7 @@
 
 ## Open questions about the spec
 
-- **Is a blank line at the end a missing price?** We ignore it, since editors often leave one. But
-  in a file with just a `price` column, an empty last price looks the same, and the plan then ends
-  an interval early. We could refuse it in such files.
+None.
 
 ## Rules that must always hold
 
@@ -22,7 +20,8 @@
    0.000001 MWh (1 Wh), and each row's cash and the profit to within 0.01. That's close enough, even
    if it passes empty or full, or misses the final charge, by that much. No row tells me to charge
    or discharge at a power of zero.
-6. A price or a limit that's missing or malformed is reported, and never guessed or skipped.
+6. A price or a limit that's missing or malformed is reported, and never guessed or skipped. An empty
+   price is never dropped, wherever it is in the file.
 7. Unless I turn the check off, a forecast with real times is planned only if each row is exactly one
    interval after the row above.
 8. Checking the times never changes the plan for a forecast that's accepted, and its times are
@@ -47,6 +46,7 @@
 - Column names may be in any case, and other columns are ignored, even if they share a name. A
   second `price` or `time` column is refused, and so is an unknown battery field.
 - A forecast with no prices is refused. So is a blank line between the header and the last price.
+  A line of just spaces isn't blank, and is refused as a bad row even at the end.
 - A battery's number with too many decimal places is refused, not rounded.
 - A starting or final charge above the capacity is a mistake in the file, and exits with 2.
 - A forecast is refused if it puts over 1,000,000,000,000 at stake, since the search counts in 128

@@ -31,7 +31,9 @@ written. A closed pipe, as after `| head`, ends it quietly with 141.
 ## The files
 
 **The prices** are CSV in UTF-8, with a header, and one row for each interval, earliest first. The
-`price` column is money per MWh, and may be negative.
+`price` column is money per MWh, and may be negative. When it's the only column, a blank line after
+the last price is refused with exit code 2, since it may be a missing price. The last price's own
+line ending isn't a blank line. With two or more columns, blank lines at the end are ignored.
 
 **The times** are in a `time` column, if there is one. A cell, without the spaces around it, is a
 real time if it's one of these three kinds:
@@ -155,6 +157,7 @@ table layout.
 - Which cells count as numbers, and how a price with more than four places is rounded. Every short
   cell, and generated ones of up to 15 digits, are compared with a separate reader.
 - Splitting the CSV into rows and cells, finding the times, and which headers are accepted.
+- That an empty last price is refused when `price` is the only column, on generated files.
 - Which cells are real times, and what time each one is, by comparing with a separate reader.
 - That times which line up get the same plan as with no check, and that a refusal names the first
   line at fault and what's wrong with it, on generated forecasts of each kind.

@@ -14,6 +14,7 @@ pub type Error =
   | repeated_column(name: Text)
   | no_prices
   | blank_line(before: Int)
+  | blank_last_line
   | bad_price(Int)
   | bad_time(line: Int, fault: times.Fault)
 
@@ -24,6 +25,7 @@ pub Error is Shown {
       :repeated_column(name) => "the header has more than one column named {name}"
       :no_prices => "there are no prices"
       :blank_line(line) => "there's a blank line above line {line}, so a price may be missing"
+      :blank_last_line => "there's a blank line after the last price, so a price may be missing"
       :bad_price(line) => "line {line}: the price is too large or isn't a number, such as -12.5"
       :bad_time(line, fault) =>
         "line {line}: the time is {fault} (--no-time-check makes any times labels)"
@@ -176,6 +178,10 @@ pub fn parse(text: Str, minutes_apart: Minutes? = none) -> List<Interval> {
     last next_row returned some(row) and row.line == line and row.follows_blank_line
   }
 
+  claim if fails Error.blank_last_line {
+    any read_header(_) returned columns { columns.count == 1 }
+  }
+
   claim if fails Error.bad_time(_, _) { minutes_apart is not none and check_last_time failed _ }
   claim if fails Error.no_prices { next_row.calls.size == 1 and last next_row returned none }
 
@@ -198,5 +204,9 @@ pub fn parse(text: Str, minutes_apart: Minutes? = none) -> List<Interval> {
   }
 
   if intervals.is_empty() { fail Error.no_prices }
+
+  // With no other column, an empty last price is a blank line, which the reader skipped.
+  ends_in_blank_line = text.ends_with("\n\n") or text.ends_with("\n\r\n")
+  if columns.count == 1 and ends_in_blank_line { fail Error.blank_last_line }
   intervals
 }

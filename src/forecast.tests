@@ -39,6 +39,13 @@ test "a missing price doesn't shift the ones after it" {
   expect parse("price\n\n2\n") fails Error.blank_line(3)
 }
 
+test "blank lines at the end are refused only when price is the only column" {
+  ending = each("\n\n", "\r\n\r\n", "\n\r\n", "\r\n\n", "\n\n\n")
+  expect parse("price\n1{ending}") fails Error.blank_last_line
+  expect prices("{each("time,price\na,1", "price,\n1,")}{ending}") == [1]
+  expect parse("price{ending}") fails Error.no_prices
+}
+
 test "a file needs one price column and a price" {
   expect parse(each("", "10\n20\n", "time,cost\na,1\n")) fails Error.no_price_column
   expect parse("price,Price\n1,2\n") fails Error.repeated_column("price")
