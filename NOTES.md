@@ -6,34 +6,40 @@ None.
 
 ## Rules that must always hold
 
-1. No interval both charges and discharges, however negative its price.
+1. No interval both charges and discharges, however negative its price, and whatever the credits.
 2. The battery is never asked for more than it can do. Its charge stays between empty and its
    capacity, and its power stays within the top power for that direction. Power is measured at the
    grid meter: charging at 10 MW for an hour buys 10 MWh and stores less, and discharging at 10 MW
    sells 10 MWh and gives up more.
 3. The plan ends at exactly the final charge, even when it would pay to end fuller. If no plan can,
-   I'm told so and get no plan, and I'm never told so when one can.
-4. No plan within the limits earns more than the one I'm given. So it passes up any price gap that's
-   too small to cover the losses. The search stays exact, even where that's slow.
+   I'm told so and get no plan, and I'm never told so when one can. Costs never change whether
+   it can be reached, though reaching it may lose money.
+4. No plan within the limits leaves me more, after wear and fees, than the one I'm given. So it
+   passes up any price gap that's too small to cover the losses and costs. The search stays exact,
+   even where that's slow.
 5. The printed charge and profit are what I'd get by following the printed plan, losses included.
    If I hold just the printed powers from start to end, each printed charge is right to within
    0.000001 MWh (1 Wh), and each row's cash and the profit to within 0.01. That's close enough, even
    if it passes empty or full, or misses the final charge, by that much. No row tells me to charge
-   or discharge at a power of zero.
+   or discharge at a power of zero. Every cost is accounted for too: those powers give each row's
+   fees and wear, and every total, to within one in its last printed place.
 6. A price or a limit that's missing or malformed is reported, and never guessed or skipped. An empty
    price is never dropped, wherever it is in the file.
 7. Unless I turn the check off, a forecast with real times is planned only if each row is exactly one
    interval after the row above.
 8. Checking the times never changes the plan for a forecast that's accepted, and its times are
    printed as I wrote them.
+9. A cost that I gave is never dropped or guessed, and costs of zero give the same moves as no costs.
 
 ## Other rules
 
-- Of the plans that earn the most, the first interval where two differ picks between them. It gets
-  the smaller change in stored energy, which may not be the lower power. If a charge and a discharge
-  change it by the same amount, it gets the discharge. So the battery rests on a gap that exactly
-  covers the losses, and waits as long as it can when prices are tied.
-- The profit is rounded once, so it can differ a little from the sum of the rounded cash column.
+- Of the plans that earn the most after costs, the first interval where two differ picks between
+  them. It gets the smaller change in stored energy, which may not be the lower power. If a charge
+  and a discharge change it by the same amount, it gets the discharge. So the battery rests on a gap
+  that exactly covers the losses and costs, and waits as long as it can when nothing is lost by it.
+- Each figure is worked out exactly and rounded once, with a tie going to the even digit. So a total
+  can differ a little from the sum of its column, and the profit from the printed cash less the
+  printed fees and wear.
 - Every power in a plan has the same number of places: the fewest, from six up, that keep rule 5.
 - A price with more than four places is read as a float, so only its first 15 digits are sure to
   count. It's then rounded to four places, with a tie going to the even digit.
@@ -41,14 +47,20 @@ None.
   have to be capitals, and years run from 0000 to 9999.
 - An interval of a day or more goes round the dial too, so with `--minutes 1440`, 09:00 follows 09:00.
 - A forecast is read from the top, and only the first fault that's found is reported. In one row, a
-  bad price comes before a bad time. A label is only found to be at fault once a real time is read.
+  bad price comes first, then a bad buying fee, a bad selling fee and a bad time. A label is only
+  found to be at fault once a real time is read.
 - Without a `time` column, rows are numbered from 1. Every row is padded to the longest time.
 - Column names may be in any case, and other columns are ignored, even if they share a name. A
-  second `price` or `time` column is refused, and so is an unknown battery field.
+  second `price`, `time` or fee column is refused, and so is an unknown battery field. Wear is only
+  read from the battery, so a column with a wear field's name is one of those that are ignored.
+- A fee in a column may be as large as a price. Only the battery's fees stop at 1,000,000.
 - A forecast with no prices is refused. So is a blank line between the header and the last price.
   A line of just spaces isn't blank, and is refused as a bad row even at the end.
-- A battery's number with too many decimal places is refused, not rounded.
+- A battery's number with too many decimal places is refused, not rounded. One that's in quotes, as
+  `"25"`, is read as that number, in a cost as in any other field.
 - A starting or final charge above the capacity is a mistake in the file, and exits with 2.
 - A forecast is refused if it puts over 1,000,000,000,000 at stake, since the search counts in 128
-  bits. The stake is the cost of buying the battery's largest move in every interval, and one full
-  charge at the most extreme price, taking every price as positive.
+  bits. The stake is the battery's largest move in every interval, and one full charge in the dearest
+  interval, taking every price and fee as positive. Each is priced as a charge or as a discharge,
+  whichever comes to more with its fee and wear. The cost of a high charge adds what it would come
+  to on the whole capacity, in every interval.
