@@ -11,15 +11,22 @@ pub spec fn Limits.holds(self, charge: Int) -> Bool { 0 <= charge <= @capacity }
 pub spec fn Limits.allows(self, move: Int) -> Bool { -@max_fall <= move <= @max_rise }
 
 // What a unit of stored energy costs to add in one interval, and what it earns when it's taken out.
-// Both include the losses, and both are below zero when the price is.
-pub data Rates { buy: i128, sell: i128 }
+// Both include the losses, and either may be the larger, or below zero. Each unit above the charge
+// `high` at the end of the interval costs `hold`, whatever the move was.
+pub data Rates { buy: i128, sell: i128, hold: i128 = 0, high: Int = 0 } where high >= 0
 
 pub spec fn Rates.earns(self, move: Int) -> Int { @sell * max(-move, 0) - @buy * max(move, 0) }
 
-pub fn Rates.cash(self, move: Int) -> i128 {
-  claim result == @earns(move)
+pub spec fn Rates.ageing(self, charge: Int) -> Int { @hold * max(charge - @high, 0) }
 
-  if move > 0 { -@buy * move } else { -@sell * move }
+// What an interval leaves, given its move and the charge at its end.
+pub spec fn Rates.leaves(self, move: Int, charge: Int) -> Int { @earns(move) - @ageing(charge) }
+
+pub fn Rates.gain(self, move: Int, charge: Int) -> i128 {
+  claim result == @leaves(move, charge)
+
+  traded = if move > 0 { -@buy * move } else { -@sell * move }
+  if charge > @high { traded - @hold * (charge - @high) } else { traded }
 }
 
 pub spec fn Limits.charge_after(self, moves: [Int]) -> Int { @start + moves.sum() }
@@ -39,17 +46,20 @@ pub spec fn is_plan(moves: [Int], limits: Limits, intervals: Int) -> Bool {
   ends_at(limits.end, moves, limits, intervals)
 }
 
-// The cash from each move, added up.
-pub spec fn profit(moves: [Int], rates: [Rates]) -> Int {
+// What each interval leaves, added up.
+pub spec fn profit(moves: [Int], limits: Limits, rates: [Rates]) -> Int {
   require moves.size <= rates.size
 
   last = moves.last() else return 0
-  profit(moves[..moves.size - 1], rates) + rates[moves.size - 1].earns(last)
+  profit(moves[..moves.size - 1], limits, rates)
+    + rates[moves.size - 1].leaves(last, limits.charge_after(moves))
 }
 
 pub spec fn is_best_plan(moves: [Int], limits: Limits, rates: [Rates]) -> Bool {
   is_plan(moves, limits, rates.size) and every rival: List<Int> {
-    if is_plan(rival, limits, rates.size) { profit(rival, rates) <= profit(moves, rates) }
+    if is_plan(rival, limits, rates.size) {
+      profit(rival, limits, rates) <= profit(moves, limits, rates)
+    }
   }
 }
 
@@ -61,7 +71,8 @@ pub spec fn wins_tie(move: Int, other: Int) -> Bool {
 // Wherever a plan with the same profit first differs from these moves, it loses the tie.
 pub spec fn wins_every_tie(moves: [Int], limits: Limits, rates: [Rates]) -> Bool {
   moves.size == rates.size and every rival: List<Int> {
-    if is_plan(rival, limits, rates.size) and profit(rival, rates) == profit(moves, rates) {
+    if is_plan(rival, limits, rates.size)
+        and profit(rival, limits, rates) == profit(moves, limits, rates) {
       every at in 0..moves.size {
         if rival[..at] == moves[..at] { wins_tie(moves[at], rival[at]) }
       }
@@ -93,10 +104,14 @@ pub spec fn is_closest_end(charge: Int, limits: Limits, intervals: Int) -> Bool 
 
 spec fn distance(a: Int, b: Int) -> Int { max(a - b, b - a) }
 
-// A battery that starts at its final charge can rest throughout, so its best plan loses nothing.
+// A battery that starts at its final charge can rest throughout. Unless it pays to hold that
+// charge, its best plan therefore loses nothing.
 pub proof fn resting_is_a_plan(limits: Limits, rates: [Rates]) {
   spec resting = rates.map(_ => 0)
   claim if limits.start == limits.end {
-    is_plan(resting, limits, rates.size) and profit(resting, rates) == 0
+    is_plan(resting, limits, rates.size)
+      and if every interval in rates { interval.ageing(limits.start) == 0 } {
+        profit(resting, limits, rates) == 0
+      }
   }
 }

@@ -87,12 +87,14 @@ spec fn Step.shows(
     :discharge(mw) => move < 0 and scale.is_discharging_mw(mw, places, -move)
   }
 
-  is_action_right and scale.is_mwh(@charge_mwh, charge) and scale.is_money(@cash, rates.earns(move))
+  is_action_right
+    and scale.is_mwh(@charge_mwh, charge)
+    and scale.is_money(@cash, rates.leaves(move, charge))
 }
 
 spec fn Plan.shows(self, moves: [Int], scale: Scale, rates: [Rates]) -> Bool {
   @steps.size == moves.size == rates.size
-    and scale.is_money(@profit, model.profit(moves, rates))
+    and scale.is_money(@profit, model.profit(moves, scale.limits(), rates))
     and every at in 0..moves.size {
       charge = scale.limits().charge_after(moves[..at + 1])
       @steps[at].shows(scale, rates[at], moves[at], charge, @power_places)
@@ -108,7 +110,7 @@ fn step_for(scale: Scale, rates: Rates, move: Int, charge: Int, places: Places) 
   Step {
     action: action(scale, move, places),
     charge_mwh: scale.mwh(charge),
-    cash: scale.money(rates.cash(move)),
+    cash: scale.money(rates.gain(move, charge)),
   }
 }
 
@@ -119,12 +121,12 @@ fn describe(moves: [Int], scale: Scale, rates: [Rates], places: Places) -> Plan 
   var steps = List<Step>(), charge = scale.limits().start, profit: i128 = 0
   for interval, move in moves {
     invariant steps.size == interval and charge == scale.limits().charge_after(moves[..interval])
-    invariant profit == model.profit(moves[..interval], rates)
+    invariant profit == model.profit(moves[..interval], scale.limits(), rates)
     invariant every step in steps { step.is_safe_for(scale.battery, places) }
     invariant if steps.last() is some(last) { last.charge_mwh == scale.mwh(charge) }
 
     charge += move
-    profit += rates[interval].cash(move)
+    profit += rates[interval].gain(move, charge)
     steps.push(step_for(scale, rates[interval], move, charge, places))
   }
 

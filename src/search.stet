@@ -14,7 +14,7 @@ spec fn can_make(point: Point, limits: Limits, rates: [Rates], done: Int) -> Boo
 
   if done == rates.size { return point.charge == limits.end and point.profit <= 0 }
   limits.holds(point.charge) and any move in -limits.max_fall..=limits.max_rise {
-    can_make(step.after(point, rates[done], move), limits, rates, done + 1)
+    can_make(step.aged(step.after(point, rates[done], move), rates[done]), limits, rates, done + 1)
   }
 }
 
@@ -38,7 +38,7 @@ spec fn rest_of(moves: [Int], limits: Limits, rates: [Rates], done: Int) -> Poin
 
   Point {
     charge: limits.charge_after(moves[..done]),
-    profit: profit(moves, rates) - profit(moves[..done], rates),
+    profit: profit(moves, limits, rates) - profit(moves[..done], limits, rates),
   }
 }
 
@@ -60,7 +60,7 @@ fn work_back(limits: Limits, rates: [Rates], later: Outlook, done: Size) -> Outl
 
   var pieces = copy later.curve
   for interval in reverse done..later.done {
-    pieces = step.curve_before(pieces, limits, rates[interval])
+    pieces = step.curve_before(step.less_ageing(pieces, rates[interval]), limits, rates[interval])
   }
 
   Outlook { done, curve: pieces }
@@ -103,7 +103,12 @@ pub fn best_moves(limits: Limits, rates: [Rates]) -> List<Int>? {
 
   prove every rival: List<Int> {
     if is_plan(rival, limits, rates.size) {
-      can_make(Point { charge: limits.start, profit: profit(rival, rates) }, limits, rates, 0)
+      can_make(
+        Point { charge: limits.start, profit: profit(rival, limits, rates) },
+        limits,
+        rates,
+        0,
+      )
     }
   } by {
     rest_can_be_made(rival, limits, rates, 0)
@@ -119,7 +124,7 @@ pub fn best_moves(limits: Limits, rates: [Rates]) -> List<Int>? {
     invariant every rival: List<Int> {
       if is_plan(rival, limits, rates.size) {
         can_make(
-          Point { charge, profit: profit(rival, rates) - profit(moves, rates) },
+          Point { charge, profit: profit(rival, limits, rates) - profit(moves, limits, rates) },
           limits,
           rates,
           interval,
@@ -134,7 +139,10 @@ pub fn best_moves(limits: Limits, rates: [Rates]) -> List<Int>? {
         every at in 0..interval {
           if rival[..at] == moves[..at] and not wins_tie(moves[at], rival[at]) {
             can_make(
-              Point { charge, profit: profit(rival, rates) + 1 - profit(moves, rates) },
+              Point {
+                charge,
+                profit: profit(rival, limits, rates) + 1 - profit(moves, limits, rates),
+              },
               limits,
               rates,
               interval,
@@ -144,20 +152,28 @@ pub fn best_moves(limits: Limits, rates: [Rates]) -> List<Int>? {
       }
     }
 
-    later = outlooks.take_after(limits, rates, interval + 1)
-    choice = try step.best_choice(later.curve, limits, rates[interval], charge)
+    outlook = outlooks.take_after(limits, rates, interval + 1)
+    later = step.less_ageing(take outlook.curve, rates[interval])
+    choice = try step.best_choice(later, limits, rates[interval], charge)
 
     // A plan that has come this same way offers its own next move, and the choice beats it.
     prove every rival: List<Int> {
       if is_plan(rival, limits, rates.size) and rival[..interval] == moves {
-        step.beats(choice, rival[interval], profit(rival, rates) - profit(moves, rates))
+        step.beats(
+          choice,
+          rival[interval],
+          profit(rival, limits, rates) - profit(moves, limits, rates),
+        )
       }
     } by {
       rest_can_be_made(rival, limits, rates, interval + 1)
-      prove step.after(
-        Point { charge, profit: profit(rival, rates) - profit(moves, rates) },
+      prove step.aged(
+        step.after(
+          Point { charge, profit: profit(rival, limits, rates) - profit(moves, limits, rates) },
+          rates[interval],
+          rival[interval],
+        ),
         rates[interval],
-        rival[interval],
       ) == rest_of(rival, limits, rates, interval + 1)
     }
 

@@ -105,6 +105,53 @@ fn Trade.before_curve(self, later: [Piece], capacity: Int) -> List<Piece> {
   curve.higher_of(@before_curve(later[..half], capacity), @before_curve(later[half..], capacity))
 }
 
+// The profit that has to be made after an interval, to leave this much once its ageing is paid for.
+pub spec fn aged(point: Point, rates: Rates) -> Point {
+  Point { charge: point.charge, profit: point.profit + rates.ageing(point.charge) }
+}
+
+// Takes the cost of ending an interval at each charge off the curve that follows the interval.
+pub fn less_ageing(take later: List<Piece>, rates: Rates) -> List<Piece> {
+  claim every point: Point {
+    is_under(point, result) == is_under(aged(point, rates), old later)
+  }
+
+  if rates.hold == 0 { return later }
+  var pieces = List<Piece>()
+  pieces.reserve(later.size + 1)
+  for at, piece in later {
+    invariant every point: Point {
+      is_under(point, pieces) == is_under(aged(point, rates), later[..at])
+    }
+
+    append_aged(edit pieces, piece, rates)
+  }
+
+  pieces
+}
+
+// Adds the piece as it is up to the high charge, and bent down from there on.
+fn append_aged(edit pieces: List<Piece>, piece: Piece, rates: Rates) {
+  claim every point: Point {
+    is_under(point, pieces)
+      == (is_under(point, old pieces) or is_under_piece(aged(point, rates), piece))
+  }
+
+  Piece { from, to, line } = piece
+  if from <= rates.high {
+    curve.append(edit pieces, Piece { from, to: min(to, rates.high), line })
+  }
+
+  if to > rates.high {
+    bent = Line {
+      slope: line.slope - rates.hold,
+      intercept: line.intercept + rates.hold * rates.high,
+    }
+
+    curve.append(edit pieces, Piece { from: max(from, rates.high + 1), to, line: bent })
+  }
+}
+
 // The charge after a move, and the part of the profit that's left to make.
 pub spec fn after(point: Point, rates: Rates, move: Int) -> Point {
   Point { charge: point.charge + move, profit: point.profit - rates.earns(move) }

@@ -30,3 +30,9 @@ test "a discharge wins a tie with a charge of the same size, on one piece or on 
   expect best_choice(later, even, Rates { buy: -4, sell: -2 }, 5)
     == Choice { move: -3, profit: -12 }
 }
+
+test "ageing bends a curve down above the high charge" {
+  rates = Rates { buy: 0, sell: 0, hold: 2, high: 6 }
+  expect less_ageing([piece(0, 3, 9, 0), piece(4, 8, 5, 1), piece(9, 10, 1, 30)], rates)
+    == [piece(0, 3, 9, 0), piece(4, 6, 5, 1), piece(7, 8, 3, 13), piece(9, 10, -1, 42)]
+}

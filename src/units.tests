@@ -21,16 +21,16 @@ test "charging at 100 MW for 15 minutes buys 25 MWh and stores 22.5" {
   rise = scale.limits().max_rise
   expect scale.charging_mw(rise, 6) == 100_000_000
   expect scale.mwh(rise) == 22.5
-  expect scale.money(scale.rates(40).cash(rise)) == -1000
-  expect scale.money(scale.rates(-40).cash(rise)) == 1000
+  expect scale.money(scale.rates(40).gain(rise, rise)) == -1000
+  expect scale.money(scale.rates(-40).gain(rise, rise)) == 1000
 }
 
 test "discharging at 60 MW for 15 minutes sells 15 MWh and gives up 20" {
   fall = scale.limits().max_fall
   expect scale.discharging_mw(fall, 6) == 60_000_000
   expect scale.mwh(fall) == 20
-  expect scale.money(scale.rates(40).cash(-fall)) == 600
-  expect scale.money(scale.rates(-40).cash(-fall)) == -600
+  expect scale.money(scale.rates(40).gain(-fall, 0)) == 600
+  expect scale.money(scale.rates(-40).gain(-fall, 0)) == -600
 }
 
 test "a power is rounded to the places that are asked for" {
