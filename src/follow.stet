@@ -3,7 +3,7 @@
 // units.
 import big { Integer }
 import ./battery { Battery }
-import ./forecast { Price }
+import ./forecast { Interval, Price }
 import ./plan { Action, Plan }
 import ./power
 import ./units { Minutes }
@@ -57,14 +57,17 @@ pub spec fn can_be_followed(
   plan: Plan,
   battery: Battery,
   minutes: Minutes,
-  prices: [Price],
+  intervals: [Interval],
 ) -> Bool {
-  plan.steps.size == prices.size
-    and (every at in 0..prices.size { is_row_right(plan, at, battery, minutes, prices[at]) })
+  plan.steps.size == intervals.size
+    and (every at in 0..intervals.size {
+      is_row_right(plan, at, battery, minutes, intervals[at].price)
+    })
     and is_cash_right(
       plan,
       plan.profit.units,
-      range_list(0, prices.size).sum(at => earned(plan.steps[at].action, prices[at], minutes)),
+      range_list(0, intervals.size)
+        .sum(at => earned(plan.steps[at].action, intervals[at].price, minutes)),
     )
 }
 
@@ -89,9 +92,9 @@ fn is_within_one(printed: Integer, numerator: Integer, denominator: Integer) -> 
   printed.mul(denominator).sub(numerator).abs().compare(denominator) <= 0
 }
 
-pub fn check(plan: Plan, battery: Battery, minutes: Minutes, prices: [Price]) -> Bool {
-  require plan.steps.size == prices.size
-  claim result == can_be_followed(plan, battery, minutes, prices)
+pub fn check(plan: Plan, battery: Battery, minutes: Minutes, intervals: [Interval]) -> Bool {
+  require plan.steps.size == intervals.size
+  claim result == can_be_followed(plan, battery, minutes, intervals)
 
   share_in = 10_000 - battery.charge_loss_percent.units
   share_out = 10_000 - battery.discharge_loss_percent.units
@@ -104,9 +107,11 @@ pub fn check(plan: Plan, battery: Battery, minutes: Minutes, prices: [Price]) ->
   var gained = Integer.from_int(0), profit = Integer.from_int(0)
   for at, step in plan.steps {
     invariant gained.value() == plan.steps[..at].sum(done => stored(done.action, battery, minutes))
-    invariant profit.value()
-      == range_list(0, at).sum(done => earned(plan.steps[done].action, prices[done], minutes))
-    invariant every done in 0..at { is_row_right(plan, done, battery, minutes, prices[done]) }
+    invariant profit.value() == range_list(0, at)
+      .sum(done => earned(plan.steps[done].action, intervals[done].price, minutes))
+    invariant every done in 0..at {
+      is_row_right(plan, done, battery, minutes, intervals[done].price)
+    }
 
     sold = match step.action {
       :idle => Integer.from_int(0)
@@ -115,18 +120,18 @@ pub fn check(plan: Plan, battery: Battery, minutes: Minutes, prices: [Price]) ->
     }
 
     gained = gained.sub(sold.mul(if step.action is :charge(_) { rise } else { fall }))
-    cash = sold.mul_int(prices[at].units).mul_int(minutes)
+    cash = sold.mul_int(intervals[at].price.units).mul_int(minutes)
     profit = profit.add(cash)
     printed_gain =
       Integer.from_int(step.charge_mwh.units).sub_int(battery.start_charge_mwh.units * 1000)
     prove per_wh.value() == pow10(plan.power_places) * 60 * 10_000 * share_out
     prove per_cent.value() == pow10(plan.power_places) * 60 * 100
     prove gained.value() == plan.steps[..at + 1].sum(done => stored(done.action, battery, minutes))
-    prove cash.value() == earned(step.action, prices[at], minutes)
+    prove cash.value() == earned(step.action, intervals[at].price, minutes)
     is_right = step.action is not :charge(0) | :discharge(0)
       and is_within_one(printed_gain, gained, per_wh)
       and is_within_one(Integer.from_int(step.cash.units), cash, per_cent)
-    prove is_right == is_row_right(plan, at, battery, minutes, prices[at])
+    prove is_right == is_row_right(plan, at, battery, minutes, intervals[at].price)
     if not is_right { return false }
   }
 

@@ -1,3 +1,4 @@
+import ./helpers { priced }
 import ./plan { Step }
 import ./units { Money, Reading }
 
@@ -22,7 +23,7 @@ const exact = Plan {
   power_places: 6,
 }
 
-fn passes(plan: Plan) -> Bool { check(plan, lossy, 30, [10, 40, 100]) }
+fn passes(plan: Plan) -> Bool { check(plan, lossy, 30, priced([10, 40, 100])) }
 
 test "each printed number may be off by one in its last place, and no more" {
   (at, error) = (each(0..3), each(-2..=2))

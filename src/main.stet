@@ -72,13 +72,10 @@ fn run(options: Options) {
   claim forecast.parse.calls.size <= 1
 
   // Nothing is planned unless both files were read without a fault, and then it's for just them.
-  claim before plan.make(description, minutes, prices) {
+  claim before plan.make(description, minutes, intervals) {
     minutes == options.minutes
       and was_battery_in(options.battery, description)
-      and any forecast.parse(_, _) returned intervals {
-        was_forecast_in(options.prices, intervals)
-          and prices == intervals.map(interval => interval.price)
-      }
+      and was_forecast_in(options.prices, intervals)
   }
 
   // Unless the owner turns the check off, a forecast with real times is only planned if each row is
@@ -123,13 +120,7 @@ fn run(options: Options) {
     fail Failure.bad_input("{options.battery.text()}: {e}")
   }
 
-  best = plan.make(
-    description,
-    options.minutes,
-    intervals.map(interval => interval.price),
-  ) catch e {
-    fail explain(e, description)
-  }
+  best = plan.make(description, options.minutes, intervals) catch e { fail explain(e, description) }
 
   io.with_stdout(add => add(report.format(intervals, best))) catch e {
     fail Failure.write_failed("the plan is incomplete: {e}")

@@ -395,9 +395,7 @@ test "a damaged file doesn't hang or crash the planner" (position: u16, new_byte
   intervals = forecast.parse(prices_text, each(none, 60)) catch _ { return }
   description = battery.parse(battery_text) catch _ { return }
   _ = tasks.isolated(limits: tasks.Limits { cpu: :total(1s), memory: 1 << 28 }, () => {
-    best = plan.make(description, 60, intervals.map(interval => interval.price)) catch _ {
-      return 0
-    }
+    best = plan.make(description, 60, intervals) catch _ { return 0 }
 
     report.format(intervals, best).size
   })

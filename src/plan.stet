@@ -1,7 +1,7 @@
 // Makes the plan that the owner reads, in her units.
 import ./battery { Battery }
 import ./follow { can_be_followed }
-import ./forecast { Price }
+import ./forecast { Interval }
 import ./model { Limits, Rates, has_no_plan, is_best_plan, is_closest_end, is_plan, wins_every_tie }
 import ./power { Places, Power }
 import ./reach
@@ -135,14 +135,14 @@ fn describe(moves: [Int], scale: Scale, rates: [Rates], places: Places) -> Plan 
 
 // Gives the powers to the fewest places at which the plan can be followed. A rounded power misses
 // the exact charge by a little, and losses, long intervals and many rows all make that larger.
-fn describe_closely(moves: [Int], scale: Scale, rates: [Rates], prices: [Price]) -> Plan {
+fn describe_closely(moves: [Int], scale: Scale, rates: [Rates], intervals: [Interval]) -> Plan {
   proved require is_plan(moves, scale.limits(), rates.size)
   claim result.shows(moves, scale, rates) and result.is_safe_for(scale.battery)
-  claim can_be_followed(result, scale.battery, scale.minutes, prices)
+  claim can_be_followed(result, scale.battery, scale.minutes, intervals)
 
   for places in power.fewest_places..=power.most_places {
     plan = describe(moves, scale, rates, places)
-    if follow.check(plan, scale.battery, scale.minutes, prices) { return plan }
+    if follow.check(plan, scale.battery, scale.minutes, intervals) { return plan }
   }
 
   // At worst, the charge needs 28 places and one more for each digit in the number of rows. The
@@ -150,15 +150,15 @@ fn describe_closely(moves: [Int], scale: Scale, rates: [Rates], prices: [Price])
   panic("the most places are enough for any plan")
 }
 
-pub fn make(battery: Battery, minutes: Minutes, prices: [Price]) -> Plan {
+pub fn make(battery: Battery, minutes: Minutes, intervals: [Interval]) -> Plan {
   spec given = Scale { battery, minutes }
-  spec given_rates = prices.map(price => given.rates(price))
+  spec given_rates = intervals.map(interval => given.rates(interval.price))
   claim terminates
   claim if succeeds {
-    result.steps.size == prices.size and result.is_safe_for(battery)
+    result.steps.size == intervals.size and result.is_safe_for(battery)
   }
 
-  claim if succeeds { can_be_followed(result, battery, minutes, prices) }
+  claim if succeeds { can_be_followed(result, battery, minutes, intervals) }
   claim if succeeds {
     any moves: List<Int> {
       is_best_plan(moves, given.limits(), given_rates)
@@ -167,28 +167,28 @@ pub fn make(battery: Battery, minutes: Minutes, prices: [Price]) -> Plan {
     }
   }
 
-  claim if not given.can_count(prices) {
+  claim if not given.can_count(intervals) {
     fails Error.too_much_money
-  } else if has_no_plan(given.limits(), prices.size) {
+  } else if has_no_plan(given.limits(), intervals.size) {
     fails Error.unreachable(_)
   } else {
     succeeds
   }
 
-  claim if fails Error.unreachable(closest) { is_closest_mwh(closest, given, prices.size) }
+  claim if fails Error.unreachable(closest) { is_closest_mwh(closest, given, intervals.size) }
 
   // If the owner could just leave the battery alone, she's never told to lose money.
-  claim if battery.start_charge_mwh == battery.final_charge_mwh and given.can_count(prices) {
+  claim if battery.start_charge_mwh == battery.final_charge_mwh and given.can_count(intervals) {
     succeeds and result.profit >= 0
   }
 
   scale = Scale { battery, minutes }
-  if not scale.can_count(prices) { fail Error.too_much_money }
+  if not scale.can_count(intervals) { fail Error.too_much_money }
 
   limits = scale.limits()
-  rates = prices.map(price => scale.rates(price))
+  rates = intervals.map(interval => scale.rates(interval.price))
   proof model.resting_is_a_plan(limits, rates)
   moves =
-    search.best_moves(limits, rates) else fail Error.unreachable(closest_mwh(scale, prices.size))
-  describe_closely(moves, scale, rates, prices)
+    search.best_moves(limits, rates) else fail Error.unreachable(closest_mwh(scale, intervals.size))
+  describe_closely(moves, scale, rates, intervals)
 }

@@ -1,5 +1,7 @@
 import random
 import ./battery { Percent, Thousandths }
+import ./forecast { Price }
+import ./helpers { priced }
 
 const lossless = Battery {
   capacity_mwh: 10,
@@ -17,14 +19,18 @@ const lossy = Battery { ..lossless, charge_loss_percent: 20, discharge_loss_perc
 fn charge(mw: Reading) -> Action { :charge(mw.units) }
 fn discharge(mw: Reading) -> Action { :discharge(mw.units) }
 
+fn plan_at(battery: Battery, minutes: Minutes, prices: [Price]) -> Plan {
+  make(battery, minutes, priced(prices))
+}
+
 fn actions(battery: Battery, prices: [Price]) -> List<Action> {
-  plan = make(battery, 60, prices)
+  plan = plan_at(battery, 60, prices)
   expect plan.power_places == 6
   plan.steps.map(step => step.action)
 }
 
 test "buys low and sells high, with a loss each way" {
-  expect make(lossy, 60, [10, 20, 100]) == Plan {
+  expect plan_at(lossy, 60, [10, 20, 100]) == Plan {
     steps: [
       Step { action: charge(10), charge_mwh: 8, cash: -100 },
       Step { action: charge(2.5), charge_mwh: 10, cash: -50 },
@@ -82,19 +88,19 @@ test "a full battery can't earn from one negative price by burning energy" {
 }
 
 test "the final charge is met exactly, even at a loss" {
-  expect make(Battery { ..lossless, final_charge_mwh: 3 }, 60, [50]).profit == -150
-  expect make(Battery { ..lossless, final_charge_mwh: 3 }, 60, [-50]).profit == 150
+  expect plan_at(Battery { ..lossless, final_charge_mwh: 3 }, 60, [50]).profit == -150
+  expect plan_at(Battery { ..lossless, final_charge_mwh: 3 }, 60, [-50]).profit == 150
 }
 
 // A twelfth of a MWh is no whole number of Wh, so a search on a decimal grid would fall short.
 test "a final charge that takes every interval at full power is reached" {
   filling = Battery { ..lossless, final_charge_mwh: 10 }
-  expect make(filling, 5, List.filled(12, Price(6))).profit == -60
-  expect make(filling, 5, List.filled(11, Price(6))) fails Error.unreachable(9.166666)
+  expect plan_at(filling, 5, List.filled(12, Price(6))).profit == -60
+  expect plan_at(filling, 5, List.filled(11, Price(6))) fails Error.unreachable(9.166666)
 
   emptying = Battery { ..lossless, start_charge_mwh: 10 }
-  expect make(emptying, 5, List.filled(12, Price(6))).profit == 60
-  expect make(emptying, 5, List.filled(11, Price(6))) fails Error.unreachable(0.833334)
+  expect plan_at(emptying, 5, List.filled(12, Price(6))).profit == 60
+  expect plan_at(emptying, 5, List.filled(11, Price(6))) fails Error.unreachable(0.833334)
 }
 
 test "a miss by less than a Wh doesn't print as the final charge" {
@@ -106,7 +112,7 @@ test "a miss by less than a Wh doesn't print as the final charge" {
     charge_loss_percent: 0.01,
   }
 
-  expect make(filling, 60, [1]) fails Error.unreachable(0.000999)
+  expect plan_at(filling, 60, [1]) fails Error.unreachable(0.000999)
 
   emptying = Battery {
     ..lossless,
@@ -115,7 +121,7 @@ test "a miss by less than a Wh doesn't print as the final charge" {
     discharge_loss_percent: 49.99,
   }
 
-  expect make(emptying, 60, [1]) fails Error.unreachable(0.000001)
+  expect plan_at(emptying, 60, [1]) fails Error.unreachable(0.000001)
 }
 
 test "a battery with no room or no power rests" {
@@ -130,7 +136,7 @@ test "a battery with no room or no power rests" {
 
 test "a power gets more places if six would miss the charge" {
   leaky = Battery { ..lossless, start_charge_mwh: 0.004, discharge_loss_percent: 99.99 }
-  expect make(leaky, 60, [1]) == Plan {
+  expect plan_at(leaky, 60, [1]) == Plan {
     steps: [Step { action: :discharge(4), charge_mwh: 0, cash: 0 }],
     profit: 0,
     power_places: 7,
@@ -140,7 +146,7 @@ test "a power gets more places if six would miss the charge" {
 // It buys 1.111… MWh, and at this price, a tenth of a Wh is worth 20 cents.
 test "a power gets more places if six would miss the profit" {
   battery = Battery { ..lossless, final_charge_mwh: 1, charge_loss_percent: 10 }
-  expect make(battery, 60, [2_000_000]) == Plan {
+  expect plan_at(battery, 60, [2_000_000]) == Plan {
     steps: [Step { action: :charge(111_111_111), charge_mwh: 1, cash: -2_222_222.22 }],
     profit: -2_222_222.22,
     power_places: 8,
@@ -156,7 +162,7 @@ test "a power gets more places if six would show it as zero" {
     charge_loss_percent: 0.01,
   }
 
-  plan = make(battery, 60, [1, 2])
+  plan = plan_at(battery, 60, [1, 2])
   expect plan.power_places == 7
   expect plan.steps.map(step => step.action) == [:charge(10_000), :charge(1)]
 }
@@ -166,7 +172,7 @@ test "a power gets more places if its rounding would add up over many rows" {
   battery = Battery { ..lossless, max_charge_mw: 20, charge_loss_percent: 10 }
   (cycles, places) = each((9, 6), (11, 7), (99, 7), (101, 8))
   prices = List.filled_by(2 * cycles, at => Price(at % 2))
-  expect make(battery, 60, prices).power_places == places
+  expect plan_at(battery, 60, prices).power_places == places
 }
 
 test "the most extreme batteries get a plan at every price that can be counted" {
@@ -185,14 +191,14 @@ test "the most extreme batteries get a plan at every price that can be counted" 
   for bits in 0..=62 {
     price = Price.units(1 << bits)
     prices = [-price, price, -price, price]
-    if Scale { battery: extreme, minutes }.can_count(prices) {
-      expect make(extreme, minutes, prices).steps[0].action is :charge(_)
+    if Scale { battery: extreme, minutes }.can_count(priced(prices)) {
+      expect plan_at(extreme, minutes, prices).steps[0].action is :charge(_)
     }
   }
 }
 
 test "prices beyond the search's arithmetic are refused" {
-  expect make(lossless, 60, [1, 900_000_000_000_000]) fails Error.too_much_money
+  expect plan_at(lossless, 60, [1, 900_000_000_000_000]) fails Error.too_much_money
 }
 
 // Raises the prices until they're refused, so that the last plan is within half of the limit.
@@ -200,7 +206,7 @@ test "no battery or price overflows the search" (battery: Battery, minutes: Minu
   var rng = random.new(seed)
   shape = List.filled_by(1 + rng.below(6), _ => rng.below(7) - 3)
   for bits in 0..=61 {
-    _ = make(battery, minutes, shape.map(height => Price.units(height * (1 << bits)))) catch _ {}
+    _ = plan_at(battery, minutes, shape.map(height => Price.units(height * (1 << bits)))) catch _ {}
   }
 }
 
@@ -308,10 +314,10 @@ test "a plan obeys physics, and earns what a search in floats does" (seed: u32) 
   prices = List.filled_by(1 + rng.below(7), _ => Price.units(rng.below(4_000_001) - 2_000_000))
   physics = Physics { battery, hours: F64(minutes) / 60.0 }
   if physics.most_profit(prices) is some(most) {
-    plan = make(battery, minutes, prices)
+    plan = plan_at(battery, minutes, prices)
     physics.check(prices, plan)
     expect (F64(plan.profit) - most).abs() <= 0.005001
   } else {
-    expect make(battery, minutes, prices) fails Error.unreachable(_)
+    expect plan_at(battery, minutes, prices) fails Error.unreachable(_)
   }
 }

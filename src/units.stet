@@ -4,7 +4,7 @@
 // either direction, are whole numbers of it after losses. Its unit of money makes each interval's
 // cash whole too. So nothing is rounded on the way in, and the limits are the battery's own.
 import ./battery { Amount, Battery, Loss }
-import ./forecast { Price }
+import ./forecast { Interval, Price }
 import ./model { Limits, Rates }
 import ./power { Places, Power }
 
@@ -90,8 +90,9 @@ pub fn Scale.rates(self, price: Price) -> Rates {
   Rates { buy: i128(price.units) * whole * whole, sell: i128(price.units) * @round_trip() }
 }
 
-spec fn are_within(prices: [Price], highest: Price) -> Bool {
-  highest >= 0 and every price in prices { -highest.units <= price.units <= highest.units }
+spec fn are_within(intervals: [Interval], highest: Price) -> Bool {
+  highest >= 0
+    and every interval in intervals { -highest.units <= interval.price.units <= highest.units }
 }
 
 // The cost of filling the battery at this price, so many times.
@@ -101,24 +102,24 @@ spec fn Scale.cost_of_fills(self, price: Price, fills: Int) -> Int {
 
 // The cost of the largest move in every interval, and of a full battery at the most extreme price,
 // with no regard to sign. It's none if that overflows.
-fn Scale.stake(self, prices: [Price]) -> i128? {
+fn Scale.stake(self, intervals: [Interval]) -> i128? {
   claim every highest: Price {
-    most = @cost_of_fills(highest, prices.size + 1)
-    if are_within(prices, highest) and most <= i128.max_value() {
+    most = @cost_of_fills(highest, intervals.size + 1)
+    if are_within(intervals, highest) and most <= i128.max_value() {
       result is some(stake) and stake <= most
     }
   }
 
   limits = @limits()
-  rates = prices.map(price => @rates(price).buy.abs())
+  rates = intervals.map(interval => @rates(interval.price).buy.abs())
   top_rate = rates.max() else 0
   largest_move = max(limits.max_rise, limits.max_fall)
   prove every highest: Price {
-    if are_within(prices, highest) {
+    if are_within(intervals, highest) {
       0
         <= top_rate * limits.capacity
         <= @cost_of_fills(highest, 1)
-        <= @cost_of_fills(highest, prices.size + 1)
+        <= @cost_of_fills(highest, intervals.size + 1)
     }
   } by {
     prove 0 <= top_rate <= highest.units * 10_000 * 10_000
@@ -127,15 +128,15 @@ fn Scale.stake(self, prices: [Price]) -> i128? {
   var total = try top_rate.checked_mul(limits.capacity)
   for at, rate in rates {
     invariant total >= 0 and every highest: Price {
-      if are_within(prices, highest) { total <= @cost_of_fills(highest, at + 1) }
+      if are_within(intervals, highest) { total <= @cost_of_fills(highest, at + 1) }
     }
 
     prove every highest: Price {
-      if are_within(prices, highest) {
+      if are_within(intervals, highest) {
         0 <= rate * largest_move
           and total + rate * largest_move
             <= @cost_of_fills(highest, at + 2)
-            <= @cost_of_fills(highest, prices.size + 1)
+            <= @cost_of_fills(highest, intervals.size + 1)
       }
     } by {
       prove 0 <= rate <= highest.units * 10_000 * 10_000
@@ -149,18 +150,18 @@ fn Scale.stake(self, prices: [Price]) -> i128? {
 }
 
 // Returns whether the search can do its arithmetic on these prices.
-pub fn Scale.can_count(self, prices: [Price]) -> Bool {
+pub fn Scale.can_count(self, intervals: [Interval]) -> Bool {
   // Prices are accepted if filling the battery at the highest, once for each interval and once
   // more, would cost no more than the limit.
   claim every highest: Price {
-    if are_within(prices, highest)
-        and highest.units * @battery.capacity_mwh.units * (prices.size + 1)
+    if are_within(intervals, highest)
+        and highest.units * @battery.capacity_mwh.units * (intervals.size + 1)
           <= max_stake * 1000 * (10_000 - @battery.charge_loss_percent.units) {
       result
     }
   }
 
-  @stake(prices) is some(stake) and stake <= @money_per_cent() * 100 * max_stake
+  @stake(intervals) is some(stake) and stake <= @money_per_cent() * 100 * max_stake
 }
 
 // No whole number is closer to the fraction than `rounded`.

@@ -1,3 +1,5 @@
+import ./helpers { priced }
+
 const lossy = Battery {
   capacity_mwh: 400,
   start_charge_mwh: 100,
@@ -48,8 +50,8 @@ test "a trillion may be at stake, and no more" {
   // Filling it buys 250 MWh, which counts once for the battery and once for the move.
   battery = Battery { ..lossy, capacity_mwh: 225 }
   daily = Scale { battery, minutes: 1440 }
-  expect daily.can_count([each(2_000_000_000, -2_000_000_000)])
-  expect not daily.can_count([each(2_000_000_000.0001, -2_000_000_000.0001)])
-  expect not daily.can_count([2_000_000_000, 0.0001])
-  expect not daily.can_count([Price.units(Int.min_value())])
+  expect daily.can_count(priced([each(2_000_000_000, -2_000_000_000)]))
+  expect not daily.can_count(priced([each(2_000_000_000.0001, -2_000_000_000.0001)]))
+  expect not daily.can_count(priced([2_000_000_000, 0.0001]))
+  expect not daily.can_count(priced([Price.units(Int.min_value())]))
 }
