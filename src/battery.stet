@@ -9,7 +9,13 @@ pub type Amount = Thousandths where 0 <= it <= 500_000
 pub type Percent = Decimal(2)
 pub type Loss = Percent where 0 <= it < 100
 
-// Power is measured at the grid meter, and charge inside the battery.
+// Money for each MWh. A fee that's below zero is a credit.
+pub type PerMwh = Decimal(4)
+pub type Cost = PerMwh where 0 <= it <= 1_000_000
+pub type Fee = PerMwh where -1_000_000 <= it <= 1_000_000
+
+// Power is measured at the grid meter, and charge inside the battery. A cost or a fee that's left
+// out counts as zero, but only one that's given makes the plan show its costs.
 pub data Battery {
   capacity_mwh: Amount,
   start_charge_mwh: Amount,
@@ -18,11 +24,14 @@ pub data Battery {
   max_discharge_mw: Amount,
   charge_loss_percent: Loss,
   discharge_loss_percent: Loss,
+  wear_cost_per_mwh: Cost? = none,
+  buy_fee_per_mwh: Fee? = none,
+  sell_fee_per_mwh: Fee? = none,
 }
   where start_charge_mwh <= capacity_mwh, "start_charge_mwh is above capacity_mwh",
     final_charge_mwh <= capacity_mwh, "final_charge_mwh is above capacity_mwh"
 
-Battery is Json
+Battery is Json { null_is_none = false }
 
 // A field that isn't known is refused, since the plan would ignore whatever limit it states.
 pub fn parse(source: [u8]) -> Battery {

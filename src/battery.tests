@@ -68,3 +68,31 @@ test "no field has a default, or is guessed from what isn't a number in its rang
 
   panic("{field} was accepted")
 }
+
+// Returns the sample with more members.
+fn sample_with(members: Str) -> Text { sample.replace("7.25", "7.25, {members}") }
+
+test "costs and fees are read, to the ends of their ranges" {
+  expect parse(
+    sample_with(`"wear_cost_per_mwh": 1000000, "buy_fee_per_mwh": -1e6, "sell_fee_per_mwh": 0.0001`)
+  )
+    == Battery {
+      ..parse(sample),
+      wear_cost_per_mwh: 1_000_000,
+      buy_fee_per_mwh: -1_000_000,
+      sell_fee_per_mwh: 0.0001,
+    }
+
+  expect parse(sample_with(`"wear_cost_per_mwh": 0`)).wear_cost_per_mwh == 0
+}
+
+test "a cost or a fee that isn't a number in its range and steps is refused by name" {
+  (field, too_low) = each(
+    ("wear_cost_per_mwh", "-0.0001"),
+    ("buy_fee_per_mwh", "-1000000.0001"),
+    ("sell_fee_per_mwh", "-1000000.0001"),
+  )
+
+  value = each("null", "true", "[1]", `""`, `"one"`, "0.00001", "1000000.0001", "1e30", too_low)
+  expect refusal("7.25", "7.25, \"{field}\": {value}").starts_with("\"{field}\": ")
+}

@@ -1,10 +1,12 @@
 // Follows a plan as the owner would: from the starting charge, holding each printed power for its
 // interval, and never correcting for the printed charge. It's exact, and uses none of the search's
 // units.
+part follow_costs
+
 import big { Integer }
 import ./battery { Battery }
 import ./forecast { Interval, Price }
-import ./plan { Action, Plan }
+import ./plan { Action, Plan, Totals }
 import ./power
 import ./units { Minutes }
 
@@ -52,7 +54,8 @@ spec fn is_cash_right(plan: Plan, cents: Int, earnings: Int) -> Bool {
 }
 
 // Following the printed powers gives every printed charge to within a Wh, and every row's cash and
-// the profit to within a cent. No row asks for a charge or a discharge at no power.
+// the profit to within a cent. No row asks for a charge or a discharge at no power. If the plan has
+// totals, the same goes for them, and for every row's fees and wear.
 pub spec fn can_be_followed(
   plan: Plan,
   battery: Battery,
@@ -63,12 +66,17 @@ pub spec fn can_be_followed(
     and (every at in 0..intervals.size {
       is_row_right(plan, at, battery, minutes, intervals[at].price)
     })
-    and is_cash_right(
-      plan,
-      plan.profit.units,
-      range_list(0, intervals.size)
-        .sum(at => earned(plan.steps[at].action, intervals[at].price, minutes)),
-    )
+    and match plan.totals {
+      none => is_cash_right(plan, plan.profit.units, all_earned(plan, minutes, intervals))
+      some(totals) => are_costs_right(plan, totals, battery, minutes, intervals)
+    }
+}
+
+spec fn all_earned(plan: Plan, minutes: Minutes, intervals: [Interval]) -> Int {
+  require plan.steps.size == intervals.size
+
+  range_list(0, intervals.size)
+    .sum(at => earned(plan.steps[at].action, intervals[at].price, minutes))
 }
 
 spec fn is_row_right(
@@ -104,10 +112,10 @@ pub fn check(plan: Plan, battery: Battery, minutes: Minutes, intervals: [Interva
   rise = Integer.from_i128(i128(minutes) * 1_000_000 * share_in * share_out)
   fall = Integer.from_i128(i128(minutes) * 1_000_000 * 10_000 * 10_000)
 
-  var gained = Integer.from_int(0), profit = Integer.from_int(0)
+  var gained = Integer.from_int(0), earnings = Integer.from_int(0)
   for at, step in plan.steps {
     invariant gained.value() == plan.steps[..at].sum(done => stored(done.action, battery, minutes))
-    invariant profit.value() == range_list(0, at)
+    invariant earnings.value() == range_list(0, at)
       .sum(done => earned(plan.steps[done].action, intervals[done].price, minutes))
     invariant every done in 0..at {
       is_row_right(plan, done, battery, minutes, intervals[done].price)
@@ -121,7 +129,7 @@ pub fn check(plan: Plan, battery: Battery, minutes: Minutes, intervals: [Interva
 
     gained = gained.sub(sold.mul(if step.action is :charge(_) { rise } else { fall }))
     cash = sold.mul_int(intervals[at].price.units).mul_int(minutes)
-    profit = profit.add(cash)
+    earnings = earnings.add(cash)
     printed_gain =
       Integer.from_int(step.charge_mwh.units).sub_int(battery.start_charge_mwh.units * 1000)
     prove per_wh.value() == pow10(plan.power_places) * 60 * 10_000 * share_out
@@ -135,5 +143,8 @@ pub fn check(plan: Plan, battery: Battery, minutes: Minutes, intervals: [Interva
     if not is_right { return false }
   }
 
-  is_within_one(Integer.from_int(plan.profit.units), profit, per_cent)
+  match plan.totals {
+    none => is_within_one(Integer.from_int(plan.profit.units), earnings, per_cent)
+    some(totals) => check_costs(plan, totals, battery, minutes, intervals, earnings)
+  }
 }

@@ -1,6 +1,6 @@
 import ./helpers { priced }
 import ./plan { Step }
-import ./units { Money, Reading }
+import ./units { Cycles, Money, Reading }
 
 const lossy = Battery {
   capacity_mwh: 20,
@@ -55,3 +55,36 @@ test "a row can't charge or discharge at no power" {
 }
 
 expect not passes(Plan { ..exact, power_places: 7 })
+
+const costly = Battery { ..lossy, wear_cost_per_mwh: 7, buy_fee_per_mwh: 2, sell_fee_per_mwh: -1 }
+
+test "each cost and total may be off by one in its last place, and no more" {
+  (at, error) = (each(0..3), each(-2..=2))
+  var plan = Plan { ..exact, profit: 201 }
+  plan.steps[0].fees = 10
+  plan.steps[2].fees = -3
+  plan.steps[2].wear = 42
+  var totals = Totals {
+    bought_kwh: 5000,
+    sold_kwh: 3000,
+    full_cycles: 0.3,
+    cash: 250,
+    fees: 7,
+    wear: 42,
+  }
+
+  match each("row fees", "row wear", "bought", "sold", "cycles", "cash", "fees", "wear", "profit") {
+    "row fees" => plan.steps[at].fees += Money.units(error)
+    "row wear" => plan.steps[at].wear += Money.units(error)
+    "bought" => totals.bought_kwh += error
+    "sold" => totals.sold_kwh += error
+    "cycles" => totals.full_cycles += Cycles.units(error)
+    "cash" => totals.cash += Money.units(error)
+    "fees" => totals.fees += Money.units(error)
+    "wear" => totals.wear += Money.units(error)
+    else => plan.profit += Money.units(error)
+  }
+
+  plan.totals = totals
+  expect check(plan, costly, 30, priced([10, 40, 100])) == (error.abs() <= 1)
+}

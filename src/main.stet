@@ -45,10 +45,13 @@ fn explain(error: plan.Error, battery: Battery) -> Failure {
       "the final charge of {battery.final_charge_mwh} MWh can't be reached: "
         + "at full power in every interval, the battery only gets to {closest} MWh"
     )
-    :too_much_money => :bad_input(
-      "over {units.max_stake.with_commas()} is at stake, which is too much to count exactly: "
-        + "give the prices in a larger unit, such as thousands"
-    )
+    :too_much_money => {
+      amounts = if plan.has_costs(battery) { "prices and costs" } else { "prices" }
+      :bad_input(
+        "over {units.max_stake.with_commas()} is at stake, which is too much to count exactly: "
+          + "give the {amounts} in a larger unit, such as thousands"
+      )
+    }
   }
 }
 

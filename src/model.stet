@@ -55,6 +55,22 @@ pub spec fn profit(moves: [Int], limits: Limits, rates: [Rates]) -> Int {
     + rates[moves.size - 1].leaves(last, limits.charge_after(moves))
 }
 
+pub fn add_up(moves: [Int], limits: Limits, rates: [Rates]) -> i128 {
+  require moves.size == rates.size
+  claim result == profit(moves, limits, rates)
+
+  var total: i128 = 0, charge = limits.start
+  for at, move in moves {
+    invariant charge == limits.charge_after(moves[..at])
+    invariant total == profit(moves[..at], limits, rates)
+
+    charge += move
+    total += rates[at].gain(move, charge)
+  }
+
+  total
+}
+
 pub spec fn is_best_plan(moves: [Int], limits: Limits, rates: [Rates]) -> Bool {
   is_plan(moves, limits, rates.size) and every rival: List<Int> {
     if is_plan(rival, limits, rates.size) {

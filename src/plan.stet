@@ -2,20 +2,33 @@
 import ./battery { Battery }
 import ./follow { can_be_followed }
 import ./forecast { Interval }
-import ./model { Limits, Rates, has_no_plan, is_best_plan, is_closest_end, is_plan, wins_every_tie }
+import ./model {
+  add_up, has_no_plan, is_best_plan, is_closest_end, is_plan, profit, wins_every_tie,
+}
 import ./power { Places, Power }
 import ./reach
 import ./search
-import ./units { Minutes, Money, Reading, Scale }
+import ./units { Cycles, Kwh, Minutes, Money, Reading, Scale }
 
 // What to do for the whole of one interval, with the power at the meter in MW.
 pub type Action = idle | charge(Power) | discharge(Power)
 
-// The charge is what the battery holds at the end of the interval.
-pub data Step { action: Action, charge_mwh: Reading, cash: Money }
+// The charge is what the battery holds at the end of the interval. The cash is at the forecast
+// price alone, and the fees and the wear are above zero when the owner pays.
+pub data Step { action: Action, charge_mwh: Reading, cash: Money, fees: Money = 0, wear: Money = 0 }
 
-// The profit is rounded once, so it may differ from the sum of the steps' rounded cash.
-pub data Plan { steps: List<Step>, profit: Money, power_places: Places }
+pub data Totals {
+  bought_kwh: Kwh,
+  sold_kwh: Kwh,
+  full_cycles: Cycles,
+  cash: Money,
+  fees: Money,
+  wear: Money,
+}
+
+// The profit and each total are rounded once, so they may differ from a sum of rounded numbers.
+// There are totals if any cost was given, even as zero.
+pub data Plan { steps: List<Step>, totals: Totals? = none, profit: Money, power_places: Places }
 
 pub type Error = unreachable(closest_mwh: Reading) | too_much_money
 
@@ -76,7 +89,7 @@ spec fn Plan.is_safe_for(self, battery: Battery) -> Bool {
 spec fn Step.shows(
   self,
   scale: Scale,
-  rates: Rates,
+  interval: Interval,
   move: Int,
   charge: Int,
   places: Places,
@@ -89,20 +102,47 @@ spec fn Step.shows(
 
   is_action_right
     and scale.is_mwh(@charge_mwh, charge)
-    and scale.is_money(@cash, rates.leaves(move, charge))
+    and scale.is_money(@cash, scale.cash_rates(interval).leaves(move, charge))
+    and scale.is_money(@fees, -scale.fee_rates().leaves(move, charge))
+    and scale.is_money(@wear, -scale.wear_rates().leaves(move, charge))
 }
 
-spec fn Plan.shows(self, moves: [Int], scale: Scale, rates: [Rates]) -> Bool {
-  @steps.size == moves.size == rates.size
-    and scale.is_money(@profit, model.profit(moves, scale.limits(), rates))
+// Each total is the exact one for these moves, rounded once.
+spec fn Totals.shows(self, moves: [Int], scale: Scale, intervals: [Interval]) -> Bool {
+  limits = scale.limits()
+  drawn = moves.sum(move => max(-move, 0))
+  moves.size == intervals.size
+    and scale.is_bought_kwh(@bought_kwh, moves.sum(move => max(move, 0)))
+    and scale.is_sold_kwh(@sold_kwh, drawn)
+    and scale.is_cycles(@full_cycles, drawn)
+    and scale.is_money(@cash, profit(moves, limits, intervals.map(each => scale.cash_rates(each))))
+    and scale.is_money(@fees, -profit(moves, limits, intervals.map(_ => scale.fee_rates())))
+    and scale.is_money(@wear, -profit(moves, limits, intervals.map(_ => scale.wear_rates())))
+}
+
+// No cost or fee was given, not even one of zero.
+spec fn has_no_costs(battery: Battery) -> Bool {
+  battery.wear_cost_per_mwh is none
+    and battery.buy_fee_per_mwh is none
+    and battery.sell_fee_per_mwh is none
+}
+
+spec fn Plan.shows(self, moves: [Int], scale: Scale, intervals: [Interval]) -> Bool {
+  @steps.size == moves.size == intervals.size
+    and scale.is_money(
+      @profit,
+      profit(moves, scale.limits(), intervals.map(interval => scale.rates(interval))),
+    )
+    and (@totals is none) == has_no_costs(scale.battery)
+    and (if @totals is some(totals) { totals.shows(moves, scale, intervals) })
     and every at in 0..moves.size {
       charge = scale.limits().charge_after(moves[..at + 1])
-      @steps[at].shows(scale, rates[at], moves[at], charge, @power_places)
+      @steps[at].shows(scale, intervals[at], moves[at], charge, @power_places)
     }
 }
 
-fn step_for(scale: Scale, rates: Rates, move: Int, charge: Int, places: Places) -> Step {
-  claim result.shows(scale, rates, move, charge, places)
+fn step_for(scale: Scale, interval: Interval, move: Int, charge: Int, places: Places) -> Step {
+  claim result.shows(scale, interval, move, charge, places)
   claim if scale.limits().allows(move) and scale.limits().holds(charge) {
     result.is_safe_for(scale.battery, places)
   }
@@ -110,38 +150,72 @@ fn step_for(scale: Scale, rates: Rates, move: Int, charge: Int, places: Places) 
   Step {
     action: action(scale, move, places),
     charge_mwh: scale.mwh(charge),
-    cash: scale.money(rates.gain(move, charge)),
+    cash: scale.money(scale.cash_rates(interval).gain(move, charge)),
+    fees: scale.money(-scale.fee_rates().gain(move, charge)),
+    wear: scale.money(-scale.wear_rates().gain(move, charge)),
   }
 }
 
-fn describe(moves: [Int], scale: Scale, rates: [Rates], places: Places) -> Plan {
-  proved require is_plan(moves, scale.limits(), rates.size)
-  claim result.shows(moves, scale, rates) and result.is_safe_for(scale.battery)
+pub fn has_costs(battery: Battery) -> Bool {
+  claim result == not has_no_costs(battery)
 
-  var steps = List<Step>(), charge = scale.limits().start, profit: i128 = 0
-  for interval, move in moves {
-    invariant steps.size == interval and charge == scale.limits().charge_after(moves[..interval])
-    invariant profit == model.profit(moves[..interval], scale.limits(), rates)
+  battery.wear_cost_per_mwh is not none
+    or battery.buy_fee_per_mwh is not none
+    or battery.sell_fee_per_mwh is not none
+}
+
+fn totals_for(moves: [Int], scale: Scale, intervals: [Interval]) -> Totals {
+  require moves.size == intervals.size
+  claim result.shows(moves, scale, intervals)
+
+  var stored: i128 = 0, drawn: i128 = 0
+  for move in moves {
+    if move > 0 { stored += move } else { drawn -= move }
+  }
+
+  limits = scale.limits()
+  Totals {
+    bought_kwh: scale.bought_kwh(stored),
+    sold_kwh: scale.sold_kwh(drawn),
+    full_cycles: scale.cycles(drawn),
+    cash: scale.money(add_up(moves, limits, intervals.map(each => scale.cash_rates(each)))),
+    fees: scale.money(-add_up(moves, limits, intervals.map(_ => scale.fee_rates()))),
+    wear: scale.money(-add_up(moves, limits, intervals.map(_ => scale.wear_rates()))),
+  }
+}
+
+fn describe(moves: [Int], scale: Scale, intervals: [Interval], places: Places) -> Plan {
+  proved require is_plan(moves, scale.limits(), intervals.size)
+  claim result.shows(moves, scale, intervals) and result.is_safe_for(scale.battery)
+
+  var steps = List<Step>(), charge = scale.limits().start
+  for at, move in moves {
+    invariant steps.size == at and charge == scale.limits().charge_after(moves[..at])
     invariant every step in steps { step.is_safe_for(scale.battery, places) }
     invariant if steps.last() is some(last) { last.charge_mwh == scale.mwh(charge) }
 
     charge += move
-    profit += rates[interval].gain(move, charge)
-    steps.push(step_for(scale, rates[interval], move, charge, places))
+    steps.push(step_for(scale, intervals[at], move, charge, places))
   }
 
-  Plan { steps, profit: scale.money(profit), power_places: places }
+  rates = intervals.map(interval => scale.rates(interval))
+  Plan {
+    steps,
+    totals: if has_costs(scale.battery) { totals_for(moves, scale, intervals) } else { none },
+    profit: scale.money(add_up(moves, scale.limits(), rates)),
+    power_places: places,
+  }
 }
 
 // Gives the powers to the fewest places at which the plan can be followed. A rounded power misses
 // the exact charge by a little, and losses, long intervals and many rows all make that larger.
-fn describe_closely(moves: [Int], scale: Scale, rates: [Rates], intervals: [Interval]) -> Plan {
-  proved require is_plan(moves, scale.limits(), rates.size)
-  claim result.shows(moves, scale, rates) and result.is_safe_for(scale.battery)
+fn describe_closely(moves: [Int], scale: Scale, intervals: [Interval]) -> Plan {
+  proved require is_plan(moves, scale.limits(), intervals.size)
+  claim result.shows(moves, scale, intervals) and result.is_safe_for(scale.battery)
   claim can_be_followed(result, scale.battery, scale.minutes, intervals)
 
   for places in power.fewest_places..=power.most_places {
-    plan = describe(moves, scale, rates, places)
+    plan = describe(moves, scale, intervals, places)
     if follow.check(plan, scale.battery, scale.minutes, intervals) { return plan }
   }
 
@@ -152,7 +226,7 @@ fn describe_closely(moves: [Int], scale: Scale, rates: [Rates], intervals: [Inte
 
 pub fn make(battery: Battery, minutes: Minutes, intervals: [Interval]) -> Plan {
   spec given = Scale { battery, minutes }
-  spec given_rates = intervals.map(interval => given.rates(interval.price))
+  spec given_rates = intervals.map(interval => given.rates(interval))
   claim terminates
   claim if succeeds {
     result.steps.size == intervals.size and result.is_safe_for(battery)
@@ -163,7 +237,7 @@ pub fn make(battery: Battery, minutes: Minutes, intervals: [Interval]) -> Plan {
     any moves: List<Int> {
       is_best_plan(moves, given.limits(), given_rates)
         and wins_every_tie(moves, given.limits(), given_rates)
-        and result.shows(moves, given, given_rates)
+        and result.shows(moves, given, intervals)
     }
   }
 
@@ -186,9 +260,9 @@ pub fn make(battery: Battery, minutes: Minutes, intervals: [Interval]) -> Plan {
   if not scale.can_count(intervals) { fail Error.too_much_money }
 
   limits = scale.limits()
-  rates = intervals.map(interval => scale.rates(interval.price))
+  rates = intervals.map(interval => scale.rates(interval))
   proof model.resting_is_a_plan(limits, rates)
   moves =
     search.best_moves(limits, rates) else fail Error.unreachable(closest_mwh(scale, intervals.size))
-  describe_closely(moves, scale, rates, intervals)
+  describe_closely(moves, scale, intervals)
 }

@@ -46,6 +46,73 @@ test "passes up a gap that only just covers the losses, and takes the next large
   expect actions(lossy, [40, 100.0001]) == [charge(10), discharge(4)]
 }
 
+// Storing a MWh buys 1.25, at 40 and a fee of 4. Taking it out wears 10, and sells half at a fee
+// of 6.
+test "passes up a gap that only just covers the losses and costs, and takes the next larger one" {
+  battery = Battery { ..lossy, wear_cost_per_mwh: 10, buy_fee_per_mwh: 4, sell_fee_per_mwh: 6 }
+  expect actions(battery, [40, 136]) == [:idle, :idle]
+  expect actions(battery, [40, 136.0001]) == [charge(10), discharge(4)]
+  expect plan_at(battery, 60, [40, 200]) == Plan {
+    steps: [
+      Step { action: charge(10), charge_mwh: 8, cash: -400, fees: 40 },
+      Step { action: discharge(4), charge_mwh: 0, cash: 800, fees: 24, wear: 80 },
+    ],
+    totals: Totals {
+      bought_kwh: 10_000,
+      sold_kwh: 4000,
+      full_cycles: 0.8,
+      cash: 400,
+      fees: 64,
+      wear: 80,
+    },
+    profit: 256,
+    power_places: 6,
+  }
+}
+
+test "a full battery can't earn credits by charging and discharging at once" {
+  battery = Battery {
+    ..lossless,
+    start_charge_mwh: 10,
+    final_charge_mwh: 10,
+    buy_fee_per_mwh: -100,
+    sell_fee_per_mwh: -100,
+  }
+
+  expect actions(battery, [50]) == [:idle]
+  expect actions(battery, [50, 50]) == [discharge(10), charge(10)]
+}
+
+test "a battery with no capacity makes no cycles" {
+  battery = Battery { ..lossy, capacity_mwh: 0, wear_cost_per_mwh: 0 }
+  expect plan_at(battery, 60, [-10, 100]).totals
+    == Totals { bought_kwh: 0, sold_kwh: 0, full_cycles: 0, cash: 0, fees: 0, wear: 0 }
+}
+
+// Exactly, these are 0.0025 MWh sold, 0.125 cycles, cash of 0.025, fees of 0.015, wear of 0.005 and
+// a profit of 0.005.
+test "each total is rounded once, with a tie going to the even digit" {
+  battery = Battery {
+    ..lossy,
+    capacity_mwh: 0.04,
+    start_charge_mwh: 0.005,
+    wear_cost_per_mwh: 1,
+    sell_fee_per_mwh: 6,
+  }
+
+  plan = plan_at(battery, 60, [10])
+  expect plan.totals
+    == Totals { bought_kwh: 0, sold_kwh: 2, full_cycles: 0.12, cash: 0.02, fees: 0.02, wear: 0 }
+  expect plan.profit == 0
+}
+
+// It buys 1.111… MWh, and at this fee, six places miss by 11 cents, and seven by just one.
+test "a power gets more places if six would miss the fees" {
+  battery = Battery { ..lossless, final_charge_mwh: 1, charge_loss_percent: 10 }
+  expect plan_at(battery, 60, [1]).power_places == 6
+  expect plan_at(Battery { ..battery, buy_fee_per_mwh: 1_000_000 }, 60, [1]).power_places == 7
+}
+
 test "rests when prices are flat, even with no losses" {
   price: Price = each(-5, 0, 5)
   expect actions(lossless, [price, price, price]) == [:idle, :idle, :idle]

@@ -14,6 +14,10 @@ pub type Minutes = Int where it >= 1
 // MWh as they're printed, to the nearest Wh.
 pub type Reading = Decimal(6)
 pub type Money = Decimal(2)
+pub type Cycles = Decimal(2)
+
+// A total at the meter. With heavy losses, a long plan can buy more of them than fit in an Int.
+pub type Kwh = i128
 
 // A share of some energy, in hundredths of a percent.
 const whole = 10_000
@@ -79,20 +83,83 @@ pub fn Scale.limits(self) -> Limits {
   }
 }
 
-pub fn Scale.rates(self, price: Price) -> Rates {
-  // A kWh at the meter is worth price.units / 100,000 cents. Storing one takes 1 / share of them,
-  // and giving one up yields share of them.
-  claim result.buy * @energy_per_kwh() * (10_000 - @battery.charge_loss_percent.units) * 100_000
-    == price.units * 10_000 * @money_per_cent()
-  claim result.sell * @energy_per_kwh() * 10_000 * 100_000
-    == price.units * (10_000 - @battery.discharge_loss_percent.units) * @money_per_cent()
-
-  Rates { buy: i128(price.units) * whole * whole, sell: i128(price.units) * @round_trip() }
+// A kWh at the meter is worth price / 100,000 cents, where the price is in a Price's units. Storing
+// one takes 1 / share of them, and giving one up yields share of them.
+spec fn Scale.is_at_meter(self, rates: Rates, buy_price: Int, sell_price: Int) -> Bool {
+  rates.buy * @energy_per_kwh() * (10_000 - @battery.charge_loss_percent.units) * 100_000
+      == buy_price * 10_000 * @money_per_cent()
+    and rates.sell * @energy_per_kwh() * 10_000 * 100_000
+      == sell_price * (10_000 - @battery.discharge_loss_percent.units) * @money_per_cent()
+    and rates.hold == 0
 }
 
-spec fn are_within(intervals: [Interval], highest: Price) -> Bool {
-  highest >= 0
-    and every interval in intervals { -highest.units <= interval.price.units <= highest.units }
+fn Scale.at_meter(self, buy_price: i128, sell_price: i128) -> Rates {
+  claim @is_at_meter(result, buy_price, sell_price)
+
+  Rates { buy: buy_price * whole * whole, sell: sell_price * @round_trip() }
+}
+
+pub fn Scale.cash_rates(self, interval: Interval) -> Rates {
+  claim @is_at_meter(result, interval.price.units, interval.price.units)
+
+  @at_meter(interval.price.units, interval.price.units)
+}
+
+// A fee makes buying dearer, and selling earn less.
+pub fn Scale.fee_rates(self) -> Rates {
+  claim @is_at_meter(
+    result,
+    (@battery.buy_fee_per_mwh else 0).units,
+    -(@battery.sell_fee_per_mwh else 0).units,
+  )
+
+  @at_meter((@battery.buy_fee_per_mwh else 0).units, -(@battery.sell_fee_per_mwh else 0).units)
+}
+
+pub fn Scale.wear_rates(self) -> Rates {
+  // Wear is paid on all of a kWh that's taken out, with no loss, and not on one that's stored.
+  claim result.buy == 0
+  claim -result.sell * @energy_per_kwh() * 100_000
+    == (@battery.wear_cost_per_mwh else 0).units * @money_per_cent()
+
+  share = kept(@battery.charge_loss_percent)
+  Rates { buy: 0, sell: -i128((@battery.wear_cost_per_mwh else 0).units) * whole * share }
+}
+
+// The rates that the search plans for.
+pub fn Scale.rates(self, interval: Interval) -> Rates {
+  claim every move: Int {
+    every charge: Int {
+      result.leaves(move, charge)
+        == @cash_rates(interval).leaves(move, charge)
+          + @fee_rates().leaves(move, charge)
+          + @wear_rates().leaves(move, charge)
+    }
+  }
+
+  (cash, fees, wear) = (@cash_rates(interval), @fee_rates(), @wear_rates())
+  Rates { ..wear, buy: cash.buy + fees.buy, sell: cash.sell + fees.sell + wear.sell }
+}
+
+// The most money that changes hands for a unit of energy, in either direction. A credit doesn't
+// cancel a price here, since each of them is also counted by itself.
+fn Scale.gross_rate(self, interval: Interval) -> i128 {
+  (cash, fees, wear) = (@cash_rates(interval), @fee_rates(), @wear_rates())
+  max(cash.buy.abs() + fees.buy.abs(), cash.sell.abs() + fees.sell.abs() + wear.sell.abs())
+}
+
+// The interval's price, fees and wear for a MWh, added up with no regard to sign.
+spec fn Scale.gross_price(self, interval: Interval) -> Int {
+  size_of(interval.price.units)
+    + size_of((@battery.buy_fee_per_mwh else 0).units)
+    + size_of((@battery.sell_fee_per_mwh else 0).units)
+    + (@battery.wear_cost_per_mwh else 0).units
+}
+
+spec fn size_of(amount: Int) -> Int { max(amount, -amount) }
+
+spec fn Scale.are_within(self, intervals: [Interval], highest: Price) -> Bool {
+  highest >= 0 and every interval in intervals { @gross_price(interval) <= highest.units }
 }
 
 // The cost of filling the battery at this price, so many times.
@@ -100,22 +167,22 @@ spec fn Scale.cost_of_fills(self, price: Price, fills: Int) -> Int {
   price.units * 10_000 * 10_000 * @limits().capacity * fills
 }
 
-// The cost of the largest move in every interval, and of a full battery at the most extreme price,
-// with no regard to sign. It's none if that overflows.
+// The cost of the largest move in every interval, and of a full battery in the dearest one, with no
+// regard to sign. It's none if that overflows.
 fn Scale.stake(self, intervals: [Interval]) -> i128? {
   claim every highest: Price {
     most = @cost_of_fills(highest, intervals.size + 1)
-    if are_within(intervals, highest) and most <= i128.max_value() {
+    if @are_within(intervals, highest) and most <= i128.max_value() {
       result is some(stake) and stake <= most
     }
   }
 
   limits = @limits()
-  rates = intervals.map(interval => @rates(interval.price).buy.abs())
+  rates = intervals.map(interval => @gross_rate(interval))
   top_rate = rates.max() else 0
   largest_move = max(limits.max_rise, limits.max_fall)
   prove every highest: Price {
-    if are_within(intervals, highest) {
+    if @are_within(intervals, highest) {
       0
         <= top_rate * limits.capacity
         <= @cost_of_fills(highest, 1)
@@ -128,11 +195,11 @@ fn Scale.stake(self, intervals: [Interval]) -> i128? {
   var total = try top_rate.checked_mul(limits.capacity)
   for at, rate in rates {
     invariant total >= 0 and every highest: Price {
-      if are_within(intervals, highest) { total <= @cost_of_fills(highest, at + 1) }
+      if @are_within(intervals, highest) { total <= @cost_of_fills(highest, at + 1) }
     }
 
     prove every highest: Price {
-      if are_within(intervals, highest) {
+      if @are_within(intervals, highest) {
         0 <= rate * largest_move
           and total + rate * largest_move
             <= @cost_of_fills(highest, at + 2)
@@ -149,12 +216,12 @@ fn Scale.stake(self, intervals: [Interval]) -> i128? {
   total
 }
 
-// Returns whether the search can do its arithmetic on these prices.
+// Returns whether the search can do its arithmetic on these prices and costs.
 pub fn Scale.can_count(self, intervals: [Interval]) -> Bool {
-  // Prices are accepted if filling the battery at the highest, once for each interval and once
-  // more, would cost no more than the limit.
+  // They're accepted if filling the battery at the highest gross price, once for each interval and
+  // once more, would cost no more than the limit.
   claim every highest: Price {
-    if are_within(intervals, highest)
+    if @are_within(intervals, highest)
         and highest.units * @battery.capacity_mwh.units * (intervals.size + 1)
           <= max_stake * 1000 * (10_000 - @battery.charge_loss_percent.units) {
       result
@@ -256,4 +323,40 @@ pub fn Scale.money(self, cash: i128) -> Money {
   claim @is_money(result, cash)
 
   Money.units(divide(cash, @money_per_cent(), :half_even))
+}
+
+// Storing this much energy takes 1 / share of it at the meter.
+pub spec fn Scale.is_bought_kwh(self, kwh: Kwh, stored: Int) -> Bool {
+  share = 10_000 - @battery.charge_loss_percent.units
+  is_nearest(kwh, stored * 10_000, share * @energy_per_kwh())
+}
+
+// Taking this much energy out yields share of it at the meter.
+pub spec fn Scale.is_sold_kwh(self, kwh: Kwh, drawn: Int) -> Bool {
+  share = 10_000 - @battery.discharge_loss_percent.units
+  is_nearest(kwh, drawn * share, 10_000 * @energy_per_kwh())
+}
+
+pub spec fn Scale.is_cycles(self, cycles: Cycles, drawn: Int) -> Bool {
+  capacity = @battery.capacity_mwh.units * @energy_per_kwh()
+  if capacity == 0 { cycles == 0 } else { is_nearest(cycles.units, drawn * 100, capacity) }
+}
+
+pub fn Scale.bought_kwh(self, stored: i128) -> Kwh {
+  claim @is_bought_kwh(result, stored)
+
+  stored.div_round(60 * @round_trip(), :half_even) else never
+}
+
+pub fn Scale.sold_kwh(self, drawn: i128) -> Kwh {
+  claim @is_sold_kwh(result, drawn)
+
+  drawn.div_round(60 * whole * whole, :half_even) else never
+}
+
+pub fn Scale.cycles(self, drawn: i128) -> Cycles {
+  claim @is_cycles(result, drawn)
+
+  capacity = @energy(@battery.capacity_mwh)
+  if capacity == 0 { 0 } else { Cycles.units(divide(drawn * 100, capacity, :half_even)) }
 }
