@@ -354,6 +354,86 @@ fn first_fault(rows: [(Kind, Int)?], minutes: Int) -> CommandResult? {
   none
 }
 
+// Runs the command on a battery with these limits and losses, and these other members.
+fn run_with(limits: [Int; 7], costs: Str, prices: Str, minutes: Int = 60) -> CommandResult {
+  write_file(
+    "battery.json",
+    """
+      \{"capacity_mwh": {limits[0]}, "start_charge_mwh": {limits[1]},
+       "final_charge_mwh": {limits[2]}, "max_charge_mw": {limits[3]},
+       "max_discharge_mw": {limits[4]}, "charge_loss_percent": {limits[5]},
+       "discharge_loss_percent": {limits[6]}{if costs.is_empty() { "" } else { "," }} {costs}}
+      """,
+  )
+
+  run_on(prices, "--minutes {minutes}")
+}
+
+test "wear makes the battery pass up a small gap, and the table shows the costs" with scenarios {
+  expected = """
+    time      price  action       power_mw  charge_mwh      cash  fees     wear
+    09:00   20.0000  charge      11.111111   10.000000   -222.22  0.00     0.00
+    10:00   50.0000  idle         0.000000   10.000000      0.00  0.00     0.00
+    11:00   20.0000  charge     100.000000  100.000000  -2000.00  0.00     0.00
+    12:00  120.0000  discharge   90.000000    0.000000  10800.00  0.00  2500.00
+
+    Bought: 111.111 MWh
+    Sold: 90.000 MWh
+    Full cycles: 1.00
+    Cash: 8577.78
+    Fees: 0.00
+    Wear: 2500.00
+    Expected profit: 6077.78
+
+    """
+
+  costs = `"wear_cost_per_mwh": 25`
+  prices = "time,price\n09:00,20\n10:00,50\n11:00,20\n12:00,120\n"
+  with_tool(() => {
+    expect run_with([100, 0, 0, 100, 100, 10, 10], costs, prices)
+      == CommandResult { stdout: expected }
+  })
+}
+
+test "the battery rests on a gap that exactly covers the losses and costs" with scenarios {
+  expected = """
+    time    price  action  power_mw  charge_mwh  cash  fees  wear
+    1     32.0000  idle    0.000000    0.000000  0.00  0.00  0.00
+    2     70.0000  idle    0.000000    0.000000  0.00  0.00  0.00
+
+    Bought: 0.000 MWh
+    Sold: 0.000 MWh
+    Full cycles: 0.00
+    Cash: 0.00
+    Fees: 0.00
+    Wear: 0.00
+    Expected profit: 0.00
+
+    """
+
+  costs = `"wear_cost_per_mwh": 20, "buy_fee_per_mwh": 4, "sell_fee_per_mwh": 5`
+  prices = "price\n32\n70\n"
+  with_tool(() => {
+    expect run_with([80, 0, 0, 100, 100, 20, 0], costs, prices)
+      == CommandResult { stdout: expected }
+  })
+}
+
+test "costs that are refused exit with 2, even if the final charge is out of reach" with scenarios {
+  slow = [500_000, 500_000, 0, 1, 100_000, 0, 0]
+  with_tool(() => {
+    expect run_with(slow, `"wear_cost_per_mwh": 1`, "price\n1\n2\n3\n").exit_code == 1
+    expect run_with(slow, `"wear_cost_per_mwh": -1`, "price\n1\n2\n3\n")
+      == refused(2, `battery.json: "wear_cost_per_mwh": must be 0 to 1000000`)
+    expect run_with(slow, `"wear_cost_per_mwh": 1e6, "sell_fee_per_mwh": 1e6`, "price\n1\n2\n3\n")
+      == refused(
+        2,
+        "over 1,000,000,000,000 is at stake, which is too much to count exactly: "
+          + "give the prices and costs in a larger unit, such as thousands",
+      )
+  })
+}
+
 test "an empty last price is refused" with scenarios {
   with_tool(() => {
     expect run_on("price\n10\n50\n\n", "--minutes 60{each("", " --no-time-check")}") == refused(

@@ -1,12 +1,19 @@
 // Lays a plan out as a table.
 import unicode
 import ./forecast { Interval }
-import ./plan { Plan, Step }
+import ./plan { Plan, Step, Totals }
 import ./power { Places }
+import ./units { Kwh }
 
 // The cell under each heading has that part of the interval or its step, in full.
-spec fn is_row_for(cells: [Text], interval: Interval, step: Step, places: Places) -> Bool {
-  cells.size == 6
+spec fn is_row_for(
+  cells: [Text],
+  interval: Interval,
+  step: Step,
+  places: Places,
+  has_costs: Bool,
+) -> Bool {
+  cells.size == (if has_costs { 8 } else { 6 })
     and cells[0] == interval.time
     and cells[1] == fixed_point_text(interval.price.units, 4)
     and match step.action {
@@ -16,20 +23,29 @@ spec fn is_row_for(cells: [Text], interval: Interval, step: Step, places: Places
     }
     and cells[4] == fixed_point_text(step.charge_mwh.units, 6)
     and cells[5] == fixed_point_text(step.cash.units, 2)
+    and if has_costs {
+      cells[6] == fixed_point_text(step.fees.units, 2)
+        and cells[7] == fixed_point_text(step.wear.units, 2)
+    }
 }
 
 // There are the headings, and then one row for each interval, in order.
 spec fn are_rows_for(rows: [List<Text>], intervals: [Interval], plan: Plan) -> Bool {
+  has_costs = plan.totals is not none
   intervals.size == plan.steps.size
     and rows.size == intervals.size + 1
-    and rows[0] == ["time", "price", "action", "power_mw", "charge_mwh", "cash"]
+    and (if has_costs {
+      rows[0] == ["time", "price", "action", "power_mw", "charge_mwh", "cash", "fees", "wear"]
+    } else {
+      rows[0] == ["time", "price", "action", "power_mw", "charge_mwh", "cash"]
+    })
     and every at in 0..intervals.size {
-      is_row_for(rows[at + 1], intervals[at], plan.steps[at], plan.power_places)
+      is_row_for(rows[at + 1], intervals[at], plan.steps[at], plan.power_places, has_costs)
     }
 }
 
-fn row(interval: Interval, step: Step, places: Places) -> List<Text> {
-  claim is_row_for(result, interval, step, places)
+fn row(interval: Interval, step: Step, places: Places, has_costs: Bool) -> List<Text> {
+  claim is_row_for(result, interval, step, places, has_costs)
 
   (action, mw) = match step.action {
     :idle => ("idle", i128(0))
@@ -37,7 +53,7 @@ fn row(interval: Interval, step: Step, places: Places) -> List<Text> {
     :discharge(mw) => ("discharge", mw)
   }
 
-  [
+  var cells: List<Text> = [
     interval.time,
     "{interval.price}",
     action,
@@ -45,6 +61,47 @@ fn row(interval: Interval, step: Step, places: Places) -> List<Text> {
     "{step.charge_mwh}",
     "{step.cash}",
   ]
+
+  if has_costs { cells.append(["{step.fees}", "{step.wear}"]) }
+  cells
+}
+
+fn mwh_text(kwh: Kwh) -> Text {
+  require kwh >= 0
+  claim result == fixed_point_text(kwh, 3)
+
+  fraction = "{kwh % 1000}"
+  "{kwh / 1000}.{"0".repeat(3 - fraction.size)}{fraction}"
+}
+
+// The lines between the blank one and the profit's.
+spec fn lines_for(given: Totals?) -> [u8] {
+  totals = given else return []
+  "Bought: ".bytes
+    + fixed_point_text(totals.bought_kwh, 3)
+    + " MWh\nSold: ".bytes
+    + fixed_point_text(totals.sold_kwh, 3)
+    + " MWh\nFull cycles: ".bytes
+    + fixed_point_text(totals.full_cycles.units, 2)
+    + "\nCash: ".bytes
+    + fixed_point_text(totals.cash.units, 2)
+    + "\nFees: ".bytes
+    + fixed_point_text(totals.fees.units, 2)
+    + "\nWear: ".bytes
+    + fixed_point_text(totals.wear.units, 2)
+    + "\n".bytes
+}
+
+fn totals_text(given: Totals?) -> Text {
+  claim result == lines_for(given)
+
+  totals = given else return ""
+  "Bought: {mwh_text(totals.bought_kwh)} MWh\n"
+    + "Sold: {mwh_text(totals.sold_kwh)} MWh\n"
+    + "Full cycles: {totals.full_cycles}\n"
+    + "Cash: {totals.cash}\n"
+    + "Fees: {totals.fees}\n"
+    + "Wear: {totals.wear}\n"
 }
 
 pub fn format(intervals: [Interval], plan: Plan) -> Text {
@@ -53,13 +110,22 @@ pub fn format(intervals: [Interval], plan: Plan) -> Text {
     are_rows_for(cells, intervals, plan)
       and result
         == lines.bytes
-          + "\nExpected profit: ".bytes
+          + "\n".bytes
+          + lines_for(plan.totals)
+          + "Expected profit: ".bytes
           + fixed_point_text(plan.profit.units, 2)
           + "\n".bytes
   }
 
-  var rows: List<List<Text>> = [["time", "price", "action", "power_mw", "charge_mwh", "cash"]]
-  for at, interval in intervals { rows.push(row(interval, plan.steps[at], plan.power_places)) }
-  columns = unicode.format_table(rows, [:left, :right, :left, :right, :right, :right])
-  "{columns}\nExpected profit: {plan.profit}\n"
+  has_costs = plan.totals is not none
+  var headings: List<Text> = ["time", "price", "action", "power_mw", "charge_mwh", "cash"]
+  if has_costs { headings.append(["fees", "wear"]) }
+  var rows: List<List<Text>> = [headings]
+  for at, interval in intervals {
+    rows.push(row(interval, plan.steps[at], plan.power_places, has_costs))
+  }
+
+  columns =
+    unicode.format_table(rows, [:left, :right, :left, :right, :right, :right, :right, :right])
+  "{columns}\n{totals_text(plan.totals)}Expected profit: {plan.profit}\n"
 }

@@ -1,6 +1,6 @@
 import ./forecast { Price }
 import ./plan { Action }
-import ./units { Money, Reading }
+import ./units { Cycles, Money, Reading }
 
 // A row as it might be, with any label and with numbers of any width.
 data Sample {
@@ -62,4 +62,38 @@ test "the table reads back as the plan, whatever the times are" (
   }
 
   expect lines.last_items(2) == ["", "Expected profit: {profit}"]
+}
+
+test "with totals, each row ends in its fees and wear, and the totals come before the profit" (
+  samples: List<(Sample, Money, Money)>,
+  kwh: [u64; 2],
+  full_cycles: Cycles,
+  money: [Money; 4],
+) {
+  intervals = samples.map(((sample, _, _)) => Interval { time: sample.time, price: sample.price })
+  steps = samples.map(((sample, fees, wear)) => Step { ..sample.step(), fees, wear })
+  plain = Plan { steps, profit: money[3], power_places: 6 }
+  totals = Totals {
+    bought_kwh: kwh[0],
+    sold_kwh: kwh[1],
+    full_cycles,
+    cash: money[0],
+    fees: money[1],
+    wear: money[2],
+  }
+
+  before = format(intervals, plain).lines().map(line => Text(line))
+  lines = format(intervals, Plan { ..plain, totals }).lines()
+  expect lines.size == samples.size + 9
+  expect lines[0].strip_prefix(before[0])?.words().list() == ["fees", "wear"]
+  for at, step in steps {
+    added = lines[at + 1].strip_prefix(before[at + 1]) else panic("the other columns stay")
+    expect added.words().list().join(" ") == "{step.fees} {step.wear}"
+    expect added.size == lines[0].size - before[0].size and not added.ends_with(" ")
+  }
+
+  mwh = kwh.map(count => "{count / 1000}.{(count % 1000).zero_pad(3)} MWh")
+  expect lines.last_items(8).join("\n")
+    == "\nBought: {mwh[0]}\nSold: {mwh[1]}\nFull cycles: {full_cycles}\nCash: {money[0]}\n"
+      + "Fees: {money[1]}\nWear: {money[2]}\nExpected profit: {money[3]}"
 }
