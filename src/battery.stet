@@ -9,7 +9,7 @@ pub type Amount = Thousandths where 0 <= it <= 500_000
 pub type Percent = Decimal(2)
 pub type Loss = Percent where 0 <= it < 100
 
-// Money for each MWh. A fee that's below zero is a credit.
+// Money for each MWh, or for holding one for an hour. A fee that's below zero is a credit.
 pub type PerMwh = Decimal(4)
 pub type Cost = PerMwh where 0 <= it <= 1_000_000
 pub type Fee = PerMwh where -1_000_000 <= it <= 1_000_000
@@ -25,11 +25,18 @@ pub data Battery {
   charge_loss_percent: Loss,
   discharge_loss_percent: Loss,
   wear_cost_per_mwh: Cost? = none,
+  high_charge_mwh: Amount? = none,
+  high_charge_cost_per_mwh_hour: Cost? = none,
   buy_fee_per_mwh: Fee? = none,
   sell_fee_per_mwh: Fee? = none,
 }
   where start_charge_mwh <= capacity_mwh, "start_charge_mwh is above capacity_mwh",
-    final_charge_mwh <= capacity_mwh, "final_charge_mwh is above capacity_mwh"
+    final_charge_mwh <= capacity_mwh, "final_charge_mwh is above capacity_mwh",
+    high_charge_mwh is none or high_charge_cost_per_mwh_hour is not none,
+    "high_charge_cost_per_mwh_hour is needed, since a level of high charge is given",
+    high_charge_cost_per_mwh_hour is none or high_charge_mwh is not none,
+    "high_charge_mwh is needed, since a cost of high charge is given",
+    (high_charge_mwh else 0) <= capacity_mwh, "high_charge_mwh is above capacity_mwh"
 
 Battery is Json { null_is_none = false }
 

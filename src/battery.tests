@@ -96,3 +96,23 @@ test "a cost or a fee that isn't a number in its range and steps is refused by n
   value = each("null", "true", "[1]", `""`, `"one"`, "0.00001", "1000000.0001", "1e30", too_low)
   expect refusal("7.25", "7.25, \"{field}\": {value}").starts_with("\"{field}\": ")
 }
+
+fn high_charge_refusal(level: Str, cost: Str) -> Text {
+  refusal("7.25", "7.25, \"high_charge_mwh\": {level}, \"high_charge_cost_per_mwh_hour\": {cost}")
+}
+
+test "a high charge needs a level within the capacity, and a cost" {
+  expect high_charge_refusal(each("0", "0.001", "400"), each("0", "0.0001", "1e6")) == "accepted"
+  expect high_charge_refusal("400.001", "1") == "high_charge_mwh is above capacity_mwh"
+  expect refusal("7.25", `7.25, "high_charge_mwh": 0`)
+    == "high_charge_cost_per_mwh_hour is needed, since a level of high charge is given"
+  expect refusal("7.25", `7.25, "high_charge_cost_per_mwh_hour": 0`)
+    == "high_charge_mwh is needed, since a cost of high charge is given"
+}
+
+test "a high charge's level or cost that isn't a number in its range and steps is refused by name" {
+  value = each("null", "true", `"one"`, "-1", "0.00001", "1000000.0001")
+  expect high_charge_refusal(value, "1").starts_with(`"high_charge_mwh": `)
+  expect high_charge_refusal("0.0001", "1").starts_with(`"high_charge_mwh": `)
+  expect high_charge_refusal("1", value).starts_with(`"high_charge_cost_per_mwh_hour": `)
+}

@@ -56,12 +56,22 @@ test "a row can't charge or discharge at no power" {
 
 expect not passes(Plan { ..exact, power_places: 7 })
 
-const costly = Battery { ..lossy, wear_cost_per_mwh: 7, buy_fee_per_mwh: 2, sell_fee_per_mwh: -1 }
+// The first two rows each end 1 MWh above the high charge.
+const costly = Battery {
+  ..lossy,
+  wear_cost_per_mwh: 7,
+  high_charge_mwh: 5,
+  high_charge_cost_per_mwh_hour: 3,
+  buy_fee_per_mwh: 2,
+  sell_fee_per_mwh: -1,
+}
 
 test "each cost and total may be off by one in its last place, and no more" {
   (at, error) = (each(0..3), each(-2..=2))
-  var plan = Plan { ..exact, profit: 201 }
+  var plan = Plan { ..exact, profit: 198 }
   plan.steps[0].fees = 10
+  plan.steps[0].wear = 1.5
+  plan.steps[1].wear = 1.5
   plan.steps[2].fees = -3
   plan.steps[2].wear = 42
   var totals = Totals {
@@ -70,7 +80,7 @@ test "each cost and total may be off by one in its last place, and no more" {
     full_cycles: 0.3,
     cash: 250,
     fees: 7,
-    wear: 42,
+    wear: 45,
   }
 
   match each("row fees", "row wear", "bought", "sold", "cycles", "cash", "fees", "wear", "profit") {

@@ -18,27 +18,39 @@ spec fn fees_paid(action: Action, battery: Battery, minutes: Minutes) -> Int {
     + sold(action, minutes) * (battery.sell_fee_per_mwh else 0).units
 }
 
-// Wear is counted in cents over `per_mwh` times this, and then times 100 for the places of a cost.
-spec fn wear_scale(battery: Battery) -> Int { 10_000 - battery.discharge_loss_percent.units }
+// Wear is counted this much more finely than cash is, to allow for both losses and for minutes.
+spec fn wear_scale(battery: Battery) -> Int {
+  (10_000 - battery.discharge_loss_percent.units) * 10_000 * 60
+}
 
 // What's taken out of the battery is what's sold, divided by the share that isn't lost.
 spec fn wear_paid(action: Action, battery: Battery, minutes: Minutes) -> Int {
-  sold(action, minutes) * 10_000 * (battery.wear_cost_per_mwh else 0).units
+  sold(action, minutes) * 10_000 * (battery.wear_cost_per_mwh else 0).units * 10_000 * 60
+}
+
+// What an interval pays for a high charge, once this much has been bought and sold since the start.
+// `above` is in MWh, over `per_mwh` times 10,000 times `share_out`.
+spec fn ageing_paid(
+  all_bought: Int,
+  all_sold: Int,
+  plan: Plan,
+  battery: Battery,
+  minutes: Minutes,
+) -> Int {
+  share_in = 10_000 - battery.charge_loss_percent.units
+  share_out = 10_000 - battery.discharge_loss_percent.units
+  above_at_start = battery.start_charge_mwh.units - (battery.high_charge_mwh else 0).units
+  above = per_mwh(plan) * (above_at_start * 10 * share_out)
+    + all_bought * (share_in * share_out)
+    - all_sold * (10_000 * 10_000)
+  max(above, 0) * (battery.high_charge_cost_per_mwh_hour else 0).units * minutes
 }
 
 spec fn is_wear_right(plan: Plan, battery: Battery, cents: Int, wear: Int) -> Bool {
   is_close(cents, wear, per_mwh(plan) * 100 * wear_scale(battery))
 }
 
-spec fn are_row_costs_right(plan: Plan, at: Int, battery: Battery, minutes: Minutes) -> Bool {
-  require 0 <= at < plan.steps.size
-
-  step = plan.steps[at]
-  is_cash_right(plan, step.fees.units, fees_paid(step.action, battery, minutes))
-    and is_wear_right(plan, battery, step.wear.units, wear_paid(step.action, battery, minutes))
-}
-
-// What following the first rows of a plan adds up to.
+// What following some of a plan's rows adds up to.
 data Tally { bought: Integer, sold: Integer, fees: Integer, wear: Integer }
 
 spec data Sums { bought: Int, sold: Int, fees: Int, wear: Int }
@@ -47,18 +59,45 @@ spec fn Tally.value(self) -> Sums {
   Sums { bought: @bought.value(), sold: @sold.value(), fees: @fees.value(), wear: @wear.value() }
 }
 
+// What a row adds, when it's followed after the rows that add up to `before`.
+spec fn row_sums(
+  before: Sums,
+  action: Action,
+  plan: Plan,
+  battery: Battery,
+  minutes: Minutes,
+) -> Sums {
+  (into, out) = (bought(action, minutes), sold(action, minutes))
+  Sums {
+    bought: into,
+    sold: out,
+    fees: fees_paid(action, battery, minutes),
+    wear: wear_paid(action, battery, minutes)
+      + ageing_paid(before.bought + into, before.sold + out, plan, battery, minutes),
+  }
+}
+
 spec fn sums_of(rows: Int, plan: Plan, battery: Battery, minutes: Minutes) -> Sums {
   require 0 <= rows <= plan.steps.size
 
   if rows == 0 { return Sums { bought: 0, sold: 0, fees: 0, wear: 0 } }
   before = sums_of(rows - 1, plan, battery, minutes)
-  action = plan.steps[rows - 1].action
+  row = row_sums(before, plan.steps[rows - 1].action, plan, battery, minutes)
   Sums {
-    bought: before.bought + bought(action, minutes),
-    sold: before.sold + sold(action, minutes),
-    fees: before.fees + fees_paid(action, battery, minutes),
-    wear: before.wear + wear_paid(action, battery, minutes),
+    bought: before.bought + row.bought,
+    sold: before.sold + row.sold,
+    fees: before.fees + row.fees,
+    wear: before.wear + row.wear,
   }
+}
+
+spec fn are_row_costs_right(plan: Plan, at: Int, battery: Battery, minutes: Minutes) -> Bool {
+  require 0 <= at < plan.steps.size
+
+  step = plan.steps[at]
+  row = row_sums(sums_of(at, plan, battery, minutes), step.action, plan, battery, minutes)
+  is_cash_right(plan, step.fees.units, row.fees)
+    and is_wear_right(plan, battery, step.wear.units, row.wear)
 }
 
 // Full cycles are what's taken out of the battery, divided by its capacity.
@@ -118,7 +157,7 @@ fn Denominators.new(plan: Plan, battery: Battery) -> Denominators {
 
   mwh = Integer.from_i128(power.per_kw(plan.power_places)).mul_int(1000 * 60)
   cash = mwh.mul_int(100)
-  scale = 10_000 - battery.discharge_loss_percent.units
+  scale = (10_000 - battery.discharge_loss_percent.units) * 10_000 * 60
   Denominators { wear: cash.mul_int(scale), mwh, cash, wear_scale: scale }
 }
 
@@ -131,18 +170,49 @@ fn Tally.add(self, other: Tally) -> Tally {
   }
 }
 
-fn follow_row(action: Action, battery: Battery, minutes: Minutes) -> Tally {
-  claim result.bought.value() == bought(action, minutes)
-  claim result.sold.value() == sold(action, minutes)
-  claim result.fees.value() == fees_paid(action, battery, minutes)
-  claim result.wear.value() == wear_paid(action, battery, minutes)
+fn ageing(
+  all_bought: Integer,
+  all_sold: Integer,
+  per: Denominators,
+  battery: Battery,
+  minutes: Minutes,
+) -> Integer {
+  claim every plan: Plan {
+    if per.are_for(plan, battery) {
+      result.value() == ageing_paid(all_bought.value(), all_sold.value(), plan, battery, minutes)
+    }
+  }
+
+  share_in = 10_000 - battery.charge_loss_percent.units
+  share_out = 10_000 - battery.discharge_loss_percent.units
+  above_at_start = battery.start_charge_mwh.units - (battery.high_charge_mwh else 0).units
+  above = per.mwh.mul_int(above_at_start * 10 * share_out)
+    .add(all_bought.mul_int(share_in * share_out))
+    .sub(all_sold.mul_int(10_000 * 10_000))
+  if above.sign() <= 0 { return Integer.from_int(0) }
+  above.mul_int((battery.high_charge_cost_per_mwh_hour else 0).units).mul_int(minutes)
+}
+
+fn follow_row(
+  before: Tally,
+  action: Action,
+  per: Denominators,
+  battery: Battery,
+  minutes: Minutes,
+) -> Tally {
+  claim every plan: Plan {
+    if per.are_for(plan, battery) {
+      result.value() == row_sums(before.value(), action, plan, battery, minutes)
+    }
+  }
 
   into = Integer.from_i128(if action is :charge(mw) { mw } else { 0 }).mul_int(minutes)
   out = Integer.from_i128(if action is :discharge(mw) { mw } else { 0 }).mul_int(minutes)
   buy_fees = into.mul_int((battery.buy_fee_per_mwh else 0).units)
   sell_fees = out.mul_int((battery.sell_fee_per_mwh else 0).units)
-  wear = out.mul_int(10_000 * (battery.wear_cost_per_mwh else 0).units)
-  Tally { bought: into, sold: out, fees: buy_fees.add(sell_fees), wear }
+  wear = out.mul_int(10_000 * 10_000 * 60).mul_int((battery.wear_cost_per_mwh else 0).units)
+  aged = ageing(before.bought.add(into), before.sold.add(out), per, battery, minutes)
+  Tally { bought: into, sold: out, fees: buy_fees.add(sell_fees), wear: wear.add(aged) }
 }
 
 fn check_totals(plan: Plan, totals: Totals, battery: Battery, all: Tally, cash: Integer) -> Bool {
@@ -189,7 +259,7 @@ fn check_costs(
     invariant all.value() == sums_of(at, plan, battery, minutes)
     invariant every done in 0..at { are_row_costs_right(plan, done, battery, minutes) }
 
-    row = follow_row(step.action, battery, minutes)
+    row = follow_row(all, step.action, per, battery, minutes)
     all = all.add(row)
     is_right = is_within_one(Integer.from_int(step.fees.units), row.fees, per.cash)
       and is_within_one(Integer.from_int(step.wear.units), row.wear, per.wear)

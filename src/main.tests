@@ -434,6 +434,43 @@ test "costs that are refused exit with 2, even if the final charge is out of rea
   })
 }
 
+test "every interval pays for a high charge, and reaching the final charge may lose money"
+    with scenarios {
+  expected = """
+    time    price  action     power_mw  charge_mwh    cash  fees    wear
+    1     10.0000  idle       0.000000  100.000000    0.00  0.00   20.00
+    2     25.0000  discharge  4.000000   90.000000  200.00  0.00  310.00
+    3     25.0000  idle       0.000000   90.000000    0.00  0.00   10.00
+
+    Bought: 0.000 MWh
+    Sold: 8.000 MWh
+    Full cycles: 0.10
+    Cash: 200.00
+    Fees: 0.00
+    Wear: 340.00
+    Expected profit: -140.00
+
+    """
+
+  costs = `"wear_cost_per_mwh": 30, "high_charge_mwh": 80, "high_charge_cost_per_mwh_hour": 0.5`
+  prices = "price\n10\n25\n25\n"
+  with_tool(() => {
+    expect run_with([100, 100, 90, 10, 10, 0, 20], costs, prices, 120)
+      == CommandResult { stdout: expected }
+  })
+}
+
+test "a level of high charge without its cost is refused" with scenarios {
+  with_tool(() => {
+    expect run_with([100, 0, 0, 100, 100, 10, 10], `"high_charge_mwh": 80`, "price\n20\n120\n")
+      == refused(
+        2,
+        "battery.json: "
+          + "high_charge_cost_per_mwh_hour is needed, since a level of high charge is given",
+      )
+  })
+}
+
 test "an empty last price is refused" with scenarios {
   with_tool(() => {
     expect run_on("price\n10\n50\n\n", "--minutes 60{each("", " --no-time-check")}") == refused(

@@ -123,6 +123,8 @@ spec fn Totals.shows(self, moves: [Int], scale: Scale, intervals: [Interval]) ->
 // No cost or fee was given, not even one of zero.
 spec fn has_no_costs(battery: Battery) -> Bool {
   battery.wear_cost_per_mwh is none
+    and battery.high_charge_mwh is none
+    and battery.high_charge_cost_per_mwh_hour is none
     and battery.buy_fee_per_mwh is none
     and battery.sell_fee_per_mwh is none
 }
@@ -160,6 +162,7 @@ pub fn has_costs(battery: Battery) -> Bool {
   claim result == not has_no_costs(battery)
 
   battery.wear_cost_per_mwh is not none
+    or battery.high_charge_mwh is not none
     or battery.buy_fee_per_mwh is not none
     or battery.sell_fee_per_mwh is not none
 }
@@ -251,9 +254,11 @@ pub fn make(battery: Battery, minutes: Minutes, intervals: [Interval]) -> Plan {
 
   claim if fails Error.unreachable(closest) { is_closest_mwh(closest, given, intervals.size) }
 
-  // If the owner could just leave the battery alone, she's never told to lose money.
+  // If the owner could just leave the battery alone at no cost, she's never told to lose money.
+  spec is_free_to_rest = battery.start_charge_mwh <= (battery.high_charge_mwh else 0)
+    or (battery.high_charge_cost_per_mwh_hour else 0) == 0
   claim if battery.start_charge_mwh == battery.final_charge_mwh and given.can_count(intervals) {
-    succeeds and result.profit >= 0
+    succeeds and if is_free_to_rest { result.profit >= 0 }
   }
 
   scale = Scale { battery, minutes }

@@ -83,6 +83,23 @@ test "a full battery can't earn credits by charging and discharging at once" {
   expect actions(battery, [50, 50]) == [discharge(10), charge(10)]
 }
 
+// Each minute costs a sixth of a cent.
+test "a battery that can't move still pays for a high charge, exactly" {
+  battery = Battery {
+    ..lossless,
+    start_charge_mwh: 10,
+    final_charge_mwh: 10,
+    max_discharge_mw: 0,
+    high_charge_mwh: 0,
+    high_charge_cost_per_mwh_hour: 0.01,
+  }
+
+  (rows, wear): (Int, Money) = each((3, 0), (4, 0.01), (9, 0.02), (15, 0.02), (600, 1))
+  plan = plan_at(battery, 1, List.filled(rows, Price(5)))
+  expect plan.steps.all(step => step.wear == 0)
+  expect plan.totals?.wear == wear and plan.profit == -wear
+}
+
 test "a battery with no capacity makes no cycles" {
   battery = Battery { ..lossy, capacity_mwh: 0, wear_cost_per_mwh: 0 }
   expect plan_at(battery, 60, [-10, 100]).totals

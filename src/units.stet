@@ -2,7 +2,8 @@
 //
 // The search's unit of energy is small enough that the capacity, and an interval at full power in
 // either direction, are whole numbers of it after losses. Its unit of money makes each interval's
-// cash whole too. So nothing is rounded on the way in, and the limits are the battery's own.
+// cash and costs whole too. So nothing is rounded on the way in, and the limits are the battery's
+// own.
 import ./battery { Amount, Battery, Loss }
 import ./forecast { Interval, Price }
 import ./model { Limits, Rates }
@@ -23,7 +24,7 @@ pub type Kwh = i128
 const whole = 10_000
 type Share = Int where 1 <= it <= whole
 
-// The most money that a forecast may put at stake. That's at most 6e36 of the search's units, and
+// The most money that a forecast may put at stake. That's at most 1.8e37 of the search's units, and
 // no number in the search is over four times the stake, so all of them fit in an i128.
 pub const max_stake = 1_000_000_000_000
 
@@ -44,9 +45,9 @@ fn Scale.rise_per_kw(self) -> i128 { i128(@minutes) * @round_trip() }
 // The energy that's given up by discharging at 1 kW for an interval.
 fn Scale.fall_per_kw(self) -> i128 { i128(@minutes) * whole * whole }
 
-// At a price of 0.0001, buying a kWh costs 60 * whole * whole * round_trip() units of money, and
-// 100,000 of those make a cent.
-fn Scale.money_per_cent(self) -> i128 { i128(@round_trip()) * 60 * whole * whole * 100_000 }
+// At a price of 0.0001, a kWh is worth 3 * 60 * whole * whole * round_trip() units of money, and
+// 100,000 of those make a cent. The 3 keeps a minute's share of a cost for each hour whole.
+fn Scale.money_per_cent(self) -> i128 { i128(@round_trip()) * 3 * 60 * whole * whole * 100_000 }
 
 fn Scale.energy(self, amount: Amount) -> Int { amount.units * @energy_per_kwh() }
 
@@ -96,7 +97,7 @@ spec fn Scale.is_at_meter(self, rates: Rates, buy_price: Int, sell_price: Int) -
 fn Scale.at_meter(self, buy_price: i128, sell_price: i128) -> Rates {
   claim @is_at_meter(result, buy_price, sell_price)
 
-  Rates { buy: buy_price * whole * whole, sell: sell_price * @round_trip() }
+  Rates { buy: buy_price * 3 * whole * whole, sell: sell_price * 3 * @round_trip() }
 }
 
 pub fn Scale.cash_rates(self, interval: Interval) -> Rates {
@@ -122,8 +123,19 @@ pub fn Scale.wear_rates(self) -> Rates {
   claim -result.sell * @energy_per_kwh() * 100_000
     == (@battery.wear_cost_per_mwh else 0).units * @money_per_cent()
 
-  share = kept(@battery.charge_loss_percent)
-  Rates { buy: 0, sell: -i128((@battery.wear_cost_per_mwh else 0).units) * whole * share }
+  // A kWh above the high level pays its cost for minutes / 60 hours.
+  claim result.high == (@battery.high_charge_mwh else 0).units * @energy_per_kwh()
+  claim result.hold * @energy_per_kwh() * 100_000 * 60
+    == (@battery.high_charge_cost_per_mwh_hour else 0).units * @minutes * @money_per_cent()
+
+  share = i128(kept(@battery.charge_loss_percent))
+  Rates {
+    buy: 0,
+    sell: -share * (3 * whole) * (@battery.wear_cost_per_mwh else 0).units,
+    hold: share * (3 * whole / 60) * (@battery.high_charge_cost_per_mwh_hour else 0).units
+      * @minutes,
+    high: @energy(@battery.high_charge_mwh else 0),
+  }
 }
 
 // The rates that the search plans for.
@@ -158,17 +170,21 @@ spec fn Scale.gross_price(self, interval: Interval) -> Int {
 
 spec fn size_of(amount: Int) -> Int { max(amount, -amount) }
 
+// No interval's gross price, with the cost of a high charge for that long, is above the highest.
 spec fn Scale.are_within(self, intervals: [Interval], highest: Price) -> Bool {
-  highest >= 0 and every interval in intervals { @gross_price(interval) <= highest.units }
+  ageing = (@battery.high_charge_cost_per_mwh_hour else 0).units * @minutes
+  highest >= 0
+    and every interval in intervals { @gross_price(interval) * 60 + ageing <= highest.units * 60 }
 }
 
 // The cost of filling the battery at this price, so many times.
 spec fn Scale.cost_of_fills(self, price: Price, fills: Int) -> Int {
-  price.units * 10_000 * 10_000 * @limits().capacity * fills
+  price.units * 3 * 10_000 * 10_000 * @limits().capacity * fills
 }
 
 // The cost of the largest move in every interval, and of a full battery in the dearest one, with no
-// regard to sign. It's none if that overflows.
+// regard to sign. Ageing counts on the whole capacity, since the search's lines run back to empty.
+// It's none if that overflows.
 fn Scale.stake(self, intervals: [Interval]) -> i128? {
   claim every highest: Price {
     most = @cost_of_fills(highest, intervals.size + 1)
@@ -179,6 +195,7 @@ fn Scale.stake(self, intervals: [Interval]) -> i128? {
 
   limits = @limits()
   rates = intervals.map(interval => @gross_rate(interval))
+  hold = @wear_rates().hold
   top_rate = rates.max() else 0
   largest_move = max(limits.max_rise, limits.max_fall)
   prove every highest: Price {
@@ -189,7 +206,7 @@ fn Scale.stake(self, intervals: [Interval]) -> i128? {
         <= @cost_of_fills(highest, intervals.size + 1)
     }
   } by {
-    prove 0 <= top_rate <= highest.units * 10_000 * 10_000
+    prove 0 <= top_rate <= highest.units * 3 * 10_000 * 10_000
   }
 
   var total = try top_rate.checked_mul(limits.capacity)
@@ -201,16 +218,18 @@ fn Scale.stake(self, intervals: [Interval]) -> i128? {
     prove every highest: Price {
       if @are_within(intervals, highest) {
         0 <= rate * largest_move
-          and total + rate * largest_move
+          and 0 <= hold * limits.capacity
+          and total + rate * largest_move + hold * limits.capacity
             <= @cost_of_fills(highest, at + 2)
             <= @cost_of_fills(highest, intervals.size + 1)
       }
     } by {
-      prove 0 <= rate <= highest.units * 10_000 * 10_000
-      prove rate * largest_move <= @cost_of_fills(highest, 1)
+      prove rate >= 0 and hold >= 0 and rate + hold <= highest.units * 3 * 10_000 * 10_000
+      prove rate * largest_move + hold * limits.capacity <= @cost_of_fills(highest, 1)
     }
 
     total = try total.checked_add(try rate.checked_mul(largest_move))
+    total = try total.checked_add(try hold.checked_mul(limits.capacity))
   }
 
   total

@@ -75,3 +75,10 @@ test "fees and wear are at stake too, in the dearer direction, and cancel no pri
     priced(List.filled(2539, Price(0)))
   )
 }
+
+test "the cost of a high charge is at stake on the whole capacity, in every interval" {
+  battery = Battery { ..lossy, high_charge_mwh: 399, high_charge_cost_per_mwh_hour: 1_000_000 }
+  expect Scale { battery, minutes: 1250 * 60 }.can_count(priced([0, 0]))
+  expect not Scale { battery, minutes: 1250 * 60 + 1 }.can_count(priced([0, 0]))
+  expect not Scale { battery, minutes: Int.max_value() }.can_count(priced([0, 0]))
+}
