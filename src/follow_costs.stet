@@ -13,9 +13,10 @@ spec fn sold(action: Action, minutes: Minutes) -> Int {
 spec fn per_mwh(plan: Plan) -> Int { pow10(plan.power_places) * 60 }
 
 // What an action pays in fees, in cents, over the denominator in `is_cash_right`.
-spec fn fees_paid(action: Action, battery: Battery, minutes: Minutes) -> Int {
-  bought(action, minutes) * (battery.buy_fee_per_mwh else 0).units
-    + sold(action, minutes) * (battery.sell_fee_per_mwh else 0).units
+spec fn fees_paid(action: Action, interval: Interval, battery: Battery, minutes: Minutes) -> Int {
+  buy_fee = (battery.buy_fee_per_mwh else 0).units + (interval.buy_fee else 0).units
+  sell_fee = (battery.sell_fee_per_mwh else 0).units + (interval.sell_fee else 0).units
+  bought(action, minutes) * buy_fee + sold(action, minutes) * sell_fee
 }
 
 // Wear is counted this much more finely than cash is, to allow for both losses and for minutes.
@@ -63,6 +64,7 @@ spec fn Tally.value(self) -> Sums {
 spec fn row_sums(
   before: Sums,
   action: Action,
+  interval: Interval,
   plan: Plan,
   battery: Battery,
   minutes: Minutes,
@@ -71,18 +73,24 @@ spec fn row_sums(
   Sums {
     bought: into,
     sold: out,
-    fees: fees_paid(action, battery, minutes),
+    fees: fees_paid(action, interval, battery, minutes),
     wear: wear_paid(action, battery, minutes)
       + ageing_paid(before.bought + into, before.sold + out, plan, battery, minutes),
   }
 }
 
-spec fn sums_of(rows: Int, plan: Plan, battery: Battery, minutes: Minutes) -> Sums {
-  require 0 <= rows <= plan.steps.size
+spec fn sums_of(
+  rows: Int,
+  plan: Plan,
+  battery: Battery,
+  minutes: Minutes,
+  intervals: [Interval],
+) -> Sums {
+  require 0 <= rows <= plan.steps.size == intervals.size
 
   if rows == 0 { return Sums { bought: 0, sold: 0, fees: 0, wear: 0 } }
-  before = sums_of(rows - 1, plan, battery, minutes)
-  row = row_sums(before, plan.steps[rows - 1].action, plan, battery, minutes)
+  before = sums_of(rows - 1, plan, battery, minutes, intervals)
+  row = row_sums(before, plan.steps[rows - 1].action, intervals[rows - 1], plan, battery, minutes)
   Sums {
     bought: before.bought + row.bought,
     sold: before.sold + row.sold,
@@ -91,11 +99,18 @@ spec fn sums_of(rows: Int, plan: Plan, battery: Battery, minutes: Minutes) -> Su
   }
 }
 
-spec fn are_row_costs_right(plan: Plan, at: Int, battery: Battery, minutes: Minutes) -> Bool {
-  require 0 <= at < plan.steps.size
+spec fn are_row_costs_right(
+  plan: Plan,
+  at: Int,
+  battery: Battery,
+  minutes: Minutes,
+  intervals: [Interval],
+) -> Bool {
+  require 0 <= at < plan.steps.size == intervals.size
 
   step = plan.steps[at]
-  row = row_sums(sums_of(at, plan, battery, minutes), step.action, plan, battery, minutes)
+  before = sums_of(at, plan, battery, minutes, intervals)
+  row = row_sums(before, step.action, intervals[at], plan, battery, minutes)
   is_cash_right(plan, step.fees.units, row.fees)
     and is_wear_right(plan, battery, step.wear.units, row.wear)
 }
@@ -137,8 +152,8 @@ spec fn are_costs_right(
 ) -> Bool {
   require plan.steps.size == intervals.size
 
-  sums = sums_of(intervals.size, plan, battery, minutes)
-  (every at in 0..intervals.size { are_row_costs_right(plan, at, battery, minutes) })
+  sums = sums_of(intervals.size, plan, battery, minutes, intervals)
+  (every at in 0..intervals.size { are_row_costs_right(plan, at, battery, minutes, intervals) })
     and are_totals_right(plan, totals, battery, sums, all_earned(plan, minutes, intervals))
 }
 
@@ -196,23 +211,25 @@ fn ageing(
 fn follow_row(
   before: Tally,
   action: Action,
+  interval: Interval,
   per: Denominators,
   battery: Battery,
   minutes: Minutes,
 ) -> Tally {
   claim every plan: Plan {
     if per.are_for(plan, battery) {
-      result.value() == row_sums(before.value(), action, plan, battery, minutes)
+      result.value() == row_sums(before.value(), action, interval, plan, battery, minutes)
     }
   }
 
   into = Integer.from_i128(if action is :charge(mw) { mw } else { 0 }).mul_int(minutes)
   out = Integer.from_i128(if action is :discharge(mw) { mw } else { 0 }).mul_int(minutes)
-  buy_fees = into.mul_int((battery.buy_fee_per_mwh else 0).units)
-  sell_fees = out.mul_int((battery.sell_fee_per_mwh else 0).units)
+  buy_fee = i128((battery.buy_fee_per_mwh else 0).units) + (interval.buy_fee else 0).units
+  sell_fee = i128((battery.sell_fee_per_mwh else 0).units) + (interval.sell_fee else 0).units
+  fees = into.mul(Integer.from_i128(buy_fee)).add(out.mul(Integer.from_i128(sell_fee)))
   wear = out.mul_int(10_000 * 10_000 * 60).mul_int((battery.wear_cost_per_mwh else 0).units)
   aged = ageing(before.bought.add(into), before.sold.add(out), per, battery, minutes)
-  Tally { bought: into, sold: out, fees: buy_fees.add(sell_fees), wear: wear.add(aged) }
+  Tally { bought: into, sold: out, fees, wear: wear.add(aged) }
 }
 
 fn check_totals(plan: Plan, totals: Totals, battery: Battery, all: Tally, cash: Integer) -> Bool {
@@ -256,10 +273,10 @@ fn check_costs(
   zero = Integer.from_int(0)
   var all = Tally { bought: zero, sold: zero, fees: zero, wear: zero }
   for at, step in plan.steps {
-    invariant all.value() == sums_of(at, plan, battery, minutes)
-    invariant every done in 0..at { are_row_costs_right(plan, done, battery, minutes) }
+    invariant all.value() == sums_of(at, plan, battery, minutes, intervals)
+    invariant every done in 0..at { are_row_costs_right(plan, done, battery, minutes, intervals) }
 
-    row = follow_row(all, step.action, per, battery, minutes)
+    row = follow_row(all, step.action, intervals[at], per, battery, minutes)
     all = all.add(row)
     is_right = is_within_one(Integer.from_int(step.fees.units), row.fees, per.cash)
       and is_within_one(Integer.from_int(step.wear.units), row.wear, per.wear)

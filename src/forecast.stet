@@ -7,7 +7,13 @@ import ./units { Minutes }
 pub type Price = Decimal(4)
 
 // The time is kept as text, since it may be just a label, and is printed as it was given.
-pub data Interval { time: Text, price: Price }
+// A fee is none if the forecast has no column for it.
+pub data Interval { time: Text, price: Price, buy_fee: Price? = none, sell_fee: Price? = none }
+
+pub table FeeColumn | heading: LogLine {
+  buy               | "buy_fee_per_mwh"
+  sell              | "sell_fee_per_mwh"
+}
 
 pub type Error =
   | no_price_column
@@ -16,6 +22,7 @@ pub type Error =
   | blank_line(before: Int)
   | blank_last_line
   | bad_price(Int)
+  | bad_fee(line: Int, column: FeeColumn)
   | bad_time(line: Int, fault: times.Fault)
 
 pub Error is Shown {
@@ -27,6 +34,8 @@ pub Error is Shown {
       :blank_line(line) => "there's a blank line above line {line}, so a price may be missing"
       :blank_last_line => "there's a blank line after the last price, so a price may be missing"
       :bad_price(line) => "line {line}: the price is too large or isn't a number, such as -12.5"
+      :bad_fee(line, column) =>
+        "line {line}: {column.heading} is too large or isn't a number, such as -12.5"
       :bad_time(line, fault) =>
         "line {line}: the time is {fault} (--no-time-check makes any times labels)"
     }
@@ -44,16 +53,36 @@ fn parse_price(text: Str) -> Price? {
   Price.read(text) else Price.from_float(try text.to_float(), :half_even)
 }
 
+// There's a fee just if there's a cell, and then it's the cell read as a price.
+spec fn is_fee_in(cell: Text?, fee: Price?) -> Bool {
+  if cell is some(text) { fee is not none and parse_price(text) == fee } else { fee is none }
+}
+
+fn parse_fee(cell: Text?, line: Int, column: FeeColumn) -> Price? {
+  claim if cell is some(text) and parse_price(text) is none {
+    fails Error.bad_fee(at, named) and at == line and named == column
+  } else {
+    succeeds and is_fee_in(cell, result)
+  }
+
+  fee = parse_price(try cell) else fail Error.bad_fee(line, column)
+  fee
+}
+
 // How many cells each row has, and where the ones that the planner uses are.
-data Columns { count: Size, price: Size, time: Size? }
+data Columns { count: Size, price: Size, time: Size?, buy_fee: Size?, sell_fee: Size? }
 
 fn is_named(heading: Str, name: Str) -> Bool { heading.trim().lower_ascii() == name }
 
+// This is the only column with the name, or it's none and there's no such column.
+spec fn is_column(found: Size?, headings: [Text], name: Str) -> Bool {
+  (if found is some(column) { column < headings.size })
+    and every at in 0..headings.size { is_named(headings[at], name) == (found == at) }
+}
+
 // A name that's there twice is refused, since taking either column would be a guess.
 fn find_column(headings: [Text], name: Str) -> Size? {
-  claim if succeeds and result is some(column) {
-    column < headings.size and is_named(headings[column], name)
-  }
+  claim if succeeds { is_column(result, headings, name) }
 
   column = try headings.find_where(heading => is_named(heading, name))
   if headings[column + 1..].any(heading => is_named(heading, name)) {
@@ -69,15 +98,41 @@ fn read_header(edit reader: csv.Reader) -> Columns {
     csv.Reader.next.calls.size == 1
       and result.price < reader.row.size
       and is_named(reader.row[result.price], "price")
+      and is_column(result.buy_fee, reader.row, "buy_fee_per_mwh")
+      and is_column(result.sell_fee, reader.row, "sell_fee_per_mwh")
   }
 
   if not reader.next() { fail Error.no_price_column }
   price = find_column(reader.row, "price") else fail Error.no_price_column
-  Columns { count: reader.row.size, price, time: find_column(reader.row, "time") }
+  Columns {
+    count: reader.row.size,
+    price,
+    time: find_column(reader.row, "time"),
+    buy_fee: find_column(reader.row, "buy_fee_per_mwh"),
+    sell_fee: find_column(reader.row, "sell_fee_per_mwh"),
+  }
 }
 
 // A row below the header, with the cells that the planner uses.
-data Row { line: Size, follows_blank_line: Bool, time: Text?, price: Text }
+data Row {
+  line: Size,
+  follows_blank_line: Bool,
+  time: Text?,
+  price: Text,
+  buy_fee: Text?,
+  sell_fee: Text?,
+}
+
+spec fn is_cell_in(cells: [Text], column: Size?, cell: Text?) -> Bool {
+  at = column else return cell is none
+  at < cells.size and cell is some(text) and text == cells[at].trim()
+}
+
+fn cell_in(cells: [Text], column: Size?) -> Text? {
+  claim is_cell_in(cells, column, result)
+
+  Text(cells[try column].trim())
+}
 
 fn next_row(edit reader: csv.Reader, columns: Columns) -> Row? {
   claim if succeeds {
@@ -89,6 +144,8 @@ fn next_row(edit reader: csv.Reader, columns: Columns) -> Row? {
   claim if succeeds and result is some(row) {
     columns.price < reader.row.size == columns.count
       and row.price == reader.row[columns.price].trim()
+      and is_cell_in(reader.row, columns.buy_fee, row.buy_fee)
+      and is_cell_in(reader.row, columns.sell_fee, row.sell_fee)
       and row.line == reader.line
       and row.follows_blank_line == (reader.row_number > (old reader).row_number + 1)
   }
@@ -102,17 +159,22 @@ fn next_row(edit reader: csv.Reader, columns: Columns) -> Row? {
   Row {
     line: reader.line,
     follows_blank_line: reader.row_number > last_row + 1,
-    time: columns.time.map(column => Text(reader.row[column].trim())),
+    time: cell_in(reader.row, columns.time),
     price: reader.row[columns.price].trim(),
+    buy_fee: cell_in(reader.row, columns.buy_fee),
+    sell_fee: cell_in(reader.row, columns.sell_fee),
   }
 }
 
-// Each interval is from the row that was read in its turn, and has that row's own price and time.
+// Each interval is from the row that was read in its turn, and has that row's own price, fees and
+// time.
 spec fn are_from_rows(intervals: [Interval]) -> Bool {
   intervals.size <= next_row.calls.size and every at, interval in intervals {
     next_row.calls[at].result is some(some(row))
       and not row.follows_blank_line
       and parse_price(row.price) == interval.price
+      and is_fee_in(row.buy_fee, interval.buy_fee)
+      and is_fee_in(row.sell_fee, interval.sell_fee)
       and if row.time is some(time) { interval.time == time }
   }
 }
@@ -174,6 +236,13 @@ pub fn parse(text: Str, minutes_apart: Minutes? = none) -> List<Interval> {
     last next_row returned some(row) and row.line == line and parse_price(row.price) is none
   }
 
+  claim if fails Error.bad_fee(line, column) {
+    last next_row returned some(row)
+      and row.line == line
+      and (if column == :buy { row.buy_fee } else { row.sell_fee }) is some(cell)
+      and parse_price(cell) is none
+  }
+
   claim if fails Error.blank_line(line) {
     last next_row returned some(row) and row.line == line and row.follows_blank_line
   }
@@ -197,7 +266,14 @@ pub fn parse(text: Str, minutes_apart: Minutes? = none) -> List<Interval> {
     // The reader skips blank lines, which would move every later price to an earlier interval.
     if row.follows_blank_line { fail Error.blank_line(row.line) }
     price = parse_price(row.price) else fail Error.bad_price(row.line)
-    intervals.push(Interval { time: row.time else "{intervals.size + 1}", price })
+    buy_fee = parse_fee(row.buy_fee, row.line, :buy)
+    sell_fee = parse_fee(row.sell_fee, row.line, :sell)
+    intervals.push(Interval {
+      time: row.time else "{intervals.size + 1}",
+      price,
+      buy_fee,
+      sell_fee,
+    })
 
     if intervals.size == 1 { first_line = row.line }
     if minutes_apart is some(minutes) { check_last_time(intervals, minutes, first_line, row.line) }

@@ -232,3 +232,42 @@ fn file_of(rows: [List<Text>]) -> Text {
   for row in rows { writer.write_row(row) }
   writer.take_text()
 }
+
+test "a fee column is found, read and rounded as the price column is" {
+  expect parse(" Sell_Fee_Per_MWh ,price,BUY_FEE_PER_MWH\n -0.12345 ,7,2e6\n")
+    == [Interval { time: "1", price: 7, buy_fee: 2_000_000, sell_fee: -0.1234 }]
+  expect parse("price,buy_fee_per_mwh\n7,0\n") == [Interval { time: "1", price: 7, buy_fee: 0 }]
+  expect parse("price,sell_fee_per_mwh\n7,0\n") == [Interval { time: "1", price: 7, sell_fee: 0 }]
+}
+
+test "every fee in a file comes back with its own row" (rows: List<(Price, Price, Price)>) {
+  if rows.is_empty() { return }
+  var text: Text = "buy_fee_per_mwh,time,sell_fee_per_mwh,price\n"
+  for (buy_fee, sell_fee, price) in rows { text.add("{buy_fee},t,{sell_fee},{price}\n") }
+  expect parse(text)
+    == rows.map(((buy_fee, sell_fee, price)) => Interval { time: "t", price, buy_fee, sell_fee })
+}
+
+test "what isn't a fee is refused, with its column and line" {
+  cell = each("", " ", `""`, "NaN", "inf", "1e30", "$5", "null", `"1,234"`)
+  start = "price,buy_fee_per_mwh,sell_fee_per_mwh\n1,2,3\n"
+  expect parse("{start}1,{cell},3\n") fails Error.bad_fee(3, :buy)
+  expect parse("{start}1,2,{cell}{each("", "\n")}") fails Error.bad_fee(3, :sell)
+  expect parse("{start}1,2\n") fails csv.ParseError { line: 3, kind: :wrong_cell_count }
+}
+
+test "a file can't have two columns for one fee" {
+  expect parse("price,buy_fee_per_mwh,Buy_fee_per_mwh\n1,2,2\n") fails Error.repeated_column(
+    "buy_fee_per_mwh"
+  )
+  expect parse("sell_fee_per_mwh,price, sell_fee_per_mwh\n1,2,2\n") fails Error.repeated_column(
+    "sell_fee_per_mwh"
+  )
+}
+
+test "in one row, the price is read first, then the fees, and then the time" {
+  start = "time,sell_fee_per_mwh,buy_fee_per_mwh,price\n9:00,1,1,1\n9:00,"
+  expect parse("{start}x,x,x\n", 60) fails Error.bad_price(3)
+  expect parse("{start}x,x,1\n", 60) fails Error.bad_fee(3, :buy)
+  expect parse("{start}x,1,1\n", 60) fails Error.bad_fee(3, :sell)
+}

@@ -39,14 +39,14 @@ fn read_text(file: cli.File) -> Text {
   io.read_text(file.path()) catch e { fail Failure.bad_input(e.unquoted()) }
 }
 
-fn explain(error: plan.Error, battery: Battery) -> Failure {
+fn explain(error: plan.Error, battery: Battery, intervals: [Interval]) -> Failure {
   match error {
     :unreachable(closest) => :unreachable(
       "the final charge of {battery.final_charge_mwh} MWh can't be reached: "
         + "at full power in every interval, the battery only gets to {closest} MWh"
     )
     :too_much_money => {
-      amounts = if plan.has_costs(battery) { "prices and costs" } else { "prices" }
+      amounts = if plan.has_costs(battery, intervals) { "prices and costs" } else { "prices" }
       :bad_input(
         "over {units.max_stake.with_commas()} is at stake, which is too much to count exactly: "
           + "give the {amounts} in a larger unit, such as thousands"
@@ -123,7 +123,9 @@ fn run(options: Options) {
     fail Failure.bad_input("{options.battery.text()}: {e}")
   }
 
-  best = plan.make(description, options.minutes, intervals) catch e { fail explain(e, description) }
+  best = plan.make(description, options.minutes, intervals) catch e {
+    fail explain(e, description, intervals)
+  }
 
   io.with_stdout(add => add(report.format(intervals, best))) catch e {
     fail Failure.write_failed("the plan is incomplete: {e}")

@@ -471,6 +471,124 @@ test "a level of high charge without its cost is refused" with scenarios {
   })
 }
 
+test "a fee in the battery adds to one in the forecast" with scenarios {
+  expected = """
+    time      price  action       power_mw  charge_mwh     cash     fees  wear
+    16:00   10.0000  idle         0.000000    0.000000     0.00     0.00  0.00
+    16:30   18.0000  charge     100.000000   40.000000  -900.00   175.00  0.00
+    17:00   90.0000  discharge   80.000000    0.000000  3600.00  -320.00  0.00
+    17:30  100.0000  idle         0.000000    0.000000     0.00     0.00  0.00
+
+    Bought: 50.000 MWh
+    Sold: 40.000 MWh
+    Full cycles: 1.00
+    Cash: 2700.00
+    Fees: -145.00
+    Wear: 0.00
+    Expected profit: 2845.00
+
+    """
+
+  costs = `"buy_fee_per_mwh": 2.5`
+  prices = "time,price,Buy_Fee_Per_MWh,sell_fee_per_mwh\n16:00,10,15,0\n16:30,18,1,0\n17:00,90,1,-8\n17:30,100,1,4\n"
+  with_tool(() => {
+    expect run_with([40, 0, 0, 100, 100, 20, 0], costs, prices, 30)
+      == CommandResult { stdout: expected }
+  })
+}
+
+test "a credit is earned, but never by charging and discharging at once" with scenarios {
+  expected = """
+    time     price  action      power_mw  charge_mwh     cash      fees  wear
+    1      10.0000  discharge  40.000000    0.000000   400.00      0.00  0.00
+    2     -20.0000  idle        0.000000    0.000000     0.00      0.00  0.00
+    3     -20.0000  charge     62.500000   50.000000  1250.00  -1875.00  0.00
+
+    Bought: 62.500 MWh
+    Sold: 40.000 MWh
+    Full cycles: 1.00
+    Cash: 1650.00
+    Fees: -1875.00
+    Wear: 0.00
+    Expected profit: 3525.00
+
+    """
+
+  prices = "price,buy_fee_per_mwh\n10,-30\n-20,-30\n-20,-30\n"
+  with_tool(() => {
+    expect run_with([50, 50, 50, 100, 100, 20, 20], "", prices)
+      == CommandResult { stdout: expected }
+  })
+}
+
+test "the battery only goes above its high charge just before it sells" with scenarios {
+  expected = """
+    time     price  action       power_mw  charge_mwh      cash  fees    wear
+    1      10.0000  charge     120.000000   60.000000   -600.00  0.00    0.00
+    2      40.0000  idle         0.000000   60.000000      0.00  0.00    0.00
+    3      40.0000  idle         0.000000   60.000000      0.00  0.00    0.00
+    4      20.0000  charge      80.000000  100.000000   -800.00  0.00  160.00
+    5     100.0000  discharge  200.000000    0.000000  10000.00  0.00    0.00
+
+    Bought: 100.000 MWh
+    Sold: 100.000 MWh
+    Full cycles: 1.00
+    Cash: 8600.00
+    Fees: 0.00
+    Wear: 160.00
+    Expected profit: 8440.00
+
+    """
+
+  costs = `"high_charge_mwh": 60, "high_charge_cost_per_mwh_hour": 8`
+  prices = "price,sell_fee_per_mwh\n10,0\n40,35\n40,35\n20,35\n100,0\n"
+  with_tool(() => {
+    expect run_with([100, 0, 0, 200, 200, 0, 0], costs, prices, 30)
+      == CommandResult { stdout: expected }
+  })
+}
+
+test "an empty fee is refused with its column and line" with scenarios {
+  prices = "price,sell_fee_per_mwh\n20,1\n50,\n120,1\n"
+  with_tool(() => {
+    expect run_with([100, 0, 0, 100, 100, 10, 10], "", prices) == refused(
+      2,
+      "prices.csv: line 3: sell_fee_per_mwh is too large or isn't a number, such as -12.5",
+    )
+  })
+}
+
+test "any one cost that's given as zero shows the costs, and changes no move" with scenarios {
+  (costs, heading, cell) = each(
+    (`"wear_cost_per_mwh": 0`, "", ""),
+    (`"high_charge_mwh": 0, "high_charge_cost_per_mwh_hour": 0`, "", ""),
+    (`"buy_fee_per_mwh": 0`, "", ""),
+    (`"sell_fee_per_mwh": 0`, "", ""),
+    ("", ",buy_fee_per_mwh", ",0"),
+    ("", ",sell_fee_per_mwh", ",0"),
+  )
+
+  expected = """
+    time    price  action      power_mw  charge_mwh     cash  fees  wear
+    1     10.0000  charge     10.000000    8.000000  -100.00  0.00  0.00
+    2     50.0000  discharge   8.000000    0.000000   400.00  0.00  0.00
+
+    Bought: 10.000 MWh
+    Sold: 8.000 MWh
+    Full cycles: 0.80
+    Cash: 300.00
+    Fees: 0.00
+    Wear: 0.00
+    Expected profit: 300.00
+
+    """
+
+  with_tool(() => {
+    expect run_with([10, 0, 0, 10, 10, 20, 0], costs, "price{heading}\n10{cell}\n50{cell}\n")
+      == CommandResult { stdout: expected }
+  })
+}
+
 test "an empty last price is refused" with scenarios {
   with_tool(() => {
     expect run_on("price\n10\n50\n\n", "--minutes 60{each("", " --no-time-check")}") == refused(

@@ -103,7 +103,7 @@ spec fn Step.shows(
   is_action_right
     and scale.is_mwh(@charge_mwh, charge)
     and scale.is_money(@cash, scale.cash_rates(interval).leaves(move, charge))
-    and scale.is_money(@fees, -scale.fee_rates().leaves(move, charge))
+    and scale.is_money(@fees, -scale.fee_rates(interval).leaves(move, charge))
     and scale.is_money(@wear, -scale.wear_rates().leaves(move, charge))
 }
 
@@ -116,17 +116,18 @@ spec fn Totals.shows(self, moves: [Int], scale: Scale, intervals: [Interval]) ->
     and scale.is_sold_kwh(@sold_kwh, drawn)
     and scale.is_cycles(@full_cycles, drawn)
     and scale.is_money(@cash, profit(moves, limits, intervals.map(each => scale.cash_rates(each))))
-    and scale.is_money(@fees, -profit(moves, limits, intervals.map(_ => scale.fee_rates())))
+    and scale.is_money(@fees, -profit(moves, limits, intervals.map(each => scale.fee_rates(each))))
     and scale.is_money(@wear, -profit(moves, limits, intervals.map(_ => scale.wear_rates())))
 }
 
 // No cost or fee was given, not even one of zero.
-spec fn has_no_costs(battery: Battery) -> Bool {
+spec fn has_no_costs(battery: Battery, intervals: [Interval]) -> Bool {
   battery.wear_cost_per_mwh is none
     and battery.high_charge_mwh is none
     and battery.high_charge_cost_per_mwh_hour is none
     and battery.buy_fee_per_mwh is none
     and battery.sell_fee_per_mwh is none
+    and every interval in intervals { interval.buy_fee is none and interval.sell_fee is none }
 }
 
 spec fn Plan.shows(self, moves: [Int], scale: Scale, intervals: [Interval]) -> Bool {
@@ -135,7 +136,7 @@ spec fn Plan.shows(self, moves: [Int], scale: Scale, intervals: [Interval]) -> B
       @profit,
       profit(moves, scale.limits(), intervals.map(interval => scale.rates(interval))),
     )
-    and (@totals is none) == has_no_costs(scale.battery)
+    and (@totals is none) == has_no_costs(scale.battery, intervals)
     and (if @totals is some(totals) { totals.shows(moves, scale, intervals) })
     and every at in 0..moves.size {
       charge = scale.limits().charge_after(moves[..at + 1])
@@ -153,18 +154,19 @@ fn step_for(scale: Scale, interval: Interval, move: Int, charge: Int, places: Pl
     action: action(scale, move, places),
     charge_mwh: scale.mwh(charge),
     cash: scale.money(scale.cash_rates(interval).gain(move, charge)),
-    fees: scale.money(-scale.fee_rates().gain(move, charge)),
+    fees: scale.money(-scale.fee_rates(interval).gain(move, charge)),
     wear: scale.money(-scale.wear_rates().gain(move, charge)),
   }
 }
 
-pub fn has_costs(battery: Battery) -> Bool {
-  claim result == not has_no_costs(battery)
+pub fn has_costs(battery: Battery, intervals: [Interval]) -> Bool {
+  claim result == not has_no_costs(battery, intervals)
 
   battery.wear_cost_per_mwh is not none
     or battery.high_charge_mwh is not none
     or battery.buy_fee_per_mwh is not none
     or battery.sell_fee_per_mwh is not none
+    or intervals.any(interval => interval.buy_fee is not none or interval.sell_fee is not none)
 }
 
 fn totals_for(moves: [Int], scale: Scale, intervals: [Interval]) -> Totals {
@@ -182,7 +184,7 @@ fn totals_for(moves: [Int], scale: Scale, intervals: [Interval]) -> Totals {
     sold_kwh: scale.sold_kwh(drawn),
     full_cycles: scale.cycles(drawn),
     cash: scale.money(add_up(moves, limits, intervals.map(each => scale.cash_rates(each)))),
-    fees: scale.money(-add_up(moves, limits, intervals.map(_ => scale.fee_rates()))),
+    fees: scale.money(-add_up(moves, limits, intervals.map(each => scale.fee_rates(each)))),
     wear: scale.money(-add_up(moves, limits, intervals.map(_ => scale.wear_rates()))),
   }
 }
@@ -204,7 +206,11 @@ fn describe(moves: [Int], scale: Scale, intervals: [Interval], places: Places) -
   rates = intervals.map(interval => scale.rates(interval))
   Plan {
     steps,
-    totals: if has_costs(scale.battery) { totals_for(moves, scale, intervals) } else { none },
+    totals: if has_costs(scale.battery, intervals) {
+      totals_for(moves, scale, intervals)
+    } else {
+      none
+    },
     profit: scale.money(add_up(moves, scale.limits(), rates)),
     power_places: places,
   }

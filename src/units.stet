@@ -106,15 +106,21 @@ pub fn Scale.cash_rates(self, interval: Interval) -> Rates {
   @at_meter(interval.price.units, interval.price.units)
 }
 
-// A fee makes buying dearer, and selling earn less.
-pub fn Scale.fee_rates(self) -> Rates {
-  claim @is_at_meter(
-    result,
-    (@battery.buy_fee_per_mwh else 0).units,
-    -(@battery.sell_fee_per_mwh else 0).units,
-  )
+spec fn Scale.buy_fee(self, interval: Interval) -> Int {
+  (@battery.buy_fee_per_mwh else 0).units + (interval.buy_fee else 0).units
+}
 
-  @at_meter((@battery.buy_fee_per_mwh else 0).units, -(@battery.sell_fee_per_mwh else 0).units)
+spec fn Scale.sell_fee(self, interval: Interval) -> Int {
+  (@battery.sell_fee_per_mwh else 0).units + (interval.sell_fee else 0).units
+}
+
+// The battery's fees add to the forecast's. They make buying dearer, and selling earn less.
+pub fn Scale.fee_rates(self, interval: Interval) -> Rates {
+  claim @is_at_meter(result, @buy_fee(interval), -@sell_fee(interval))
+
+  buy_fee = i128((@battery.buy_fee_per_mwh else 0).units) + (interval.buy_fee else 0).units
+  sell_fee = i128((@battery.sell_fee_per_mwh else 0).units) + (interval.sell_fee else 0).units
+  @at_meter(buy_fee, -sell_fee)
 }
 
 pub fn Scale.wear_rates(self) -> Rates {
@@ -144,27 +150,27 @@ pub fn Scale.rates(self, interval: Interval) -> Rates {
     every charge: Int {
       result.leaves(move, charge)
         == @cash_rates(interval).leaves(move, charge)
-          + @fee_rates().leaves(move, charge)
+          + @fee_rates(interval).leaves(move, charge)
           + @wear_rates().leaves(move, charge)
     }
   }
 
-  (cash, fees, wear) = (@cash_rates(interval), @fee_rates(), @wear_rates())
+  (cash, fees, wear) = (@cash_rates(interval), @fee_rates(interval), @wear_rates())
   Rates { ..wear, buy: cash.buy + fees.buy, sell: cash.sell + fees.sell + wear.sell }
 }
 
 // The most money that changes hands for a unit of energy, in either direction. A credit doesn't
 // cancel a price here, since each of them is also counted by itself.
 fn Scale.gross_rate(self, interval: Interval) -> i128 {
-  (cash, fees, wear) = (@cash_rates(interval), @fee_rates(), @wear_rates())
+  (cash, fees, wear) = (@cash_rates(interval), @fee_rates(interval), @wear_rates())
   max(cash.buy.abs() + fees.buy.abs(), cash.sell.abs() + fees.sell.abs() + wear.sell.abs())
 }
 
 // The interval's price, fees and wear for a MWh, added up with no regard to sign.
 spec fn Scale.gross_price(self, interval: Interval) -> Int {
   size_of(interval.price.units)
-    + size_of((@battery.buy_fee_per_mwh else 0).units)
-    + size_of((@battery.sell_fee_per_mwh else 0).units)
+    + size_of(@buy_fee(interval))
+    + size_of(@sell_fee(interval))
     + (@battery.wear_cost_per_mwh else 0).units
 }
 
