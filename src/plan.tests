@@ -1,5 +1,5 @@
 import random
-import ./battery { Percent, Thousandths }
+import ./battery { PerMwh, Percent, Thousandths }
 import ./forecast { Price }
 import ./helpers { priced }
 
@@ -285,12 +285,24 @@ test "prices beyond the search's arithmetic are refused" {
   expect plan_at(lossless, 60, [1, 900_000_000_000_000]) fails Error.too_much_money
 }
 
+fn without_costs(battery: Battery) -> Battery {
+  Battery {
+    ..battery,
+    wear_cost_per_mwh: none,
+    high_charge_mwh: none,
+    high_charge_cost_per_mwh_hour: none,
+    buy_fee_per_mwh: none,
+    sell_fee_per_mwh: none,
+  }
+}
+
 // Raises the prices until they're refused, so that the last plan is within half of the limit.
 test "no battery or price overflows the search" (battery: Battery, minutes: Minutes, seed: u32) {
   var rng = random.new(seed)
   shape = List.filled_by(1 + rng.below(6), _ => rng.below(7) - 3)
+  planned = each(battery, without_costs(battery))
   for bits in 0..=61 {
-    _ = plan_at(battery, minutes, shape.map(height => Price.units(height * (1 << bits)))) catch _ {}
+    _ = plan_at(planned, minutes, shape.map(height => Price.units(height * (1 << bits)))) catch _ {}
   }
 }
 
@@ -307,6 +319,41 @@ fn random_battery(edit rng: random.Rng) -> Battery {
   }
 }
 
+// Gives each cost to about half of the batteries.
+fn with_random_costs(battery: Battery, edit rng: random.Rng) -> Battery {
+  var costly = Battery {
+    ..battery,
+    wear_cost_per_mwh: PerMwh.units(rng.below(2) * rng.below(400_000)),
+  }
+
+  if rng.below(2) == 0 {
+    costly.buy_fee_per_mwh = PerMwh.units(random_fee(edit rng).units)
+  }
+
+  if rng.below(2) == 0 {
+    costly.sell_fee_per_mwh = PerMwh.units(random_fee(edit rng).units)
+  }
+
+  if rng.below(2) == 0 { return costly }
+  Battery {
+    ..costly,
+    high_charge_mwh: Thousandths.units(rng.below(battery.capacity_mwh.units + 1)),
+    high_charge_cost_per_mwh_hour: PerMwh.units(rng.below(400_000)),
+  }
+}
+
+fn random_fee(edit rng: random.Rng) -> Price { Price.units(rng.below(800_001) - 400_000) }
+
+fn random_intervals(edit rng: random.Rng) -> List<Interval> {
+  (has_buy_fees, has_sell_fees) = (rng.below(2) == 0, rng.below(2) == 0)
+  List.filled_by(1 + rng.below(6), _ => Interval {
+    time: "",
+    price: Price.units(rng.below(4_000_001) - 2_000_000),
+    buy_fee: if has_buy_fees { random_fee(edit rng) } else { none },
+    sell_fee: if has_sell_fees { random_fee(edit rng) } else { none },
+  })
+}
+
 // What each action does, worked out in floats from the meaning of the battery's fields.
 data Physics { battery: Battery, hours: F64 }
 
@@ -316,6 +363,61 @@ fn Physics.stored(self, bought: F64) -> F64 {
 
 fn Physics.drawn(self, sold: F64) -> F64 {
   sold / (1.0 - F64(@battery.discharge_loss_percent) / 100.0)
+}
+
+fn Physics.fees(self, interval: Interval, bought: F64, sold: F64) -> F64 {
+  bought * (F64(@battery.buy_fee_per_mwh else 0) + F64(interval.buy_fee else 0))
+    + sold * (F64(@battery.sell_fee_per_mwh else 0) + F64(interval.sell_fee else 0))
+}
+
+fn Physics.wear(self, sold: F64, ending_charge: F64) -> F64 {
+  excess = max(ending_charge - F64(@battery.high_charge_mwh else 0), 0.0)
+  @drawn(sold) * F64(@battery.wear_cost_per_mwh else 0)
+    + excess * @hours * F64(@battery.high_charge_cost_per_mwh_hour else 0)
+}
+
+// Returns the MWh that the step buys and sells.
+fn Physics.metered(self, step: Step, places: Places) -> (F64, F64) {
+  per_mw = F64(10.pow(places))
+  match step.action {
+    :idle => (0.0, 0.0)
+    :charge(count) => (F64(Int(count)) / per_mw * @hours, 0.0)
+    :discharge(count) => (0.0, F64(Int(count)) / per_mw * @hours)
+  }
+}
+
+fn expect_within_one(printed: F64, followed: F64, last_place: F64) {
+  expect (printed - followed).abs() <= last_place * 1.000001
+}
+
+// Holds the printed powers, and returns the profit that they leave.
+fn Physics.check_costs(self, intervals: [Interval], plan: Plan) -> F64 {
+  var charge = F64(@battery.start_charge_mwh)
+  var all_bought = 0.0, all_sold = 0.0, cash = 0.0, fees = 0.0, wear = 0.0
+  for at, step in plan.steps {
+    (bought, sold) = @metered(step, plan.power_places)
+    charge += @stored(bought) - @drawn(sold)
+    expect_within_one(F64(step.charge_mwh), charge, 0.000001)
+    expect_within_one(F64(step.cash), (sold - bought) * F64(intervals[at].price), 0.01)
+    expect_within_one(F64(step.fees), @fees(intervals[at], bought, sold), 0.01)
+    expect_within_one(F64(step.wear), @wear(sold, charge), 0.01)
+    all_bought += bought
+    all_sold += sold
+    cash += (sold - bought) * F64(intervals[at].price)
+    fees += @fees(intervals[at], bought, sold)
+    wear += @wear(sold, charge)
+  }
+
+  totals = plan.totals else panic("a cost was given")
+  capacity = F64(@battery.capacity_mwh)
+  cycles = if capacity == 0.0 { 0.0 } else { @drawn(all_sold) / capacity }
+  expect_within_one(F64(Int(totals.bought_kwh)) / 1000.0, all_bought, 0.001)
+  expect_within_one(F64(Int(totals.sold_kwh)) / 1000.0, all_sold, 0.001)
+  expect_within_one(F64(totals.full_cycles), cycles, 0.01)
+  expect_within_one(F64(totals.cash), cash, 0.01)
+  expect_within_one(F64(totals.fees), fees, 0.01)
+  expect_within_one(F64(totals.wear), wear, 0.01)
+  cash - fees - wear
 }
 
 // The tolerances are half of the last printed place, carried through at most two hours and a loss
@@ -354,8 +456,8 @@ fn Physics.check(self, prices: [Price], plan: Plan) {
 
 // The most profit from this charge, with real-valued energy. Some best plan is a corner of a linear
 // program, and at a corner each charge is a whole number of full-power moves from empty, full, the
-// start or the end. So this tries every move between those charges.
-fn Physics.most_profit(self, prices: [Price]) -> F64? {
+// start, the end or the high level. So this tries every move between those charges.
+fn Physics.most_profit(self, intervals: [Interval]) -> F64? {
   rise = @stored(F64(@battery.max_charge_mw) * @hours)
   fall = @drawn(F64(@battery.max_discharge_mw) * @hours)
   capacity = F64(@battery.capacity_mwh)
@@ -364,9 +466,9 @@ fn Physics.most_profit(self, prices: [Price]) -> F64? {
   slack = 1e-9
 
   var charges = List<F64>()
-  for anchor in [0.0, capacity, start, end] {
-    for rises in 0..=prices.size {
-      for falls in 0..=prices.size - rises {
+  for anchor in [0.0, capacity, start, end, F64(@battery.high_charge_mwh else 0)] {
+    for rises in 0..=intervals.size {
+      for falls in 0..=intervals.size - rises {
         shift = F64(rises) * rise - F64(falls) * fall
         charges.extend([anchor + shift, anchor - shift])
       }
@@ -375,13 +477,14 @@ fn Physics.most_profit(self, prices: [Price]) -> F64? {
 
   charges.retain(charge => -slack <= charge <= capacity + slack)
   var reached: List<(F64, F64)> = [(start, 0.0)]
-  for price in prices {
+  for interval in intervals {
     reached = charges.filter_map(after => {
       profits = reached.filter_map(((before, profit)) => {
         move = after - before
         if move > rise + slack or -move > fall + slack { return none }
-        bought = if move > 0.0 { move / @stored(1.0) } else { move / @drawn(1.0) }
-        profit - bought * F64(price)
+        (bought, sold) = (max(move, 0.0) / @stored(1.0), max(-move, 0.0) / @drawn(1.0))
+        costs = @fees(interval, bought, sold) + @wear(sold, after)
+        profit + (sold - bought) * F64(interval.price) - costs
       })
 
       (after, try profits.max_by(profit => profit))
@@ -397,11 +500,51 @@ test "a plan obeys physics, and earns what a search in floats does" (seed: u32) 
   minutes = 1 + rng.below(120)
   prices = List.filled_by(1 + rng.below(7), _ => Price.units(rng.below(4_000_001) - 2_000_000))
   physics = Physics { battery, hours: F64(minutes) / 60.0 }
-  if physics.most_profit(prices) is some(most) {
+  if physics.most_profit(priced(prices)) is some(most) {
     plan = plan_at(battery, minutes, prices)
     physics.check(prices, plan)
     expect (F64(plan.profit) - most).abs() <= 0.005001
   } else {
     expect plan_at(battery, minutes, prices) fails Error.unreachable(_)
   }
+}
+
+test "a plan accounts for every cost, and leaves what a search in floats does" (seed: u32) {
+  var rng = random.new(seed)
+  plain = random_battery(edit rng)
+  battery = with_random_costs(plain, edit rng)
+  minutes = 1 + rng.below(120)
+  intervals = random_intervals(edit rng)
+  physics = Physics { battery, hours: F64(minutes) / 60.0 }
+  if physics.most_profit(intervals) is some(most) {
+    plan = make(battery, minutes, intervals)
+    expect_within_one(F64(plan.profit), physics.check_costs(intervals, plan), 0.01)
+    expect (F64(plan.profit) - most).abs() <= 0.005001
+  } else {
+    expect make(battery, minutes, intervals) fails Error.unreachable(_)
+    expect plan_at(plain, minutes, intervals.map(each => each.price)) fails Error.unreachable(_)
+  }
+}
+
+// So few prices make ties common.
+type FewPrices = Int where -2 <= it <= 2
+
+test "costs of zero give the same moves as no costs" (seed: u32, heights: List<FewPrices>) {
+  var rng = random.new(seed)
+  drawn = random_battery(edit rng)
+  plain = Battery { ..drawn, final_charge_mwh: drawn.start_charge_mwh }
+  free = Battery {
+    ..plain,
+    wear_cost_per_mwh: 0,
+    high_charge_mwh: Thousandths.units(rng.below(plain.capacity_mwh.units + 1)),
+    high_charge_cost_per_mwh_hour: 0,
+    buy_fee_per_mwh: 0,
+    sell_fee_per_mwh: 0,
+  }
+
+  intervals = priced(heights.map(height => Price(height * 20)))
+  before = make(plain, 60, intervals)
+  after = make(free, 60, intervals.map(each => Interval { ..each, buy_fee: 0, sell_fee: 0 }))
+  expect after.steps.map(step => step.charge_mwh) == before.steps.map(step => step.charge_mwh)
+  expect after.profit == before.profit and after.totals?.cash == before.profit
 }
