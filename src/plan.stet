@@ -229,7 +229,7 @@ fn describe_closely(moves: [Int], scale: Scale, intervals: [Interval]) -> Plan {
   }
 
   // At worst, the charge needs 28 places and one more for each digit in the number of rows. The
-  // limit on the stake means that the cash needs at most 35.
+  // limit on the stake means that the cash needs at most 35, the fees 39, and the wear 40.
   panic("the most places are enough for any plan")
 }
 

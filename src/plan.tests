@@ -281,6 +281,60 @@ test "the most extreme batteries get a plan at every price that can be counted" 
   }
 }
 
+// Doubles the price and fees until they're refused, beside the largest ageing that's under half of
+// the limit. Then the last plan is as near to an overflow as any can be.
+test "the most extreme batteries get a plan at every cost that can be counted" {
+  capacity: battery.Amount = each(0.001, 499_999.999)
+  minutes = each(1, 1_000_000_007, Int.max_value())
+  most_ageing = i128(500_000_000_000) * 10_000 * 1000 * 60 / 4 / capacity.units / minutes
+  extreme = Battery {
+    ..lossless,
+    capacity_mwh: capacity,
+    max_charge_mw: 500_000,
+    max_discharge_mw: 500_000,
+    charge_loss_percent: each(0.01, 99.99),
+    discharge_loss_percent: each(0.01, 99.99),
+    wear_cost_per_mwh: 100_000,
+    high_charge_mwh: each(0, capacity - 0.001),
+    high_charge_cost_per_mwh_hour: PerMwh.units(Int(min(most_ageing, 10_000_000_000))),
+  }
+
+  (price_sign, buy_sign, sell_sign) = each((1, 0, 0), (0, 1, 0), (0, 0, 1), (1, -1, 1), (1, 1, 1))
+  for bits in 0..=62 {
+    intervals = [-1, 1, -1, -1].map(side => Interval {
+      time: "",
+      price: Price.units(side * price_sign * (1 << bits)),
+      buy_fee: Price.units(side * buy_sign * (1 << bits)),
+      sell_fee: Price.units(side * sell_sign * (1 << bits)),
+    })
+
+    if Scale { battery: extreme, minutes }.can_count(intervals) {
+      expect make(extreme, minutes, intervals).profit >= 0
+    } else {
+      expect bits > 0 and make(extreme, minutes, intervals) fails Error.too_much_money
+    }
+  }
+}
+
+// Each of the ten discharges leaves a little behind, which then ages for fifty very long intervals.
+test "the cost of a high charge can take more places than any price does" {
+  battery = Battery {
+    ..lossless,
+    capacity_mwh: 0.001,
+    discharge_loss_percent: 99.99,
+    high_charge_mwh: 0,
+    high_charge_cost_per_mwh_hour: 0.0001,
+  }
+
+  prices =
+    List.filled_by(50, at => Price(if at < 20 and at % 2 == 0 { -16_000_000_000_000 } else { 0 }))
+  places = List.filled_by(
+    20,
+    less => plan_at(battery, Int.max_value() - less * 999_999_937, prices).power_places,
+  )
+  expect places.max() == 39
+}
+
 test "prices beyond the search's arithmetic are refused" {
   expect plan_at(lossless, 60, [1, 900_000_000_000_000]) fails Error.too_much_money
 }

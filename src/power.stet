@@ -4,9 +4,10 @@
 // A count of the last printed place of a MW.
 pub type Power = i128
 
-// Six places count in watts. A MW at 38 places is the most that fits in a Power.
+// Six places count in watts. The most that a plan can need is 40, at which a kW still fits in a
+// Power, though a MW doesn't.
 pub const fewest_places = 6
-pub const most_places = 38
+pub const most_places = 40
 pub type Places = Int where fewest_places <= it <= most_places
 
 pub fn per_kw(places: Places) -> Power {
@@ -26,9 +27,10 @@ pub fn text(power: Power, places: Places) -> Text {
   require power >= 0
   claim result == fixed_point_text(power, places)
 
-  per_mw = per_kw(places) * 1000
-  whole = "{power / per_mw}"
-  fraction = "{power % per_mw}"
+  kw = per_kw(places)
+  whole_mw = power / kw / 1000
+  whole = "{whole_mw}"
+  fraction = "{power - whole_mw * 1000 * kw}"
   zeros = "0".repeat(places - fraction.size)
   "{whole}.{zeros}{fraction}"
 }

@@ -5,4 +5,5 @@ test text {
   1, 38         => "0.00000000000000000000000000000000000001"
 }
 
-expect text(i128.max_value(), most_places) == "1.70141183460469231731687303715884105727"
+expect text(i128.max_value(), 38) == "1.70141183460469231731687303715884105727"
+expect text(i128.max_value(), most_places) == "0.0170141183460469231731687303715884105727"
