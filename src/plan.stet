@@ -174,7 +174,10 @@ fn totals_for(moves: [Int], scale: Scale, intervals: [Interval]) -> Totals {
   claim result.shows(moves, scale, intervals)
 
   var stored: i128 = 0, drawn: i128 = 0
-  for move in moves {
+  for at, move in moves {
+    invariant stored == moves[..at].sum(done => max(done, 0))
+    invariant drawn == moves[..at].sum(done => max(-done, 0))
+
     if move > 0 { stored += move } else { drawn -= move }
   }
 
@@ -272,6 +275,10 @@ pub fn make(battery: Battery, minutes: Minutes, intervals: [Interval]) -> Plan {
 
   limits = scale.limits()
   rates = intervals.map(interval => scale.rates(interval))
+  prove if is_free_to_rest {
+    every each in rates { each.ageing(limits.start) == 0 }
+  }
+
   proof model.resting_is_a_plan(limits, rates)
   moves =
     search.best_moves(limits, rates) else fail Error.unreachable(closest_mwh(scale, intervals.size))

@@ -96,6 +96,7 @@ spec fn Scale.is_at_meter(self, rates: Rates, buy_price: Int, sell_price: Int) -
 
 fn Scale.at_meter(self, buy_price: i128, sell_price: i128) -> Rates {
   claim @is_at_meter(result, buy_price, sell_price)
+  claim size_of(result.sell) <= size_of(sell_price) * 3 * 10_000 * 10_000
 
   Rates { buy: buy_price * 3 * whole * whole, sell: sell_price * 3 * @round_trip() }
 }
@@ -129,10 +130,13 @@ pub fn Scale.wear_rates(self) -> Rates {
   claim -result.sell * @energy_per_kwh() * 100_000
     == (@battery.wear_cost_per_mwh else 0).units * @money_per_cent()
 
+  claim -3 * 10_000 * 10_000 * (@battery.wear_cost_per_mwh else 0).units <= result.sell <= 0
+
   // A kWh above the high level pays its cost for minutes / 60 hours.
   claim result.high == (@battery.high_charge_mwh else 0).units * @energy_per_kwh()
   claim result.hold * @energy_per_kwh() * 100_000 * 60
     == (@battery.high_charge_cost_per_mwh_hour else 0).units * @minutes * @money_per_cent()
+  claim 0 <= result.hold * 60 <= 3 * 10_000 * 10_000 * @ageing_price()
 
   share = i128(kept(@battery.charge_loss_percent))
   Rates {
@@ -162,6 +166,8 @@ pub fn Scale.rates(self, interval: Interval) -> Rates {
 // The most money that changes hands for a unit of energy, in either direction. A credit doesn't
 // cancel a price here, since each of them is also counted by itself.
 fn Scale.gross_rate(self, interval: Interval) -> i128 {
+  claim 0 <= result <= @gross_price(interval) * 3 * 10_000 * 10_000
+
   (cash, fees, wear) = (@cash_rates(interval), @fee_rates(interval), @wear_rates())
   max(cash.buy.abs() + fees.buy.abs(), cash.sell.abs() + fees.sell.abs() + wear.sell.abs())
 }
@@ -176,11 +182,16 @@ spec fn Scale.gross_price(self, interval: Interval) -> Int {
 
 spec fn size_of(amount: Int) -> Int { max(amount, -amount) }
 
+// Sixty times what it costs to hold a MWh of high charge for an interval.
+spec fn Scale.ageing_price(self) -> Int {
+  (@battery.high_charge_cost_per_mwh_hour else 0).units * @minutes
+}
+
 // No interval's gross price, with the cost of a high charge for that long, is above the highest.
 spec fn Scale.are_within(self, intervals: [Interval], highest: Price) -> Bool {
-  ageing = (@battery.high_charge_cost_per_mwh_hour else 0).units * @minutes
-  highest >= 0
-    and every interval in intervals { @gross_price(interval) * 60 + ageing <= highest.units * 60 }
+  highest >= 0 and every interval in intervals {
+    @gross_price(interval) * 60 + @ageing_price() <= highest.units * 60
+  }
 }
 
 // The cost of filling the battery at this price, so many times.
