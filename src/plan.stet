@@ -150,6 +150,10 @@ fn step_for(scale: Scale, interval: Interval, move: Int, charge: Int, places: Pl
     result.is_safe_for(scale.battery, places)
   }
 
+  // Wear never pays the owner, and resting never costs her a fee.
+  claim result.wear >= 0
+  claim if move == 0 { result.cash == 0 and result.fees == 0 }
+
   Step {
     action: action(scale, move, places),
     charge_mwh: scale.mwh(charge),
@@ -282,5 +286,6 @@ pub fn make(battery: Battery, minutes: Minutes, intervals: [Interval]) -> Plan {
   proof model.resting_is_a_plan(limits, rates)
   moves =
     search.best_moves(limits, rates) else fail Error.unreachable(closest_mwh(scale, intervals.size))
+  prove if limits.start == limits.end and is_free_to_rest { profit(moves, limits, rates) >= 0 }
   describe_closely(moves, scale, intervals)
 }

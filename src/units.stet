@@ -84,6 +84,20 @@ pub fn Scale.limits(self) -> Limits {
   }
 }
 
+// Whatever the costs, the same plans are possible, so the same final charges can be reached.
+pub proof fn costs_change_no_limit(scale: Scale) {
+  spec free = Battery {
+    ..scale.battery,
+    wear_cost_per_mwh: none,
+    high_charge_mwh: none,
+    high_charge_cost_per_mwh_hour: none,
+    buy_fee_per_mwh: none,
+    sell_fee_per_mwh: none,
+  }
+
+  claim scale.limits() == Scale { ..scale, battery: free }.limits()
+}
+
 // A kWh at the meter is worth price / 100,000 cents, where the price is in a Price's units. Storing
 // one takes 1 / share of them, and giving one up yields share of them.
 spec fn Scale.is_at_meter(self, rates: Rates, buy_price: Int, sell_price: Int) -> Bool {
@@ -157,6 +171,16 @@ pub fn Scale.rates(self, interval: Interval) -> Rates {
           + @fee_rates(interval).leaves(move, charge)
           + @wear_rates().leaves(move, charge)
     }
+  }
+
+  // Costs of zero leave every move worth what its price alone makes it, so they change no plan.
+  claim if @buy_fee(interval) == 0
+      and @sell_fee(interval) == 0
+      and (@battery.wear_cost_per_mwh else 0) == 0
+      and (@battery.high_charge_cost_per_mwh_hour else 0) == 0 {
+    result.buy == @cash_rates(interval).buy
+      and result.sell == @cash_rates(interval).sell
+      and result.hold == 0
   }
 
   (cash, fees, wear) = (@cash_rates(interval), @fee_rates(interval), @wear_rates())
@@ -272,6 +296,12 @@ spec fn is_nearest(rounded: Int, numerator: Int, denominator: Int) -> Bool {
   -denominator <= 2 * (rounded * denominator - numerator) <= denominator
 }
 
+// It's the nearest, and of two that are equally near, it's the even one.
+spec fn is_rounded(rounded: Int, numerator: Int, denominator: Int) -> Bool {
+  is_nearest(rounded, numerator, denominator)
+    and if 2 * size_of(rounded * denominator - numerator) == denominator { rounded % 2 == 0 }
+}
+
 pub spec fn Scale.is_mwh(self, mwh: Reading, energy: Int) -> Bool {
   is_nearest(mwh.units, energy * 1000, @energy_per_kwh())
 }
@@ -299,7 +329,7 @@ pub spec fn is_within(mw: Power, places: Places, top_mw: Amount) -> Bool {
 }
 
 pub spec fn Scale.is_money(self, money: Money, cash: Int) -> Bool {
-  is_nearest(money.units, cash, @money_per_cent())
+  is_rounded(money.units, cash, @money_per_cent())
 }
 
 fn divide(amount: i128, unit: i128, rounding: Round) -> Int {
@@ -364,18 +394,18 @@ pub fn Scale.money(self, cash: i128) -> Money {
 // Storing this much energy takes 1 / share of it at the meter.
 pub spec fn Scale.is_bought_kwh(self, kwh: Kwh, stored: Int) -> Bool {
   share = 10_000 - @battery.charge_loss_percent.units
-  is_nearest(kwh, stored * 10_000, share * @energy_per_kwh())
+  is_rounded(kwh, stored * 10_000, share * @energy_per_kwh())
 }
 
 // Taking this much energy out yields share of it at the meter.
 pub spec fn Scale.is_sold_kwh(self, kwh: Kwh, drawn: Int) -> Bool {
   share = 10_000 - @battery.discharge_loss_percent.units
-  is_nearest(kwh, drawn * share, 10_000 * @energy_per_kwh())
+  is_rounded(kwh, drawn * share, 10_000 * @energy_per_kwh())
 }
 
 pub spec fn Scale.is_cycles(self, cycles: Cycles, drawn: Int) -> Bool {
   capacity = @battery.capacity_mwh.units * @energy_per_kwh()
-  if capacity == 0 { cycles == 0 } else { is_nearest(cycles.units, drawn * 100, capacity) }
+  if capacity == 0 { cycles == 0 } else { is_rounded(cycles.units, drawn * 100, capacity) }
 }
 
 pub fn Scale.bought_kwh(self, stored: i128) -> Kwh {
