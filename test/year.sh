@@ -71,3 +71,51 @@ code=0
 test "$code" = 2
 test ! -s out
 grep -q 'line 105120: the time is the wrong distance' err
+
+# With every kind of cost, and a selling fee that's a credit in the evening, the printed powers
+# give every printed figure to within one in its last place.
+sed 's/}/, "wear_cost_per_mwh": 25.0007, "buy_fee_per_mwh": 8.1003, "sell_fee_per_mwh": 0.5,\
+ "high_charge_mwh": 320.001, "high_charge_cost_per_mwh_hour": 0.7001}/' battery.json > costly.json
+awk 'NR == 1 { print "price,sell_fee_per_mwh"; next }
+  { print $0 "," ((NR - 2) % 288 >= 216 ? -3.25 : 1.5) }' prices.csv > fees.csv
+"$PROGRAM" fees.csv costly.json --minutes 5 > costly_plan
+awk '
+  function check(printed, exact, last_place, what) {
+    if (printed - exact > last_place * 1.01 || exact - printed > last_place * 1.01) {
+      print "line " NR ": wrong " what
+      bad = 1
+      exit 1
+    }
+  }
+  BEGIN { charge = 13.371 }
+  NR > 1 && NF == 8 {
+    bought = $3 == "charge" ? $4 / 12 : 0
+    sold = $3 == "discharge" ? $4 / 12 : 0
+    charge += bought * 0.9487 - sold / 0.9393
+    fees = bought * 8.1003 + sold * (0.5 + (rows % 288 >= 216 ? -3.25 : 1.5))
+    wear = sold / 0.9393 * 25.0007 + (charge > 320.001 ? charge - 320.001 : 0) * 0.7001 / 12
+    check($5, charge, 0.000001, "charge")
+    check($6, (sold - bought) * $2, 0.01, "cash")
+    check($7, fees, 0.01, "fees")
+    check($8, wear, 0.01, "wear")
+    all_bought += bought
+    all_sold += sold
+    all_cash += (sold - bought) * $2
+    all_fees += fees
+    all_wear += wear
+    rows++
+  }
+  /^Bought/ { check($2, all_bought, 0.001, "total bought"); totals++ }
+  /^Sold/ { check($2, all_sold, 0.001, "total sold"); totals++ }
+  /^Full cycles/ { check($3, all_sold / 0.9393 / 400.007, 0.01, "cycles"); totals++ }
+  /^Cash/ { check($2, all_cash, 0.01, "total cash"); totals++ }
+  /^Fees/ { check($2, all_fees, 0.01, "total fees"); totals++ }
+  /^Wear/ { check($2, all_wear, 0.01, "total wear"); totals++ }
+  /^Expected profit/ { check($3, all_cash - all_fees - all_wear, 0.01, "profit"); totals++ }
+  END {
+    if (bad) exit 1
+    check(rows, 105120, 0, "count of rows")
+    check(totals, 7, 0, "count of totals")
+    check(charge, 207.003, 0.000001, "final charge")
+  }
+' costly_plan
