@@ -23,13 +23,14 @@ None.
    if it passes empty or full, or misses the final charge, by that much. No row tells me to charge
    or discharge at a power of zero. Every cost is accounted for too: those powers give each row's
    fees and wear, and every total, to within one in its last printed place.
-6. A price or a limit that's missing or malformed is reported, and never guessed or skipped. An empty
-   price is never dropped, wherever it is in the file.
-7. Unless I turn the check off, a forecast with real times is planned only if each row is exactly one
-   interval after the row above.
+6. A price or a limit that's missing or malformed is reported, and never guessed or skipped. An
+   empty price is never dropped, wherever it is in the file.
+7. Unless I turn the check off, a forecast with real times is planned only if each row is exactly
+   one interval after the row above.
 8. Checking the times never changes the plan for a forecast that's accepted, and its times are
    printed as I wrote them.
-9. A cost that I gave is never dropped or guessed, and costs of zero give the same moves as no costs.
+9. A cost that I gave is never dropped or guessed, and costs of zero give the same moves as no
+   costs.
 
 ## Other rules
 
@@ -45,7 +46,8 @@ None.
   count. It's then rounded to four places, with a tie going to the even digit.
 - A real time's hour may have one digit, even after a date, but an offset's needs two. `T` and `Z`
   have to be capitals, and years run from 0000 to 9999.
-- An interval of a day or more goes round the dial too, so with `--minutes 1440`, 09:00 follows 09:00.
+- An interval of a day or more goes round the dial too, so with `--minutes 1440`, 09:00 follows
+  09:00.
 - A forecast is read from the top, and only the first fault that's found is reported. In one row, a
   bad price comes first, then a bad buying fee, a bad selling fee and a bad time. A label is only
   found to be at fault once a real time is read.
@@ -59,8 +61,3 @@ None.
 - A battery's number with too many decimal places is refused, not rounded. One that's in quotes, as
   `"25"`, is read as that number, in a cost as in any other field.
 - A starting or final charge above the capacity is a mistake in the file, and exits with 2.
-- A forecast is refused if it puts over 1,000,000,000,000 at stake, since the search counts in 128
-  bits. The stake is the battery's largest move in every interval, and one full charge in the dearest
-  interval, taking every price and fee as positive. Each is priced as a charge or as a discharge,
-  whichever comes to more with its fee and wear. The cost of a high charge adds what it would come
-  to on the whole capacity, in every interval.

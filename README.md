@@ -1,6 +1,7 @@
 # Storage Dispatch Optimizer
 
 Plans a grid battery's charging and discharging for the most profit, given a forecast of prices.
+It can count [wear and grid fees](#wear-and-fees) too, and plan for the profit that's left.
 
     stet build
     tmp/main example/prices.csv example/battery.json --minutes 60
@@ -55,7 +56,8 @@ order isn't noticed, and nor is the wrong `--minutes`.
 `--no-time-check` makes any times labels, and turns off no other check. Use it for local times on
 the days when the clocks change.
 
-**The battery** is JSON, like [example/battery.json](example/battery.json), and needs every field.
+**The battery** is JSON, like [example/battery.json](example/battery.json), and needs every field
+in this table.
 
 | Field | Meaning | Range |
 |-|-|-|
@@ -67,16 +69,83 @@ the days when the clocks change.
 | `charge_loss_percent` | The share of bought energy that isn't stored | 0 to 99.99, in steps of 0.01 |
 | `discharge_loss_percent` | The share of energy taken out that isn't sold | the same |
 
+## Wear and fees
+
+The battery may have any of these fields too. A cost or fee that's left out is zero.
+
+| Field | Meaning | Range |
+|-|-|-|
+| `wear_cost_per_mwh` | Paid on each MWh that's taken out, before the discharge loss | 0 to 1,000,000, in steps of 0.0001 |
+| `high_charge_mwh` | The level above which the battery ages faster | 0 to the capacity, in steps of 0.001 |
+| `high_charge_cost_per_mwh_hour` | Paid for each hour of every interval, even an idle one or the last, on each MWh by which its ending charge is above that level | 0 to 1,000,000, in steps of 0.0001 |
+| `buy_fee_per_mwh` | Paid on each MWh that's bought at the meter | -1,000,000 to 1,000,000, in steps of 0.0001 |
+| `sell_fee_per_mwh` | Paid on each MWh that's sold at the meter | the same |
+
+The two high-charge fields go together. Anything outside these ranges and steps, even `null`, is
+refused with the field's name. A negative fee is a credit.
+
+For a tariff that varies, give the forecast a `buy_fee_per_mwh` or `sell_fee_per_mwh` column, or
+both. They're found, read and rounded as `price` is, and add to the battery's fees. An empty or
+malformed cell is refused with its column and line.
+
+[example/battery_with_costs.json](example/battery_with_costs.json) is the battery above, with wear
+of 50, a buying fee of 8, and a cost of 2 an hour on each MWh above 160. Its plan is gentler:
+
+    tmp/main example/prices.csv example/battery_with_costs.json --minutes 60
+
+```text
+time      price  action       power_mw  charge_mwh      cash    fees     wear
+09:00   42.0000  idle         0.000000   50.000000      0.00    0.00     0.00
+10:00   44.0000  idle         0.000000   50.000000      0.00    0.00     0.00
+11:00  -15.0000  charge      57.894737  105.000000    868.42  463.16     0.00
+12:00  -30.0000  charge     100.000000  200.000000   3000.00  800.00    80.00
+13:00  -12.5000  idle         0.000000  200.000000      0.00    0.00    80.00
+14:00   20.0000  idle         0.000000  200.000000      0.00    0.00    80.00
+15:00   95.0000  discharge   42.500000  155.263158   4037.50    0.00  2236.84
+16:00  140.0000  discharge  100.000000   50.000000  14000.00    0.00  5263.16
+17:00   60.0000  idle         0.000000   50.000000      0.00    0.00     0.00
+18:00   38.0000  idle         0.000000   50.000000      0.00    0.00     0.00
+
+Bought: 157.895 MWh
+Sold: 142.500 MWh
+Full cycles: 0.75
+Cash: 21905.92
+Fees: 1263.16
+Wear: 7740.00
+Expected profit: 12902.76
+```
+
+The `fees` and `wear` columns and the totals appear if any of those fields or columns is given, even
+as zero. `cash` is the money at the forecast price alone. `fees` and `wear` are positive when you
+pay, and `wear` includes both kinds. Bought and sold are at the meter. Full cycles are the energy
+that's taken out, divided by the capacity, or 0.00 with no capacity. The profit is cash less fees
+less wear. Costs never change whether the final charge can be reached, but reaching it may lose
+money.
+
+### The most that can be counted
+
+Prices and costs that put over 1,000,000,000,000 at stake are refused with exit code 2, even if the
+final charge is also out of reach. The stake is the sum of:
+
+- the battery's largest move, in every interval, at that interval's rate
+- its whole capacity, once, at the highest of those rates
+- the cost of a high charge on its whole capacity, whatever the level, in every interval.
+
+An interval's rate is the larger of two amounts: the price and buying fee on what it takes to store
+a MWh, or the price and selling fee on what a stored MWh yields, plus its wear. Prices and fees all
+count as positive here.
+
 ## Method and precision
 
 The search is dynamic programming over piecewise-linear profit curves (src/search.stet), in exact
-integer arithmetic. Prices are rounded to four places as they're read. After that, nothing is
-rounded until it's printed: MWh to six places, and money to two.
+integer arithmetic. The forecast's prices and fees are rounded to four places as they're read. After
+that, nothing is rounded until it's printed: a charge to six places, MWh bought and sold to three,
+and money and cycles to two. A tie goes to the even digit.
 
 Power is printed to six places, or to as many more as it takes to follow the plan. Holding just the
 printed powers from start to end gives every printed charge to within 0.000001 MWh, and each row's
-cash and the profit to within 0.01. So a battery that's run that way may pass empty or full, or miss
-the final charge, by up to 1 Wh.
+cash, fees and wear, and every total, to within one in its last place. So a battery that's run that
+way may pass empty or full, or miss the final charge, by up to 1 Wh.
 
 Energy is counted in units of under 0.002 Wh, chosen so that every limit is a whole number of them.
 So finer steps would earn nothing more: once each interval's direction is fixed, what's left is a
@@ -93,30 +162,41 @@ above all if they rise:
 | The same, but rising | four-hour | 95 s | 450 MB |
 | A week of those that rise | 100-hour | 65 s | 830 MB |
 
+With wear and fees, that year takes up to twice as long, and 75 MB. Credits that outweigh the losses
+and wear act as negative prices do, and can bring on the slow case at any price. With a buying
+credit of 30, the year takes about 20 seconds, and a week of smooth prices takes 4.
+
 ## What's proved, and what's tested
 
 ### Proved
 
-These hold for every battery and list of prices, in any run that doesn't stop on one of the checks
-below.
+These hold for every battery and forecast, with or without costs, in any run that doesn't stop on
+one of the checks below.
 
-**The plan.** The claims are on `make` in src/plan.stet, and those that tie its units to MW, MWh and
-losses are in src/units.stet.
+**The plan.** The claims are on `make` in src/plan.stet, and those that tie its units to MW, MWh,
+losses, fees and wear are in src/units.stet.
 
 - No interval both charges and discharges.
 - Every power is within its limit, every charge is between empty and full, and the last is the final
   charge. That holds before and after rounding.
-- No plan in whole units of energy that keeps those limits earns more. Of those that earn the same,
-  it's the one that the rule for ties in NOTES.md picks.
+- No plan in whole units of energy that keeps those limits earns more after wear and fees. Of those
+  that earn the same, it's the one that the rule for ties in NOTES.md picks.
 - The final charge is called unreachable only if no such plan reaches it. If one does, there's a
-  plan, unless the prices are refused as too large to count.
-- They're never refused if filling the battery at the most extreme price, once for each interval and
-  once more, would cost at most 1,000,000,000,000.
+  plan, unless the prices and costs are refused as too large to count. Costs change none of the
+  limits.
+- They're never refused if filling the battery at the highest gross price, once for each interval
+  and once more, would cost at most 1,000,000,000,000. An interval's gross price adds up its price,
+  both fees and both kinds of wear for a MWh, all taken as positive.
+- With costs of zero, every move is worth just what it is with no costs.
 - When the final charge is unreachable, the closest charge is the one that full power reaches, and
   no such plan gets nearer. It's rounded toward the start by under 1 Wh, so it's never the final
   charge itself.
-- Each power, charge and amount of money is the exact one, rounded to its last place.
-- If the final charge is the starting one, the profit is never below zero.
+- Each power, charge, amount of money and total is the exact one, rounded to its last place. For
+  money and totals, a tie goes to the even digit. There are totals just if a cost or a fee was
+  given.
+- No row's wear is below zero, and an idle row has no cash or fees.
+- If the final charge is the starting one, the profit is never below zero, unless holding that
+  charge has a cost.
 - Planning comes to an end, though the proof doesn't say how soon.
 
 **Reading the files** (src/forecast.stet, src/battery.stet). The proof hands the whole file to
@@ -125,6 +205,9 @@ Stet's CSV reader, and starts from the rows that it finds.
 - Every row to the end of the file gives one interval, in order, with the price that's read from its
   `price` cell. If a cell can't be read, or the reader skipped a blank line above a row, there's no
   forecast. A price that fits in four places is read exactly.
+- A fee column that the header names is never missed, and a second one is refused. Each interval
+  gets the fee in its own row's cell, read as a price is. If a cell can't be read, there's no
+  forecast.
 - Unless `--no-time-check` is given, a forecast in which any time is read as real is planned only if
   they all are, and each is of the same kind as the one above and exactly `--minutes` after it. With
   the option, no time is refused. Finding the times and reading them is only tested.
@@ -134,7 +217,8 @@ Stet's CSV reader, and starts from the rows that it finds.
 table layout.
 
 - There's a row for each interval, in order. The cell under each heading is that interval's time,
-  price, action, power, charge or cash, digit for digit, and the last line has the plan's profit.
+  price, action, power, charge, cash, fees or wear, digit for digit. Any totals follow under their
+  own names, and the last line has the plan's profit.
 - A run that succeeds prints that table and nothing else, for the two files and the minutes that it
   was given, and exits with 0. If a file is refused or the final charge can't be reached, no plan is
   printed, and just the second of those exits with 1.
@@ -143,17 +227,20 @@ table layout.
 ### Checked on every run
 
 - Before a plan is printed, its powers are followed from start to end in exact arithmetic
-  (src/follow.stet). They have to give every charge to within 1 Wh, and each row's cash and the
-  profit to within 0.01, and no charge or discharge may have a power of zero. It's proved that this
-  check is right, and that only a plan that passes it is given. If it fails, the powers get another
-  place. If 38 weren't enough, the program would stop.
+  (src/follow.stet, src/follow_costs.stet). They have to give every charge, each row's cash, the
+  profit, and any fees, wear and totals, to within one in the last place, and no charge or discharge
+  may have a power of zero. It's proved that this check is right, and that only a plan that passes
+  it is given. If it fails, the powers get another place. If 40 weren't enough, the program would
+  stop.
 - An overflow would stop the program, and not give a wrong plan.
 
 ### Only tested
 
 - That neither of those checks ever stops the program, on generated batteries and the most extreme
   ones.
-- That finer steps of energy earn nothing more, by comparing with a separate search in floats.
+- That finer steps of energy earn nothing more, by comparing with a separate search in floats, with
+  costs and without.
+- That the powers get no more places than they need, and that costs of zero give the same moves.
 - Which cells count as numbers, and how a price with more than four places is rounded. Every short
   cell, and generated ones of up to 15 digits, are compared with a separate reader.
 - Splitting the CSV into rows and cells, finding the times, and which headers are accepted.
@@ -161,9 +248,11 @@ table layout.
 - Which cells are real times, and what time each one is, by comparing with a separate reader.
 - That times which line up get the same plan as with no check, and that a refusal names the first
   line at fault and what's wrong with it, on generated forecasts of each kind.
-- That other columns make no difference, and that no battery field has a default.
+- That other columns make no difference, that no limit has a default, and that a cost that's
+  `null`, out of range or without its partner is refused by name.
 - Lining up the columns, by reading generated tables back.
-- Exactly which prices are too large to count.
+- Exactly which prices and costs are too large to count.
 - Reading the command line, and the wording of messages, with the numbers in them.
 - The largest input. test/year.sh plans a whole year, and follows the printed powers to its end.
-  It plans it again with times, and checks that a missing row is noticed.
+  It plans it again with times, and checks that a missing row is noticed. Then it plans it with
+  every kind of cost, and follows the powers through each figure.

@@ -10,11 +10,17 @@ import ./plan
 import ./report
 import ./units
 
-// Plans a battery's charging and discharging for the most profit.
+// Plans a battery's charging and discharging for the most profit after wear and fees.
 data Options {
-  prices: cli.File,  // CSV with a price column, per MWh, and optionally a time column
+  // CSV with a price column, per MWh, and optionally a time column. Columns named buy_fee_per_mwh
+  // and sell_fee_per_mwh give fees that vary, which add to the battery's
+  prices: cli.File,
   // JSON with capacity_mwh, start_charge_mwh, final_charge_mwh, max_charge_mw, max_discharge_mw,
-  // charge_loss_percent and discharge_loss_percent
+  // charge_loss_percent and discharge_loss_percent. These costs are optional, and zero if left out:
+  // wear_cost_per_mwh is paid on each MWh taken out, before the loss.
+  // high_charge_cost_per_mwh_hour is paid on the charge above high_charge_mwh, and needs it.
+  // buy_fee_per_mwh and sell_fee_per_mwh are paid at the meter, and are credits if negative.
+  // With any cost or fee, the plan also shows its fees, wear and totals
   battery: cli.File,
   minutes: units.Minutes,  // the length of each interval
   no_time_check: Bool,     // make any times labels, such as local times when the clocks change

@@ -6,6 +6,7 @@ import ./times { Kind }
 
 const sample_prices: Str = embed "../example/prices.csv"
 const sample_battery: Str = embed "../example/battery.json"
+const costly_battery: Str = embed "../example/battery_with_costs.json"
 
 fn with_tool(scene: fn()) {
   scenarios.run(
@@ -41,6 +42,36 @@ test "prints the example's plan" with scenarios {
     """
 
   with_tool(() => {
+    expect run_command(hourly) == CommandResult { stdout: expected }
+  })
+}
+
+test "prints the plan for the example with costs" with scenarios {
+  expected = """
+    time      price  action       power_mw  charge_mwh      cash    fees     wear
+    09:00   42.0000  idle         0.000000   50.000000      0.00    0.00     0.00
+    10:00   44.0000  idle         0.000000   50.000000      0.00    0.00     0.00
+    11:00  -15.0000  charge      57.894737  105.000000    868.42  463.16     0.00
+    12:00  -30.0000  charge     100.000000  200.000000   3000.00  800.00    80.00
+    13:00  -12.5000  idle         0.000000  200.000000      0.00    0.00    80.00
+    14:00   20.0000  idle         0.000000  200.000000      0.00    0.00    80.00
+    15:00   95.0000  discharge   42.500000  155.263158   4037.50    0.00  2236.84
+    16:00  140.0000  discharge  100.000000   50.000000  14000.00    0.00  5263.16
+    17:00   60.0000  idle         0.000000   50.000000      0.00    0.00     0.00
+    18:00   38.0000  idle         0.000000   50.000000      0.00    0.00     0.00
+
+    Bought: 157.895 MWh
+    Sold: 142.500 MWh
+    Full cycles: 0.75
+    Cash: 21905.92
+    Fees: 1263.16
+    Wear: 7740.00
+    Expected profit: 12902.76
+
+    """
+
+  with_tool(() => {
+    write_file("battery.json", costly_battery)
     expect run_command(hourly) == CommandResult { stdout: expected }
   })
 }
@@ -625,6 +656,7 @@ test "a damaged file doesn't hang or crash the planner" (position: u16, new_byte
   (prices_text, battery_text) = each(
     (damaged(sample_prices, position, new_byte), Text(sample_battery)),
     (Text(sample_prices), damaged(sample_battery, position, new_byte)),
+    (Text(sample_prices), damaged(costly_battery, position, new_byte)),
   )
 
   intervals = forecast.parse(prices_text, each(none, 60)) catch _ { return }
