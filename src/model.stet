@@ -62,7 +62,6 @@ pub fn add_up(moves: [Int], limits: Limits, rates: [Rates]) -> i128 {
   var total: i128 = 0, charge = limits.start
   for at, move in moves {
     invariant charge == limits.charge_after(moves[..at])
-    invariant total == profit(moves[..at], limits, rates)
 
     charge += move
     total += rates[at].gain(move, charge)

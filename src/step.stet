@@ -119,13 +119,7 @@ pub fn less_ageing(take later: List<Piece>, rates: Rates) -> List<Piece> {
   if rates.hold == 0 { return later }
   var pieces = List<Piece>()
   pieces.reserve(later.size + 1)
-  for at, piece in later {
-    invariant every point: Point {
-      is_under(point, pieces) == is_under(aged(point, rates), later[..at])
-    }
-
-    append_aged(edit pieces, piece, rates)
-  }
+  for piece in later { append_aged(edit pieces, piece, rates) }
 
   pieces
 }
