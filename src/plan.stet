@@ -287,5 +287,10 @@ pub fn make(battery: Battery, minutes: Minutes, intervals: [Interval]) -> Plan {
   moves =
     search.best_moves(limits, rates) else fail Error.unreachable(closest_mwh(scale, intervals.size))
   prove if limits.start == limits.end and is_free_to_rest { profit(moves, limits, rates) >= 0 }
-  describe_closely(moves, scale, intervals)
+  plan = describe_closely(moves, scale, intervals)
+
+  // Rounding can't turn a profit into a loss. The prover is slow to see that unless it's told.
+  prove scale.is_money(plan.profit, profit(moves, limits, rates))
+  prove if profit(moves, limits, rates) >= 0 { plan.profit >= 0 }
+  plan
 }
