@@ -2,7 +2,11 @@
 
 ## Open questions about the spec
 
-None.
+**Should `--blocks` join intervals even where their average power earns something else?** The ticket
+joins all neighbours of the same action, at their average power. The control room holds that power,
+so where power and price both vary, it wouldn't get the printed cash or profit, which breaks rule 5.
+On example/prices.csv it would get 821.49 less than the printed 27271.58. Rule 5 is kept, so such a
+run is printed as more than one block. One row for every run would need rule 5 waived for blocks.
 
 ## Rules that must always hold
 
@@ -22,7 +26,8 @@ None.
    0.000001 MWh (1 Wh), and each row's cash and the profit to within 0.01. That's close enough, even
    if it passes empty or full, or misses the final charge, by that much. No row tells me to charge
    or discharge at a power of zero. Every cost is accounted for too: those powers give each row's
-   fees and wear, and every total, to within one in its last printed place.
+   fees and wear, and every total, to within one in its last printed place. With `--blocks`, a row
+   is a block, and I hold its power for all of its minutes.
 6. A price or a limit that's missing or malformed is reported, and never guessed or skipped. An
    empty price is never dropped, wherever it is in the file.
 7. Unless I turn the check off, a forecast with real times is planned only if each row is exactly
@@ -31,9 +36,14 @@ None.
    printed as I wrote them.
 9. A cost that I gave is never dropped or guessed, and costs of zero give the same moves as no
    costs.
+10. With `--blocks`, every interval is in exactly one block, in order, and no block mixes actions.
+11. `--blocks` never changes a total, or whether I get a plan.
 
 ## Other rules
 
+- With `--blocks`, each run of neighbours with the same action is one block, if that table keeps
+  rule 5. If it doesn't, the runs whose average power would change their cash, fees or wear at all
+  are cut where their power changes. From the earliest, each block is the longest that changes none.
 - Of the plans that earn the most after costs, the first interval where two differ picks between
   them. It gets the smaller change in stored energy, which may not be the lower power. If a charge
   and a discharge change it by the same amount, it gets the discharge. So the battery rests on a gap
@@ -42,6 +52,7 @@ None.
   can differ a little from the sum of its column, and the profit from the printed cash less the
   printed fees and wear.
 - Every power in a plan has the same number of places: the fewest, from six up, that keep rule 5.
+  That may be another number with `--blocks` than without it.
 - A price with more than four places is read as a float, so only its first 15 digits are sure to
   count. It's then rounded to four places, with a tie going to the even digit.
 - A real time's hour may have one digit, even after a date, but an offset's needs two. `T` and `Z`
@@ -51,7 +62,8 @@ None.
 - A forecast is read from the top, and only the first fault that's found is reported. In one row, a
   bad price comes first, then a bad buying fee, a bad selling fee and a bad time. A label is only
   found to be at fault once a real time is read.
-- Without a `time` column, rows are numbered from 1. Every row is padded to the longest time.
+- Without a `time` column, rows are numbered from 1. Every row is padded to the longest time
+  that's printed.
 - Column names may be in any case, and other columns are ignored, even if they share a name. A
   second `price`, `time` or fee column is refused, and so is an unknown battery field. Wear is only
   read from the battery, so a column with a wear field's name is one of those that are ignored.
