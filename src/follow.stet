@@ -1,12 +1,12 @@
-// Follows a plan as the owner would: from the starting charge, holding each printed power for its
-// interval, and never correcting for the printed charge. It's exact, and uses none of the search's
-// units.
+// Follows a plan as the owner would: from the starting charge, holding each printed power for all
+// of its row's intervals, and never correcting for the printed charge. It's exact, and uses none of
+// the search's units.
 part follow_costs
 
 import big { Integer }
 import ./battery { Battery }
 import ./forecast { Interval, Price }
-import ./plan { Action, Plan, Totals }
+import ./plan { Action, Plan, Totals, covered }
 import ./power
 import ./units { Minutes }
 
@@ -43,7 +43,7 @@ spec fn is_charge_right(plan: Plan, at: Int, battery: Battery, minutes: Minutes)
   share_out = 10_000 - battery.discharge_loss_percent.units
   is_close(
     plan.steps[at].charge_mwh.units - battery.start_charge_mwh.units * 1000,
-    plan.steps[..at + 1].sum(step => stored(step.action, battery, minutes)),
+    plan.steps[..at + 1].sum(step => step.span * stored(step.action, battery, minutes)),
     pow10(plan.power_places) * 60 * 10_000 * share_out,
   )
 }
@@ -62,21 +62,24 @@ pub spec fn can_be_followed(
   minutes: Minutes,
   intervals: [Interval],
 ) -> Bool {
-  plan.steps.size == intervals.size
-    and (every at in 0..intervals.size {
-      is_row_right(plan, at, battery, minutes, intervals[at].price)
-    })
+  covered(plan.steps) == intervals.size
+    and (every at in 0..plan.steps.size { is_row_right(plan, at, battery, minutes, intervals) })
     and match plan.totals {
       none => is_cash_right(plan, plan.profit.units, all_earned(plan, minutes, intervals))
       some(totals) => are_costs_right(plan, totals, battery, minutes, intervals)
     }
 }
 
-spec fn all_earned(plan: Plan, minutes: Minutes, intervals: [Interval]) -> Int {
-  require plan.steps.size == intervals.size
+spec fn row_earned(plan: Plan, at: Int, minutes: Minutes, intervals: [Interval]) -> Int {
+  require 0 <= at < plan.steps.size, covered(plan.steps) == intervals.size
 
-  range_list(0, intervals.size)
-    .sum(at => earned(plan.steps[at].action, intervals[at].price, minutes))
+  plan.intervals_of(at, intervals).sum(held => earned(plan.steps[at].action, held.price, minutes))
+}
+
+spec fn all_earned(plan: Plan, minutes: Minutes, intervals: [Interval]) -> Int {
+  require covered(plan.steps) == intervals.size
+
+  range_list(0, plan.steps.size).sum(at => row_earned(plan, at, minutes, intervals))
 }
 
 spec fn is_row_right(
@@ -84,14 +87,14 @@ spec fn is_row_right(
   at: Int,
   battery: Battery,
   minutes: Minutes,
-  price: Price,
+  intervals: [Interval],
 ) -> Bool {
-  require 0 <= at < plan.steps.size
+  require 0 <= at < plan.steps.size, covered(plan.steps) == intervals.size
 
   step = plan.steps[at]
   step.action is not :charge(0) | :discharge(0)
     and is_charge_right(plan, at, battery, minutes)
-    and is_cash_right(plan, step.cash.units, earned(step.action, price, minutes))
+    and is_cash_right(plan, step.cash.units, row_earned(plan, at, minutes, intervals))
 }
 
 fn is_within_one(printed: Integer, numerator: Integer, denominator: Integer) -> Bool {
@@ -100,8 +103,31 @@ fn is_within_one(printed: Integer, numerator: Integer, denominator: Integer) -> 
   printed.mul(denominator).sub(numerator).abs().compare(denominator) <= 0
 }
 
+// The power that an action sells at, which is below zero if it buys.
+fn selling_power(action: Action) -> Integer {
+  match action {
+    :idle => Integer.from_int(0)
+    :charge(mw) => Integer.from_i128(mw).neg()
+    :discharge(mw) => Integer.from_i128(mw)
+  }
+}
+
+fn follow_cash(action: Action, block: [Interval], minutes: Minutes) -> Integer {
+  claim result.value() == block.sum(held => earned(action, held.price, minutes))
+
+  var prices: i128 = 0
+  for at, interval in block {
+    invariant block[..at].sum(held => earned(action, held.price, minutes))
+      == selling_power(action).value() * prices * minutes
+
+    prices += interval.price.units
+  }
+
+  selling_power(action).mul(Integer.from_i128(prices)).mul_int(minutes)
+}
+
 pub fn check(plan: Plan, battery: Battery, minutes: Minutes, intervals: [Interval]) -> Bool {
-  require plan.steps.size == intervals.size
+  require plan.steps.sum(step => step.span) == intervals.size
   claim result == can_be_followed(plan, battery, minutes, intervals)
 
   share_in = 10_000 - battery.charge_loss_percent.units
@@ -112,34 +138,31 @@ pub fn check(plan: Plan, battery: Battery, minutes: Minutes, intervals: [Interva
   rise = Integer.from_i128(i128(minutes) * 1_000_000 * share_in * share_out)
   fall = Integer.from_i128(i128(minutes) * 1_000_000 * 10_000 * 10_000)
 
-  var gained = Integer.from_int(0), earnings = Integer.from_int(0)
+  var gained = Integer.from_int(0), earnings = Integer.from_int(0), first = 0
   for at, step in plan.steps {
-    invariant gained.value() == plan.steps[..at].sum(done => stored(done.action, battery, minutes))
-    invariant earnings.value() == range_list(0, at)
-      .sum(done => earned(plan.steps[done].action, intervals[done].price, minutes))
-    invariant every done in 0..at {
-      is_row_right(plan, done, battery, minutes, intervals[done].price)
-    }
+    invariant first == covered(plan.steps[..at])
+    invariant gained.value()
+      == plan.steps[..at].sum(done => done.span * stored(done.action, battery, minutes))
+    invariant earnings.value()
+      == range_list(0, at).sum(done => row_earned(plan, done, minutes, intervals))
+    invariant every done in 0..at { is_row_right(plan, done, battery, minutes, intervals) }
 
-    sold = match step.action {
-      :idle => Integer.from_int(0)
-      :charge(mw) => Integer.from_i128(mw).neg()
-      :discharge(mw) => Integer.from_i128(mw)
-    }
-
+    sold = selling_power(step.action).mul_int(step.span)
     gained = gained.sub(sold.mul(if step.action is :charge(_) { rise } else { fall }))
-    cash = sold.mul_int(intervals[at].price.units).mul_int(minutes)
+    cash = follow_cash(step.action, intervals[first..first + step.span], minutes)
+    first += step.span
     earnings = earnings.add(cash)
     printed_gain =
       Integer.from_int(step.charge_mwh.units).sub_int(battery.start_charge_mwh.units * 1000)
     prove per_wh.value() == pow10(plan.power_places) * 60 * 10_000 * share_out
     prove per_cent.value() == pow10(plan.power_places) * 60 * 100
-    prove gained.value() == plan.steps[..at + 1].sum(done => stored(done.action, battery, minutes))
-    prove cash.value() == earned(step.action, intervals[at].price, minutes)
+    prove gained.value()
+      == plan.steps[..at + 1].sum(done => done.span * stored(done.action, battery, minutes))
+    prove cash.value() == row_earned(plan, at, minutes, intervals)
     is_right = step.action is not :charge(0) | :discharge(0)
       and is_within_one(printed_gain, gained, per_wh)
       and is_within_one(Integer.from_int(step.cash.units), cash, per_cent)
-    prove is_right == is_row_right(plan, at, battery, minutes, intervals[at].price)
+    prove is_right == is_row_right(plan, at, battery, minutes, intervals)
     if not is_right { return false }
   }
 

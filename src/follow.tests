@@ -98,3 +98,46 @@ test "each cost and total may be off by one in its last place, and no more" {
   plan.totals = totals
   expect check(plan, costly, 30, priced([10, 40, 100])) == (error.abs() <= 1)
 }
+
+// Each half hour at 10 MW buys 5 MWh, so the charge is 6 MWh, and then 10.
+const joined = Plan {
+  steps: [
+    Step { span: 2, action: :charge(10_000_000), charge_mwh: 10, cash: -250 },
+    Step { action: :discharge(10_000_000), charge_mwh: 0, cash: 500 },
+  ],
+  profit: 250,
+  power_places: 6,
+}
+
+test "a row's power is held through each of its intervals, at that interval's price" {
+  expect passes(joined)
+  expect check(joined, lossy, 30, priced([25, 25, 100]))
+  expect not check(joined, lossy, 30, priced([10, 10, 100]))
+}
+
+// The first row buys 5 MWh at a fee of 2 and 5 at 3. It ends its intervals 1 and 5 MWh too high.
+test "a row pays the fees and the ageing of each of its intervals" {
+  error = each(-2..=2)
+  var intervals = priced([10, 40, 100])
+  intervals[1].buy_fee = 1
+  totals = Totals {
+    bought_kwh: 10_000,
+    sold_kwh: 5000,
+    full_cycles: 0.5,
+    cash: 250,
+    fees: 20,
+    wear: 79,
+  }
+
+  var plan = Plan { ..joined, totals, profit: 151 }
+  plan.steps[0].fees = 25
+  plan.steps[0].wear = 9
+  plan.steps[1].fees = -5
+  plan.steps[1].wear = 70
+  match each("fees", "wear") {
+    "fees" => plan.steps[0].fees += Money.units(error)
+    else => plan.steps[0].wear += Money.units(error)
+  }
+
+  expect check(plan, costly, 30, intervals) == (error.abs() <= 1)
+}

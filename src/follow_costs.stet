@@ -60,8 +60,8 @@ spec fn Tally.value(self) -> Sums {
   Sums { bought: @bought.value(), sold: @sold.value(), fees: @fees.value(), wear: @wear.value() }
 }
 
-// What a row adds, when it's followed after the rows that add up to `before`.
-spec fn row_sums(
+// What an interval adds, when it's followed after the ones that add up to `before`.
+spec fn interval_sums(
   before: Sums,
   action: Action,
   interval: Interval,
@@ -79,6 +79,26 @@ spec fn row_sums(
   }
 }
 
+// What it all adds up to, once the action has also been held through these intervals.
+spec fn sums_after(
+  start: Sums,
+  action: Action,
+  block: [Interval],
+  plan: Plan,
+  battery: Battery,
+  minutes: Minutes,
+) -> Sums {
+  last = block.last() else return start
+  before = sums_after(start, action, block[..block.size - 1], plan, battery, minutes)
+  added = interval_sums(before, action, last, plan, battery, minutes)
+  Sums {
+    bought: before.bought + added.bought,
+    sold: before.sold + added.sold,
+    fees: before.fees + added.fees,
+    wear: before.wear + added.wear,
+  }
+}
+
 spec fn sums_of(
   rows: Int,
   plan: Plan,
@@ -86,17 +106,12 @@ spec fn sums_of(
   minutes: Minutes,
   intervals: [Interval],
 ) -> Sums {
-  require 0 <= rows <= plan.steps.size == intervals.size
+  require 0 <= rows <= plan.steps.size, covered(plan.steps) == intervals.size
 
   if rows == 0 { return Sums { bought: 0, sold: 0, fees: 0, wear: 0 } }
   before = sums_of(rows - 1, plan, battery, minutes, intervals)
-  row = row_sums(before, plan.steps[rows - 1].action, intervals[rows - 1], plan, battery, minutes)
-  Sums {
-    bought: before.bought + row.bought,
-    sold: before.sold + row.sold,
-    fees: before.fees + row.fees,
-    wear: before.wear + row.wear,
-  }
+  block = plan.intervals_of(rows - 1, intervals)
+  sums_after(before, plan.steps[rows - 1].action, block, plan, battery, minutes)
 }
 
 spec fn are_row_costs_right(
@@ -106,13 +121,13 @@ spec fn are_row_costs_right(
   minutes: Minutes,
   intervals: [Interval],
 ) -> Bool {
-  require 0 <= at < plan.steps.size == intervals.size
+  require 0 <= at < plan.steps.size, covered(plan.steps) == intervals.size
 
   step = plan.steps[at]
   before = sums_of(at, plan, battery, minutes, intervals)
-  row = row_sums(before, step.action, intervals[at], plan, battery, minutes)
-  is_cash_right(plan, step.fees.units, row.fees)
-    and is_wear_right(plan, battery, step.wear.units, row.wear)
+  after = sums_of(at + 1, plan, battery, minutes, intervals)
+  is_cash_right(plan, step.fees.units, after.fees - before.fees)
+    and is_wear_right(plan, battery, step.wear.units, after.wear - before.wear)
 }
 
 // Full cycles are what's taken out of the battery, divided by its capacity.
@@ -150,10 +165,10 @@ spec fn are_costs_right(
   minutes: Minutes,
   intervals: [Interval],
 ) -> Bool {
-  require plan.steps.size == intervals.size
+  require covered(plan.steps) == intervals.size
 
-  sums = sums_of(intervals.size, plan, battery, minutes, intervals)
-  (every at in 0..intervals.size { are_row_costs_right(plan, at, battery, minutes, intervals) })
+  sums = sums_of(plan.steps.size, plan, battery, minutes, intervals)
+  (every at in 0..plan.steps.size { are_row_costs_right(plan, at, battery, minutes, intervals) })
     and are_totals_right(plan, totals, battery, sums, all_earned(plan, minutes, intervals))
 }
 
@@ -208,7 +223,7 @@ fn ageing(
   above.mul_int((battery.high_charge_cost_per_mwh_hour else 0).units).mul_int(minutes)
 }
 
-fn follow_row(
+fn follow_interval(
   before: Tally,
   action: Action,
   interval: Interval,
@@ -218,7 +233,7 @@ fn follow_row(
 ) -> Tally {
   claim every plan: Plan {
     if per.are_for(plan, battery) {
-      result.value() == row_sums(before.value(), action, interval, plan, battery, minutes)
+      result.value() == interval_sums(before.value(), action, interval, plan, battery, minutes)
     }
   }
 
@@ -230,6 +245,34 @@ fn follow_row(
   wear = out.mul_int(10_000 * 10_000 * 60).mul_int((battery.wear_cost_per_mwh else 0).units)
   aged = ageing(before.bought.add(into), before.sold.add(out), per, battery, minutes)
   Tally { bought: into, sold: out, fees, wear: wear.add(aged) }
+}
+
+fn follow_row(
+  before: Tally,
+  action: Action,
+  block: [Interval],
+  per: Denominators,
+  battery: Battery,
+  minutes: Minutes,
+) -> Tally {
+  claim every plan: Plan {
+    if per.are_for(plan, battery) {
+      result.value() == sums_after(before.value(), action, block, plan, battery, minutes)
+    }
+  }
+
+  var all = before
+  for at, interval in block {
+    invariant every plan: Plan {
+      if per.are_for(plan, battery) {
+        all.value() == sums_after(before.value(), action, block[..at], plan, battery, minutes)
+      }
+    }
+
+    all = all.add(follow_interval(all, action, interval, per, battery, minutes))
+  }
+
+  all
 }
 
 fn check_totals(plan: Plan, totals: Totals, battery: Battery, all: Tally, cash: Integer) -> Bool {
@@ -265,22 +308,25 @@ fn check_costs(
   intervals: [Interval],
   cash: Integer,
 ) -> Bool {
-  require plan.steps.size == intervals.size
+  proved require covered(plan.steps) == intervals.size
   proved require cash.value() == all_earned(plan, minutes, intervals)
   claim result == are_costs_right(plan, totals, battery, minutes, intervals)
 
   per = Denominators(plan, battery)
   zero = Integer.from_int(0)
-  var all = Tally { bought: zero, sold: zero, fees: zero, wear: zero }
+  var all = Tally { bought: zero, sold: zero, fees: zero, wear: zero }, first = 0
   for at, step in plan.steps {
+    invariant first == covered(plan.steps[..at])
     invariant all.value() == sums_of(at, plan, battery, minutes, intervals)
     invariant every done in 0..at { are_row_costs_right(plan, done, battery, minutes, intervals) }
 
-    row = follow_row(all, step.action, intervals[at], per, battery, minutes)
-    all = all.add(row)
-    is_right = is_within_one(Integer.from_int(step.fees.units), row.fees, per.cash)
-      and is_within_one(Integer.from_int(step.wear.units), row.wear, per.wear)
+    after = follow_row(all, step.action, intervals[first..first + step.span], per, battery, minutes)
+    is_right = is_within_one(Integer.from_int(step.fees.units), after.fees.sub(all.fees), per.cash)
+      and is_within_one(Integer.from_int(step.wear.units), after.wear.sub(all.wear), per.wear)
     if not is_right { return false }
+
+    all = after
+    first += step.span
   }
 
   check_totals(plan, totals, battery, all, cash)

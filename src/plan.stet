@@ -8,14 +8,21 @@ import ./model {
 import ./power { Places, Power }
 import ./reach
 import ./search
-import ./units { Cycles, Kwh, Minutes, Money, Reading, Scale }
+import ./units { Cycles, Kwh, Minutes, Money, Reading, Scale, Span }
 
-// What to do for the whole of one interval, with the power at the meter in MW.
+// What to do for the whole of one step, with the power at the meter in MW.
 pub type Action = idle | charge(Power) | discharge(Power)
 
-// The charge is what the battery holds at the end of the interval. The cash is at the forecast
-// price alone, and the fees and the wear are above zero when the owner pays.
-pub data Step { action: Action, charge_mwh: Reading, cash: Money, fees: Money = 0, wear: Money = 0 }
+// One row of a plan. The charge is what the battery holds at the end of its last interval. The cash
+// is at the forecast price alone, and the fees and the wear are above zero when the owner pays.
+pub data Step {
+  span: Span = 1,
+  action: Action,
+  charge_mwh: Reading,
+  cash: Money,
+  fees: Money = 0,
+  wear: Money = 0,
+}
 
 pub data Totals {
   bought_kwh: Kwh,
@@ -29,6 +36,15 @@ pub data Totals {
 // The profit and each total are rounded once, so they may differ from a sum of rounded numbers.
 // There are totals if any cost was given, even as zero.
 pub data Plan { steps: List<Step>, totals: Totals? = none, profit: Money, power_places: Places }
+
+// How many intervals these steps take. Each step begins where the ones above it end.
+pub spec fn covered(steps: [Step]) -> Int { steps.sum(step => step.span) }
+
+pub spec fn Plan.intervals_of(self, row: Int, intervals: [Interval]) -> [Interval] {
+  require 0 <= row < @steps.size, covered(@steps) == intervals.size
+
+  intervals[covered(@steps[..row])..covered(@steps[..row + 1])]
+}
 
 pub type Error = unreachable(closest_mwh: Reading) | too_much_money
 

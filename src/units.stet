@@ -12,6 +12,9 @@ import ./power { Places, Power }
 // The length of an interval.
 pub type Minutes = Int where it >= 1
 
+// The number of neighbouring intervals that one row of a plan covers.
+pub type Span = Int where it >= 1
+
 // MWh as they're printed, to the nearest Wh.
 pub type Reading = Decimal(6)
 pub type Money = Decimal(2)
