@@ -81,7 +81,7 @@ fn run(options: Options) {
   claim forecast.parse.calls.size <= 1
 
   // Nothing is planned unless both files were read without a fault, and then it's for just them.
-  claim before plan.make(description, minutes, intervals) {
+  claim before plan.make(description, minutes, intervals, _) {
     minutes == options.minutes
       and was_battery_in(options.battery, description)
       and was_forecast_in(options.prices, intervals)
@@ -89,7 +89,7 @@ fn run(options: Options) {
 
   // Unless the owner turns the check off, a forecast with real times is only planned if each row is
   // one interval after the row above.
-  claim before plan.make(_, minutes, _) {
+  claim before plan.make(_, minutes, _, _) {
     options.no_time_check
       or every forecast.parse(_, _) returned intervals { forecast.line_up(intervals, minutes) }
   }

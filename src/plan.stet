@@ -1,9 +1,10 @@
 // Makes the plan that the owner reads, in her units.
 import ./battery { Battery }
+import ./blocks { Joining, is_same_action }
 import ./follow { can_be_followed }
 import ./forecast { Interval }
 import ./model {
-  add_up, has_no_plan, is_best_plan, is_closest_end, is_plan, profit, wins_every_tie,
+  Rates, add_up, has_no_plan, is_best_plan, is_closest_end, is_plan, profit, wins_every_tie,
 }
 import ./power { Places, Power }
 import ./reach
@@ -48,11 +49,11 @@ pub spec fn Plan.intervals_of(self, row: Int, intervals: [Interval]) -> [Interva
 
 pub type Error = unreachable(closest_mwh: Reading) | too_much_money
 
-fn action(scale: Scale, move: Int, places: Places) -> Action {
+fn action(scale: Scale, move: Int, span: Span, places: Places) -> Action {
   if move > 0 {
-    :charge(scale.charging_mw(move, places))
+    :charge(scale.charging_mw(move, places, span))
   } else if move < 0 {
-    :discharge(scale.discharging_mw(-move, places))
+    :discharge(scale.discharging_mw(-move, places, span))
   } else {
     :idle
   }
@@ -101,26 +102,43 @@ spec fn Plan.is_safe_for(self, battery: Battery) -> Bool {
     })
 }
 
-// The step is this move, which ends at this charge, with each number rounded to its last place.
+// What the moves from `first` up to `end` add to the profit at these rates.
+spec fn left_by(first: Int, end: Int, moves: [Int], scale: Scale, rates: [Rates]) -> Int {
+  require 0 <= first <= end <= moves.size == rates.size
+
+  profit(moves[..end], scale.limits(), rates) - profit(moves[..first], scale.limits(), rates)
+}
+
+// The step is the moves from `first` on, which all have its action. Its power is their average and
+// its money is their sum, and each number is rounded once, to its last place.
 spec fn Step.shows(
   self,
+  first: Int,
+  moves: [Int],
   scale: Scale,
-  interval: Interval,
-  move: Int,
-  charge: Int,
+  intervals: [Interval],
   places: Places,
 ) -> Bool {
+  end = first + @span
+  if not (0 <= first and end <= moves.size == intervals.size) { return false }
+
+  charge = scale.limits().charge_after(moves[..end])
+  rise = charge - scale.limits().charge_after(moves[..first])
   is_action_right = match @action {
-    :idle => move == 0
-    :charge(mw) => move > 0 and scale.is_charging_mw(mw, places, move)
-    :discharge(mw) => move < 0 and scale.is_discharging_mw(mw, places, -move)
+    :idle => rise == 0
+    :charge(mw) => rise > 0 and scale.is_charging_mw(mw, places, rise, @span)
+    :discharge(mw) => rise < 0 and scale.is_discharging_mw(mw, places, -rise, @span)
   }
 
+  cash = left_by(first, end, moves, scale, intervals.map(each => scale.cash_rates(each)))
+  fees = -left_by(first, end, moves, scale, intervals.map(each => scale.fee_rates(each)))
+  wear = -left_by(first, end, moves, scale, intervals.map(_ => scale.wear_rates()))
   is_action_right
+    and (every at in first..end { is_same_action(moves[at], rise) })
     and scale.is_mwh(@charge_mwh, charge)
-    and scale.is_money(@cash, scale.cash_rates(interval).leaves(move, charge))
-    and scale.is_money(@fees, -scale.fee_rates(interval).leaves(move, charge))
-    and scale.is_money(@wear, -scale.wear_rates().leaves(move, charge))
+    and scale.is_money(@cash, cash)
+    and scale.is_money(@fees, fees)
+    and scale.is_money(@wear, wear)
 }
 
 // Each total is the exact one for these moves, rounded once.
@@ -147,35 +165,66 @@ spec fn has_no_costs(battery: Battery, intervals: [Interval]) -> Bool {
 }
 
 spec fn Plan.shows(self, moves: [Int], scale: Scale, intervals: [Interval]) -> Bool {
-  @steps.size == moves.size == intervals.size
+  covered(@steps) == moves.size == intervals.size
     and scale.is_money(
       @profit,
       profit(moves, scale.limits(), intervals.map(interval => scale.rates(interval))),
     )
     and (@totals is none) == has_no_costs(scale.battery, intervals)
     and (if @totals is some(totals) { totals.shows(moves, scale, intervals) })
-    and every at in 0..moves.size {
-      charge = scale.limits().charge_after(moves[..at + 1])
-      @steps[at].shows(scale, intervals[at], moves[at], charge, @power_places)
+    and every row in 0..@steps.size {
+      @steps[row].shows(covered(@steps[..row]), moves, scale, intervals, @power_places)
     }
 }
 
-fn step_for(scale: Scale, interval: Interval, move: Int, charge: Int, places: Places) -> Step {
-  claim result.shows(scale, interval, move, charge, places)
-  claim if scale.limits().allows(move) and scale.limits().holds(charge) {
-    result.is_safe_for(scale.battery, places)
+// In blocks, neighbours with the same move are never parted. Otherwise each interval has a step.
+spec fn Plan.is_laid_out(self, moves: [Int], in_blocks: Bool) -> Bool {
+  if in_blocks {
+    every row in 0..@steps.size {
+      end = covered(@steps[..row + 1])
+      if 0 < end < moves.size { moves[end] != moves[end - 1] }
+    }
+  } else {
+    @steps.size == moves.size and every step in @steps { step.span == 1 }
   }
+}
+
+// `before` is the charge at the start of the step.
+fn step_for(
+  first: Int,
+  span: Span,
+  before: Int,
+  moves: [Int],
+  scale: Scale,
+  intervals: [Interval],
+  places: Places,
+) -> Step {
+  proved require 0 <= first and first + span <= moves.size == intervals.size
+  proved require before == scale.limits().charge_after(moves[..first])
+  proved require every at in first..first + span { is_same_action(moves[at], moves[first]) }
+  claim result.span == span and result.shows(first, moves, scale, intervals, places)
+  claim if scale.limits().are_kept_by(moves) { result.is_safe_for(scale.battery, places) }
 
   // Wear never pays the owner, and resting never costs her a fee.
   claim result.wear >= 0
-  claim if move == 0 { result.cash == 0 and result.fees == 0 }
+  claim if result.action is :idle { result.cash == 0 and result.fees == 0 }
+
+  var charge = before, cash: i128 = 0, fees: i128 = 0, wear: i128 = 0
+  for at in first..first + span {
+    move = moves[at]
+    charge += move
+    cash += scale.cash_rates(intervals[at]).gain(move, charge)
+    fees -= scale.fee_rates(intervals[at]).gain(move, charge)
+    wear -= scale.wear_rates().gain(move, charge)
+  }
 
   Step {
-    action: action(scale, move, places),
+    span,
+    action: action(scale, charge - before, span, places),
     charge_mwh: scale.mwh(charge),
-    cash: scale.money(scale.cash_rates(interval).gain(move, charge)),
-    fees: scale.money(-scale.fee_rates(interval).gain(move, charge)),
-    wear: scale.money(-scale.wear_rates().gain(move, charge)),
+    cash: scale.money(cash),
+    fees: scale.money(fees),
+    wear: scale.money(wear),
   }
 }
 
@@ -212,18 +261,27 @@ fn totals_for(moves: [Int], scale: Scale, intervals: [Interval]) -> Totals {
   }
 }
 
-fn describe(moves: [Int], scale: Scale, intervals: [Interval], places: Places) -> Plan {
+fn describe(
+  moves: [Int],
+  scale: Scale,
+  intervals: [Interval],
+  joining: Joining,
+  places: Places,
+) -> Plan {
   proved require is_plan(moves, scale.limits(), intervals.size)
   claim result.shows(moves, scale, intervals) and result.is_safe_for(scale.battery)
+  claim result.is_laid_out(moves, joining is not :unjoined)
 
-  var steps = List<Step>(), charge = scale.limits().start
-  for at, move in moves {
-    invariant steps.size == at and charge == scale.limits().charge_after(moves[..at])
+  var steps = List<Step>(), first = 0, charge = scale.limits().start
+  while first < moves.size {
+    invariant first == covered(steps) and charge == scale.limits().charge_after(moves[..first])
     invariant every step in steps { step.is_safe_for(scale.battery, places) }
     invariant if steps.last() is some(last) { last.charge_mwh == scale.mwh(charge) }
 
-    charge += move
-    steps.push(step_for(scale, intervals[at], move, charge, places))
+    span = blocks.first_span(joining, moves[first..], intervals[first..], scale, charge)
+    steps.push(step_for(first, span, charge, moves, scale, intervals, places))
+    charge += moves[first..first + span].sum()
+    first += span
   }
 
   rates = intervals.map(interval => scale.rates(interval))
@@ -241,27 +299,48 @@ fn describe(moves: [Int], scale: Scale, intervals: [Interval], places: Places) -
 
 // Gives the powers to the fewest places at which the plan can be followed. A rounded power misses
 // the exact charge by a little, and losses, long intervals and many rows all make that larger.
-fn describe_closely(moves: [Int], scale: Scale, intervals: [Interval]) -> Plan {
+fn describe_closely(moves: [Int], scale: Scale, intervals: [Interval], joining: Joining) -> Plan {
   proved require is_plan(moves, scale.limits(), intervals.size)
   claim result.shows(moves, scale, intervals) and result.is_safe_for(scale.battery)
+  claim result.is_laid_out(moves, joining is not :unjoined)
   claim can_be_followed(result, scale.battery, scale.minutes, intervals)
 
   for places in power.fewest_places..=power.most_places {
-    plan = describe(moves, scale, intervals, places)
+    plan = describe(moves, scale, intervals, joining, places)
     if follow.check(plan, scale.battery, scale.minutes, intervals) { return plan }
   }
 
   // At worst, the charge needs 28 places and one more for each digit in the number of rows. The
-  // limit on the stake means that the cash needs at most 35, the fees 39, and the wear 40.
+  // limit on the stake means that the cash needs at most 35, the fees 39, and the wear 40. Rounding
+  // a block's power misses by no more than rounding each of its intervals' could.
   panic("the most places are enough for any plan")
 }
 
-pub fn make(battery: Battery, minutes: Minutes, intervals: [Interval]) -> Plan {
+// Each run is one block, unless holding the average powers would miss a printed figure. That's
+// tried at so many places that a miss comes from the averaging, and not from the rounding.
+fn choose_joining(moves: [Int], scale: Scale, intervals: [Interval]) -> Joining {
+  proved require is_plan(moves, scale.limits(), intervals.size)
+  claim result is not :unjoined
+
+  plan = describe(moves, scale, intervals, :whole_runs, power.places_that_always_fit)
+  if follow.check(plan, scale.battery, scale.minutes, intervals) {
+    :whole_runs
+  } else {
+    :same_money
+  }
+}
+
+pub fn make(
+  battery: Battery,
+  minutes: Minutes,
+  intervals: [Interval],
+  in_blocks: Bool = false,
+) -> Plan {
   spec given = Scale { battery, minutes }
   spec given_rates = intervals.map(interval => given.rates(interval))
   claim terminates
   claim if succeeds {
-    result.steps.size == intervals.size and result.is_safe_for(battery)
+    covered(result.steps) == intervals.size and result.is_safe_for(battery)
   }
 
   claim if succeeds { can_be_followed(result, battery, minutes, intervals) }
@@ -270,6 +349,7 @@ pub fn make(battery: Battery, minutes: Minutes, intervals: [Interval]) -> Plan {
       is_best_plan(moves, given.limits(), given_rates)
         and wins_every_tie(moves, given.limits(), given_rates)
         and result.shows(moves, given, intervals)
+        and result.is_laid_out(moves, in_blocks)
     }
   }
 
@@ -303,7 +383,8 @@ pub fn make(battery: Battery, minutes: Minutes, intervals: [Interval]) -> Plan {
   moves =
     search.best_moves(limits, rates) else fail Error.unreachable(closest_mwh(scale, intervals.size))
   prove if limits.start == limits.end and is_free_to_rest { profit(moves, limits, rates) >= 0 }
-  plan = describe_closely(moves, scale, intervals)
+  joining: Joining = if in_blocks { choose_joining(moves, scale, intervals) } else { :unjoined }
+  plan = describe_closely(moves, scale, intervals, joining)
 
   // Rounding can't turn a profit into a loss. The prover is slow to see that unless it's told.
   prove scale.is_money(plan.profit, profit(moves, limits, rates))

@@ -602,3 +602,153 @@ test "costs of zero give the same moves as no costs" (seed: u32, heights: List<F
   expect after.steps.map(step => step.charge_mwh) == before.steps.map(step => step.charge_mwh)
   expect after.profit == before.profit and after.totals?.cash == before.profit
 }
+
+fn blocks_at(battery: Battery, prices: [Price]) -> Plan {
+  make(battery, 60, priced(prices), in_blocks: true)
+}
+
+// It takes an hour and a half to fill or to empty.
+const slow = Battery { ..lossless, capacity_mwh: 15 }
+
+test "a block has its intervals' average power, their last charge and all their cash" {
+  expect blocks_at(slow, [10, 10, 40, 50, 80, 80]) == Plan {
+    steps: [
+      Step { span: 2, action: charge(7.5), charge_mwh: 15, cash: -150 },
+      Step { span: 2, action: :idle, charge_mwh: 15, cash: 0 },
+      Step { span: 2, action: discharge(7.5), charge_mwh: 0, cash: 1200 },
+    ],
+    profit: 1050,
+    power_places: 6,
+  }
+}
+
+// Holding 7.5 MW through both of the first two hours would cost 225.
+test "a run is cut if its average power wouldn't give its cash, and the other runs aren't" {
+  expect blocks_at(slow, [10, 20, 80, 80]).steps == [
+    Step { action: charge(10), charge_mwh: 10, cash: -100 },
+    Step { action: charge(5), charge_mwh: 15, cash: -100 },
+    Step { span: 2, action: discharge(7.5), charge_mwh: 0, cash: 1200 },
+  ]
+}
+
+// At these second prices, the average costs 0.005, 0.01 and 0.015 more than the plan.
+test "a run stays whole if its average power misses by no more than a cent" {
+  (price, rows): (Price, Int) = each((10.002, 2), (10.004, 2), (10.006, 3))
+  expect blocks_at(slow, [10, price, 80, 80]).steps.size == rows
+}
+
+test "runs that each miss by half a cent are cut once that adds up to too much" {
+  (cycles, rows_in_each) = each((2, 2), (3, 3))
+  day: [Price; 4] = [10, 10.002, 80, 80]
+  prices = List.filled_by(4 * cycles, at => day[at % 4])
+  expect blocks_at(slow, prices).steps.size == cycles * rows_in_each
+}
+
+// At six places, the average would miss the charge by 2 Wh after six hours.
+test "a block's power gets more places before its run is cut" {
+  battery = Battery { ..lossless, capacity_mwh: 53, final_charge_mwh: 53 }
+  prices: [Price; 6] = [10, 10, 10, 10, 10, each(10, 9.9999)]
+  expect plan_at(battery, 60, prices).power_places == 6
+
+  plan = blocks_at(battery, prices)
+  expect plan.steps.map(step => step.action) == [:charge(88_333_333)] and plan.power_places == 7
+}
+
+// Each hour's cash is 0.005, its fees 0.015 and its wear 0.025.
+test "a block's money is rounded once, with a tie going to the even digit" {
+  (hours, cash, fees, wear): (Int, Money, Money, Money) =
+    each((1, 0, 0.02, 0.02), (2, 0.01, 0.03, 0.05), (3, 0.02, 0.04, 0.08))
+  battery = Battery {
+    ..lossless,
+    start_charge_mwh: Thousandths(hours),
+    max_discharge_mw: 1,
+    wear_cost_per_mwh: 0.025,
+    sell_fee_per_mwh: 0.015,
+  }
+
+  expect blocks_at(battery, List.filled(hours, Price(0.005))).steps
+    == [Step { span: hours, action: discharge(1), charge_mwh: 0, cash, fees, wear }]
+}
+
+// Runs need a battery that's slow to fill, and neighbours that often share a price or a fee.
+test "blocks are the same plan, and holding their powers gives every figure" (seed: u32) {
+  var rng = random.new(seed)
+  battery = with_random_costs(random_battery(edit rng), edit rng)
+  minutes = 1 + rng.below(60)
+  choices = random_intervals(edit rng)
+  var intervals = List<Interval>()
+  for _ in 0..=rng.below(8) {
+    intervals.grow_by(1 + rng.below(4), choices[rng.below(choices.size)])
+  }
+
+  plain = make(battery, minutes, intervals) catch error {
+    expect make(battery, minutes, intervals, in_blocks: true) fails same and same == error
+    return
+  }
+
+  joined = make(battery, minutes, intervals, in_blocks: true)
+  expect joined.totals == plain.totals and joined.profit == plain.profit
+  Physics { battery, hours: F64(minutes) / 60.0 }.check_blocks(intervals, joined, plain)
+}
+
+// Holds each block's power through its intervals, and compares it with their own rows too.
+fn Physics.check_blocks(self, intervals: [Interval], joined: Plan, plain: Plan) {
+  var first = 0, charge = F64(@battery.start_charge_mwh), profit = 0.0
+  for block in joined.steps {
+    (bought, sold) = @metered(block, joined.power_places)
+    var cash = 0.0, fees = 0.0, wear = 0.0
+    for at in first..first + block.span {
+      (own_bought, own_sold) = @metered(plain.steps[at], plain.power_places)
+      expect (own_bought > 0.0, own_sold > 0.0) == (bought > 0.0, sold > 0.0)
+      charge += @stored(bought) - @drawn(sold)
+      cash += (sold - bought) * F64(intervals[at].price)
+      fees += @fees(intervals[at], bought, sold)
+      wear += @wear(sold, charge)
+    }
+
+    first += block.span
+    profit += cash - fees - wear
+    expect block.charge_mwh == plain.steps[first - 1].charge_mwh
+    expect_within_one(F64(block.charge_mwh), charge, 0.000001)
+    expect_within_one(F64(block.cash), cash, 0.01)
+    expect_within_one(F64(block.fees), fees, 0.01)
+    expect_within_one(F64(block.wear), wear, 0.01)
+  }
+
+  expect first == intervals.size
+  expect_within_one(F64(joined.profit), profit, 0.01)
+}
+
+// The battery takes two and a half intervals to fill, as nearly as its power allows. The price
+// doubles until it's refused, and every other interval's may be a little higher.
+test "the most extreme batteries get a plan in blocks whenever they get one without" {
+  capacity: battery.Amount = each(0.005, 499_999.999)
+  minutes = each(1, 1_000_000_007, Int.max_value())
+  loss: battery.Loss = each(0.01, 99.99)
+  top_kw = i128(capacity.units) * 24 * 10_000 / (10_000 - loss.units) / minutes
+  extreme = Battery {
+    capacity_mwh: capacity,
+    start_charge_mwh: 0,
+    final_charge_mwh: 0,
+    max_charge_mw: Thousandths.units(Int(top_kw).clamp(1, 500_000_000)),
+    max_discharge_mw: each(0.001, 500_000),
+    charge_loss_percent: loss,
+    discharge_loss_percent: each(0.01, 99.99),
+    high_charge_mwh: 0,
+    high_charge_cost_per_mwh_hour: each(0, 0.0001),
+  }
+
+  for bits in 0..=62 by 2 {
+    intervals = priced(List.filled_by(6, at => {
+      Price.units((if at < 3 { -1 } else { 1 }) * (1 << bits) + at % 2 * (bits % 4))
+    }))
+
+    if Scale { battery: extreme, minutes }.can_count(intervals) {
+      joined = make(extreme, minutes, intervals, in_blocks: true)
+      plain = make(extreme, minutes, intervals)
+      expect joined.totals == plain.totals and joined.profit == plain.profit
+    } else {
+      expect make(extreme, minutes, intervals, in_blocks: true) fails Error.too_much_money
+    }
+  }
+}

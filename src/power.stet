@@ -10,6 +10,9 @@ pub const fewest_places = 6
 pub const most_places = 40
 pub type Places = Int where fewest_places <= it <= most_places
 
+// Even 500,000 MW fits in a Power at this many places.
+pub const places_that_always_fit = 32
+
 pub fn per_kw(places: Places) -> Power {
   claim result * 1000 == pow10(places)
 

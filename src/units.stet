@@ -317,14 +317,22 @@ pub spec fn Scale.is_mwh_rounded_up(self, mwh: Reading, energy: Int) -> Bool {
   0 <= mwh.units * @energy_per_kwh() - energy * 1000 < @energy_per_kwh()
 }
 
-pub spec fn Scale.is_charging_mw(self, mw: Power, places: Places, rise: Int) -> Bool {
+pub spec fn Scale.is_charging_mw(self, mw: Power, places: Places, rise: Int, span: Span) -> Bool {
   share = 10_000 - @battery.charge_loss_percent.units
-  is_nearest(mw, rise * pow10(places) * 10_000 * 60, 1000 * @minutes * share * @energy_per_kwh())
+  minutes = @minutes * span
+  is_nearest(mw, rise * pow10(places) * 10_000 * 60, 1000 * minutes * share * @energy_per_kwh())
 }
 
-pub spec fn Scale.is_discharging_mw(self, mw: Power, places: Places, fall: Int) -> Bool {
+pub spec fn Scale.is_discharging_mw(
+  self,
+  mw: Power,
+  places: Places,
+  fall: Int,
+  span: Span,
+) -> Bool {
   share = 10_000 - @battery.discharge_loss_percent.units
-  is_nearest(mw, fall * pow10(places) * share * 60, 1000 * @minutes * 10_000 * @energy_per_kwh())
+  minutes = @minutes * span
+  is_nearest(mw, fall * pow10(places) * share * 60, 1000 * minutes * 10_000 * @energy_per_kwh())
 }
 
 pub spec fn is_within(mw: Power, places: Places, top_mw: Amount) -> Bool {
@@ -372,20 +380,24 @@ fn power_for(energy: Int, energy_per_kw: i128, places: Places) -> Power {
   rounded
 }
 
-// The power at the meter that stores this much energy in an interval.
-pub fn Scale.charging_mw(self, rise: Int, places: Places) -> Power {
-  claim @is_charging_mw(result, places, rise)
-  claim if 0 <= rise <= @limits().max_rise { is_within(result, places, @battery.max_charge_mw) }
+// The power at the meter that stores this much energy, if it's held for so many intervals.
+pub fn Scale.charging_mw(self, rise: Int, places: Places, span: Span = 1) -> Power {
+  claim @is_charging_mw(result, places, rise, span)
+  claim if 0 <= rise <= @limits().max_rise * span {
+    is_within(result, places, @battery.max_charge_mw)
+  }
 
-  power_for(rise, @rise_per_kw(), places)
+  power_for(rise, @rise_per_kw() * span, places)
 }
 
-// The power at the meter that takes this much energy out in an interval.
-pub fn Scale.discharging_mw(self, fall: Int, places: Places) -> Power {
-  claim @is_discharging_mw(result, places, fall)
-  claim if 0 <= fall <= @limits().max_fall { is_within(result, places, @battery.max_discharge_mw) }
+// The power at the meter that takes this much energy out, if it's held for so many intervals.
+pub fn Scale.discharging_mw(self, fall: Int, places: Places, span: Span = 1) -> Power {
+  claim @is_discharging_mw(result, places, fall, span)
+  claim if 0 <= fall <= @limits().max_fall * span {
+    is_within(result, places, @battery.max_discharge_mw)
+  }
 
-  power_for(fall, @fall_per_kw(), places)
+  power_for(fall, @fall_per_kw() * span, places)
 }
 
 pub fn Scale.money(self, cash: i128) -> Money {
