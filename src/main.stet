@@ -1,4 +1,4 @@
-// dispatch PRICES BATTERY --minutes N [--no-time-check]
+// dispatch PRICES BATTERY --minutes N [--no-time-check] [--blocks]
 //
 // Reads the two files, and prints the most profitable plan. Only this module reads or prints.
 import cli
@@ -24,6 +24,10 @@ data Options {
   battery: cli.File,
   minutes: units.Minutes,  // the length of each interval
   no_time_check: Bool,     // make any times labels, such as local times when the clocks change
+  // join neighbouring intervals of the same action into one row, with its minutes and average
+  // power. They stay apart where holding that power wouldn't give the printed cash, fees, wear or
+  // totals
+  blocks: Bool,
 }
 
 Options is cli.Cli {
@@ -81,8 +85,9 @@ fn run(options: Options) {
   claim forecast.parse.calls.size <= 1
 
   // Nothing is planned unless both files were read without a fault, and then it's for just them.
-  claim before plan.make(description, minutes, intervals, _) {
+  claim before plan.make(description, minutes, intervals, in_blocks) {
     minutes == options.minutes
+      and in_blocks == options.blocks
       and was_battery_in(options.battery, description)
       and was_forecast_in(options.prices, intervals)
   }
@@ -105,12 +110,14 @@ fn run(options: Options) {
   }
 
   // What's printed is the table of that plan, and nothing else.
-  claim before report.format(intervals, best) {
-    was_forecast_in(options.prices, intervals) and plan.make returned best
+  claim before report.format(intervals, best, block_minutes) {
+    was_forecast_in(options.prices, intervals)
+      and plan.make returned best
+      and if options.blocks { block_minutes == options.minutes } else { block_minutes is none }
   }
 
   claim if succeeds {
-    any report.format(_, _) returned table { io.printed() == table.bytes }
+    any report.format(_, _, _) returned table { io.printed() == table.bytes }
   }
 
   claim if fails Failure.unreachable(_) | Failure.bad_input(_) { io.printed() == "".bytes }
@@ -129,11 +136,12 @@ fn run(options: Options) {
     fail Failure.bad_input("{options.battery.text()}: {e}")
   }
 
-  best = plan.make(description, options.minutes, intervals) catch e {
+  best = plan.make(description, options.minutes, intervals, options.blocks) catch e {
     fail explain(e, description, intervals)
   }
 
-  io.with_stdout(add => add(report.format(intervals, best))) catch e {
+  block_minutes: units.Minutes? = if options.blocks { options.minutes } else { none }
+  io.with_stdout(add => add(report.format(intervals, best, block_minutes))) catch e {
     fail Failure.write_failed("the plan is incomplete: {e}")
   }
 }

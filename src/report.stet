@@ -1,21 +1,25 @@
 // Lays a plan out as a table.
 import unicode
 import ./forecast { Interval }
-import ./plan { Plan, Step, Totals }
+import ./plan { Plan, Step, Totals, covered }
 import ./power { Places }
-import ./units { Kwh }
+import ./units { Kwh, Minutes }
 
-// The cell under each heading has that part of the interval or its step, in full.
+// The cell under each heading has that part of the step or its first interval, in full.
 spec fn is_row_for(
   cells: [Text],
   interval: Interval,
   step: Step,
   places: Places,
   has_costs: Bool,
+  block_minutes: Minutes?,
 ) -> Bool {
   cells.size == (if has_costs { 8 } else { 6 })
     and cells[0] == interval.time
-    and cells[1] == fixed_point_text(interval.price.units, 4)
+    and match block_minutes {
+      none => step.span == 1 and cells[1] == fixed_point_text(interval.price.units, 4)
+      some(minutes) => cells[1] == fixed_point_text(minutes * step.span, 0)
+    }
     and match step.action {
       :idle => cells[2] == "idle" and cells[3] == fixed_point_text(0, places)
       :charge(mw) => cells[2] == "charge" and cells[3] == fixed_point_text(mw, places)
@@ -29,23 +33,37 @@ spec fn is_row_for(
     }
 }
 
-// There are the headings, and then one row for each interval, in order.
-spec fn are_rows_for(rows: [List<Text>], intervals: [Interval], plan: Plan) -> Bool {
+// There are the headings, and then one row for each step, in order.
+spec fn are_rows_for(
+  rows: [List<Text>],
+  intervals: [Interval],
+  plan: Plan,
+  block_minutes: Minutes?,
+) -> Bool {
   has_costs = plan.totals is not none
-  intervals.size == plan.steps.size
-    and rows.size == intervals.size + 1
+  second = if block_minutes is none { "price" } else { "minutes" }
+  intervals.size == covered(plan.steps)
+    and rows.size == plan.steps.size + 1
     and (if has_costs {
-      rows[0] == ["time", "price", "action", "power_mw", "charge_mwh", "cash", "fees", "wear"]
+      rows[0] == ["time", second, "action", "power_mw", "charge_mwh", "cash", "fees", "wear"]
     } else {
-      rows[0] == ["time", "price", "action", "power_mw", "charge_mwh", "cash"]
+      rows[0] == ["time", second, "action", "power_mw", "charge_mwh", "cash"]
     })
-    and every at in 0..intervals.size {
-      is_row_for(rows[at + 1], intervals[at], plan.steps[at], plan.power_places, has_costs)
+    and every at in 0..plan.steps.size {
+      first = intervals[covered(plan.steps[..at])]
+      is_row_for(rows[at + 1], first, plan.steps[at], plan.power_places, has_costs, block_minutes)
     }
 }
 
-fn row(interval: Interval, step: Step, places: Places, has_costs: Bool) -> List<Text> {
-  claim is_row_for(result, interval, step, places, has_costs)
+fn row(
+  interval: Interval,
+  step: Step,
+  places: Places,
+  has_costs: Bool,
+  block_minutes: Minutes?,
+) -> List<Text> {
+  proved require block_minutes is not none or step.span == 1
+  claim is_row_for(result, interval, step, places, has_costs, block_minutes)
 
   (action, mw) = match step.action {
     :idle => ("idle", i128(0))
@@ -55,7 +73,7 @@ fn row(interval: Interval, step: Step, places: Places, has_costs: Bool) -> List<
 
   var cells: List<Text> = [
     interval.time,
-    "{interval.price}",
+    if block_minutes is some(minutes) { "{i128(minutes) * step.span}" } else { "{interval.price}" },
     action,
     power.text(mw, places),
     "{step.charge_mwh}",
@@ -104,10 +122,13 @@ fn totals_text(given: Totals?) -> Text {
     + "Wear: {totals.wear}\n"
 }
 
-pub fn format(intervals: [Interval], plan: Plan) -> Text {
-  require intervals.size == plan.steps.size
+// For a plan in blocks, `block_minutes` is the length of one interval. Each row then shows its
+// whole length in place of a price.
+pub fn format(intervals: [Interval], plan: Plan, block_minutes: Minutes? = none) -> Text {
+  require plan.steps.sum(step => step.span) == intervals.size
+  require block_minutes is not none or plan.steps.all(step => step.span == 1)
   claim any unicode.format_table(cells, _) returned lines {
-    are_rows_for(cells, intervals, plan)
+    are_rows_for(cells, intervals, plan, block_minutes)
       and result
         == lines.bytes
           + "\n".bytes
@@ -118,11 +139,13 @@ pub fn format(intervals: [Interval], plan: Plan) -> Text {
   }
 
   has_costs = plan.totals is not none
-  var headings: List<Text> = ["time", "price", "action", "power_mw", "charge_mwh", "cash"]
+  second = if block_minutes is none { "price" } else { "minutes" }
+  var headings: List<Text> = ["time", second, "action", "power_mw", "charge_mwh", "cash"]
   if has_costs { headings.append(["fees", "wear"]) }
-  var rows: List<List<Text>> = [headings]
-  for at, interval in intervals {
-    rows.push(row(interval, plan.steps[at], plan.power_places, has_costs))
+  var rows: List<List<Text>> = [headings], first = 0
+  for step in plan.steps {
+    rows.push(row(intervals[first], step, plan.power_places, has_costs, block_minutes))
+    first += step.span
   }
 
   columns =
