@@ -119,6 +119,7 @@ spec fn Step.shows(
   intervals: [Interval],
   places: Places,
 ) -> Bool {
+  opaque
   end = first + @span
   if not (0 <= first and end <= moves.size == intervals.size) { return false }
 
@@ -203,6 +204,7 @@ fn step_for(
   proved require before == scale.limits().charge_after(moves[..first])
   proved require every at in first..first + span { is_same_action(moves[at], moves[first]) }
   claim result.span == span and result.shows(first, moves, scale, intervals, places)
+  claim result.charge_mwh == scale.mwh(scale.limits().charge_after(moves[..first + span]))
   claim if scale.limits().are_kept_by(moves) { result.is_safe_for(scale.battery, places) }
 
   // Wear never pays the owner, and resting never costs her a fee.
@@ -211,6 +213,20 @@ fn step_for(
 
   var charge = before, cash: i128 = 0, fees: i128 = 0, wear: i128 = 0
   for at in first..first + span {
+    invariant charge == scale.limits().charge_after(moves[..at])
+    invariant cash
+      == left_by(first, at, moves, scale, intervals.map(each => scale.cash_rates(each)))
+    invariant -fees
+      == left_by(first, at, moves, scale, intervals.map(each => scale.fee_rates(each)))
+    invariant -wear == left_by(first, at, moves, scale, intervals.map(_ => scale.wear_rates()))
+    invariant wear >= 0 and if moves[first] == 0 { cash == 0 and fees == 0 }
+    invariant if at > first { is_same_action(charge - before, moves[first]) }
+    invariant if scale.limits().are_kept_by(moves) {
+      -scale.limits().max_fall * (at - first)
+        <= charge - before
+        <= scale.limits().max_rise * (at - first)
+    }
+
     move = moves[at]
     charge += move
     cash += scale.cash_rates(intervals[at]).gain(move, charge)
@@ -275,6 +291,14 @@ fn describe(
   var steps = List<Step>(), first = 0, charge = scale.limits().start
   while first < moves.size {
     invariant first == covered(steps) and charge == scale.limits().charge_after(moves[..first])
+    invariant every row in 0..steps.size {
+      steps[row].shows(covered(steps[..row]), moves, scale, intervals, places)
+    }
+
+    invariant if joining is :unjoined {
+      steps.size == first and every step in steps { step.span == 1 }
+    }
+
     invariant every step in steps { step.is_safe_for(scale.battery, places) }
     invariant if steps.last() is some(last) { last.charge_mwh == scale.mwh(charge) }
 

@@ -142,8 +142,22 @@ pub fn format(intervals: [Interval], plan: Plan, block_minutes: Minutes? = none)
   second = if block_minutes is none { "price" } else { "minutes" }
   var headings: List<Text> = ["time", second, "action", "power_mw", "charge_mwh", "cash"]
   if has_costs { headings.append(["fees", "wear"]) }
+  spec top = headings
   var rows: List<List<Text>> = [headings], first = 0
-  for step in plan.steps {
+  for at, step in plan.steps {
+    invariant first == covered(plan.steps[..at]) and rows.size == at + 1 and rows[0] == top
+    invariant every done in 0..at {
+      interval = intervals[covered(plan.steps[..done])]
+      is_row_for(
+        rows[done + 1],
+        interval,
+        plan.steps[done],
+        plan.power_places,
+        has_costs,
+        block_minutes,
+      )
+    }
+
     rows.push(row(intervals[first], step, plan.power_places, has_costs, block_minutes))
     first += step.span
   }
