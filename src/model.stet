@@ -95,6 +95,31 @@ pub spec fn wins_every_tie(moves: [Int], limits: Limits, rates: [Rates]) -> Bool
   }
 }
 
+// The rule for ties leaves just one best plan, so its totals can't depend on how it's laid out.
+pub proof fn one_plan_wins(moves: List<Int>, rival: List<Int>, limits: Limits, rates: [Rates]) {
+  require is_best_plan(moves, limits, rates), wins_every_tie(moves, limits, rates)
+  require is_best_plan(rival, limits, rates), wins_every_tie(rival, limits, rates)
+  claim moves == rival
+
+  prove profit(moves, limits, rates) == profit(rival, limits, rates)
+  prove every at in 0..moves.size {
+    if moves[..at] == rival[..at] { moves[at] == rival[at] }
+  }
+
+  prefixes_agree(moves, rival, moves.size)
+}
+
+proof fn prefixes_agree(a: [Int], b: [Int], count: Int) {
+  require 0 <= count <= a.size == b.size
+  require every at in 0..a.size {
+    if a[..at] == b[..at] { a[at] == b[at] }
+  }
+
+  claim a[..count] == b[..count]
+
+  if count > 0 { prefixes_agree(a, b, count - 1) }
+}
+
 pub spec fn has_no_plan(limits: Limits, intervals: Int) -> Bool {
   every moves: List<Int> { not is_plan(moves, limits, intervals) }
 }
