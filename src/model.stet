@@ -101,6 +101,7 @@ pub proof fn one_plan_wins(moves: List<Int>, rival: List<Int>, limits: Limits, r
   require is_best_plan(rival, limits, rates), wins_every_tie(rival, limits, rates)
   claim moves == rival
 
+  // They earn the same, so each would have to beat the other where they first differ.
   prove profit(moves, limits, rates) == profit(rival, limits, rates)
   prove every at in 0..moves.size {
     if moves[..at] == rival[..at] { moves[at] == rival[at] }
