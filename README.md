@@ -1,7 +1,8 @@
 # Storage Dispatch Optimizer
 
 Plans a grid battery's charging and discharging for the most profit, given a forecast of prices.
-It can count [wear and grid fees](#wear-and-fees) too, and plan for the profit that's left.
+It can count [wear and grid fees](#wear-and-fees) too, and plan for the profit that's left, and it
+can print the plan in [blocks](#blocks).
 
     stet build
     tmp/main example/prices.csv example/battery.json --minutes 60
@@ -135,6 +136,43 @@ An interval's rate is the larger of two amounts: the price and buying fee on wha
 a MWh, or the price and selling fee on what a stored MWh yields, plus its wear. Prices and fees all
 count as positive here.
 
+## Blocks
+
+`--blocks` joins neighbouring intervals of the same action into one row, so that there are fewer
+instructions to key in. Idle intervals join too, and a block may be a single interval or run through
+midnight. [example/half_hourly_prices.csv](example/half_hourly_prices.csv) has 16 intervals:
+
+    tmp/main example/half_hourly_prices.csv example/battery.json --minutes 30 --blocks
+
+```text
+time   minutes  action       power_mw  charge_mwh      cash
+09:00      120  charge      78.947368  200.000000  -1894.74
+11:00      120  idle         0.000000  200.000000      0.00
+13:00       30  discharge   80.000000  157.894737   3800.00
+13:30       90  discharge  100.000000    0.000000  19500.00
+15:00       60  idle         0.000000    0.000000      0.00
+16:00       60  charge      52.631579   50.000000  -2000.00
+
+Expected profit: 19405.26
+```
+
+- `time` is that of the block's first interval, or that interval's number if there's no `time`
+  column.
+- `minutes` is the block's whole length, in place of `price`.
+- `power_mw` is its average power at the meter, to hold for all of those minutes.
+- `charge_mwh` is the charge at its end.
+- `cash`, and any `fees` and `wear`, cover the whole block. Each is exact and rounded once.
+
+The totals, the refusals and the exit codes are the same as without the option, and it works
+together with `--no-time-check`.
+
+**Two neighbouring blocks can have the same action.** Holding the printed powers has to give the
+printed figures, [as closely as ever](#method-and-precision), and an average power doesn't always.
+Above, the battery sells less at 13:00, while the price is lower. One block of 95 MW from 13:00 to
+15:00 would earn 262.50 less than the plan says, so that run is cut where its power changes. A fee
+that varies, or the cost of a high charge, can cut a run in the same way. The run from 09:00 isn't
+cut, since it's all at one price, and neighbours with the same power always join.
+
 ## Method and precision
 
 The search is dynamic programming over piecewise-linear profit curves (src/search.stet), in exact
@@ -194,6 +232,11 @@ losses, fees and wear are in src/units.stet.
 - Each power, charge, amount of money and total is the exact one, rounded to its last place. For
   money and totals, a tie goes to the even digit. There are totals just if a cost or a fee was
   given.
+- Every interval is in exactly one row, in order, and no row mixes actions. Without `--blocks`, each
+  has its own row. With it, neighbours with the same exact power share one. A block's power is its
+  intervals' average, its charge is their last, and its money is their sum, before any is rounded.
+- `--blocks` changes no total, nor whether there's a plan. Just one plan wins every tie, and the
+  totals are that plan's either way.
 - No row's wear is below zero, and an idle row has no cash or fees.
 - If the final charge is the starting one, the profit is never below zero, unless holding that
   charge has a cost.
@@ -216,12 +259,12 @@ Stet's CSV reader, and starts from the rows that it finds.
 **Printing** (src/report.stet, src/main.stet). The proof stops at the cells that it hands to Stet's
 table layout.
 
-- There's a row for each interval, in order. The cell under each heading is that interval's time,
-  price, action, power, charge, cash, fees or wear, digit for digit. Any totals follow under their
-  own names, and the last line has the plan's profit.
-- A run that succeeds prints that table and nothing else, for the two files and the minutes that it
-  was given, and exits with 0. If a file is refused or the final charge can't be reached, no plan is
-  printed, and just the second of those exits with 1.
+- There's a row for each interval, or with `--blocks` for each block, in order. The cell under each
+  heading is its time, price or minutes, action, power, charge, cash, fees or wear, digit for digit.
+  Any totals follow under their own names, and the last line has the plan's profit.
+- A run that succeeds prints that table and nothing else, for the two files, the minutes and the
+  layout that it was given, and exits with 0. If a file is refused or the final charge can't be
+  reached, no plan is printed, and just the second of those exits with 1.
 - If both files are accepted and there's a plan, it's printed, unless the write fails.
 
 ### Checked on every run
@@ -231,13 +274,16 @@ table layout.
   profit, and any fees, wear and totals, to within one in the last place, and no charge or discharge
   may have a power of zero. It's proved that this check is right, and that only a plan that passes
   it is given. If it fails, the powers get another place. If 40 weren't enough, the program would
-  stop.
+  stop. A block's power is followed through each of its intervals, at that interval's price and
+  fees.
 - An overflow would stop the program, and not give a wrong plan.
 
 ### Only tested
 
 - That neither of those checks ever stops the program, on generated batteries and the most extreme
-  ones.
+  ones, with blocks and without.
+- That runs of one action are only cut when their average powers would miss a figure, and where
+  they're cut (src/blocks.stet).
 - That finer steps of energy earn nothing more, by comparing with a separate search in floats, with
   costs and without.
 - That the powers get no more places than they need, and that costs of zero give the same moves.
@@ -255,4 +301,5 @@ table layout.
 - Reading the command line, and the wording of messages, with the numbers in them.
 - The largest input. test/year.sh plans a whole year, and follows the printed powers to its end.
   It plans it again with times, and checks that a missing row is noticed. Then it plans it with
-  every kind of cost, and follows the powers through each figure.
+  every kind of cost, and follows the powers through each figure. test/year_in_blocks.sh does that
+  for a year's blocks.

@@ -6,6 +6,7 @@ import ./times { Kind }
 
 const sample_prices: Str = embed "../example/prices.csv"
 const sample_battery: Str = embed "../example/battery.json"
+const half_hourly_prices: Str = embed "../example/half_hourly_prices.csv"
 const costly_battery: Str = embed "../example/battery_with_costs.json"
 
 fn with_tool(scene: fn()) {
@@ -73,6 +74,25 @@ test "prints the plan for the example with costs" with scenarios {
   with_tool(() => {
     write_file("battery.json", costly_battery)
     expect run_command(hourly) == CommandResult { stdout: expected }
+  })
+}
+
+test "prints the blocks for the half-hourly example" with scenarios {
+  expected = """
+    time   minutes  action       power_mw  charge_mwh      cash
+    09:00      120  charge      78.947368  200.000000  -1894.74
+    11:00      120  idle         0.000000  200.000000      0.00
+    13:00       30  discharge   80.000000  157.894737   3800.00
+    13:30       90  discharge  100.000000    0.000000  19500.00
+    15:00       60  idle         0.000000    0.000000      0.00
+    16:00       60  charge      52.631579   50.000000  -2000.00
+
+    Expected profit: 19405.26
+
+    """
+
+  with_tool(() => {
+    expect run_on(half_hourly_prices, "--minutes 30 --blocks") == CommandResult { stdout: expected }
   })
 }
 
