@@ -212,48 +212,50 @@ These hold for every battery and forecast, with or without costs, in any run tha
 one of the checks below.
 
 **The plan.** The claims are on `make` in src/plan.stet, and those that tie its units to MW, MWh,
-losses, fees and wear are in src/units.stet.
+losses, fees and wear are in src/units.stet. The proofs compare plans that move energy in whole
+units, of [under 0.002 Wh](#method-and-precision). That finer steps earn no more is only tested.
 
 - No interval both charges and discharges.
 - Every power is within its limit, every charge is between empty and full, and the last is the final
   charge. That holds before and after rounding.
-- No plan in whole units of energy that keeps those limits earns more after wear and fees. Of those
-  that earn the same, it's the one that the rule for ties in NOTES.md picks.
-- The final charge is called unreachable only if no such plan reaches it. If one does, there's a
-  plan, unless the prices and costs are refused as too large to count. Costs change none of the
-  limits.
-- They're never refused if filling the battery at the highest gross price, once for each interval
-  and once more, would cost at most 1,000,000,000,000. An interval's gross price adds up its price,
-  both fees and both kinds of wear for a MWh, all taken as positive.
+- No plan that keeps those limits earns more after wear and fees. Of those that earn the same, you
+  get the one that the rule for ties in NOTES.md picks.
+- The final charge is called unreachable only if no plan reaches it. If one does, you get a plan,
+  unless the prices and costs are refused as too large to count. Costs change none of the limits.
+- Prices and costs are never too large to count if filling the battery at the highest gross price,
+  once for each interval and once more, would cost at most 1,000,000,000,000. An interval's gross
+  price adds up its price, both fees and both kinds of wear for a MWh, all taken as positive.
 - With costs of zero, every move is worth just what it is with no costs.
 - When the final charge is unreachable, the closest charge is the one that full power reaches, and
-  no such plan gets nearer. It's rounded toward the start by under 1 Wh, so it's never the final
+  no plan gets nearer. It's rounded toward the start by under 1 Wh, so it's never the final
   charge itself.
 - Each power, charge, amount of money and total is the exact one, rounded to its last place. For
   money and totals, a tie goes to the even digit. There are totals just if a cost or a fee was
   given.
 - Every interval is in exactly one row, in order, and no row mixes actions. Without `--blocks`, each
-  has its own row. With it, neighbours with the same exact power share one. A block's power is its
-  intervals' average, its charge is their last, and its money is their sum, before any is rounded.
-- `--blocks` changes no total, nor whether there's a plan. Just one plan wins every tie, and the
-  totals are that plan's either way.
+  has its own row.
+- With `--blocks`, neighbours with the same action and exactly the same power share a row. When
+  those with different powers join is only tested. A block's power is its intervals' average, its
+  charge is their last, and its money is their sum, before any is rounded.
+- `--blocks` changes no total, nor whether there's a plan.
 - No row's wear is below zero, and an idle row has no cash or fees.
 - If the final charge is the starting one, the profit is never below zero, unless holding that
   charge has a cost.
 - Planning comes to an end, though the proof doesn't say how soon.
 
 **Reading the files** (src/forecast.stet, src/battery.stet). The proof hands the whole file to
-Stet's CSV reader, and starts from the rows that it finds.
+Stet's CSV reader, and starts from the rows that it finds. Recognising a column's name, and reading a
+cell as a time, are only tested. A misspelled fee or `time` column is ignored without a warning, and
+these rules then say nothing about it.
 
 - Every row to the end of the file gives one interval, in order, with the price that's read from its
   `price` cell. If a cell can't be read, or the reader skipped a blank line above a row, there's no
   forecast. A price that fits in four places is read exactly.
-- A fee column that the header names is never missed, and a second one is refused. Each interval
-  gets the fee in its own row's cell, read as a price is. If a cell can't be read, there's no
-  forecast.
+- Each interval gets the fee in its own row of a fee column, read as a price is. If a cell can't be
+  read, or there are two columns for the same fee, there's no forecast.
 - Unless `--no-time-check` is given, a forecast in which any time is read as real is planned only if
   they all are, and each is of the same kind as the one above and exactly `--minutes` after it. With
-  the option, no time is refused. Finding the times and reading them is only tested.
+  the option, no time is refused.
 - The battery is just what its JSON says, and JSON that describes a valid battery is accepted.
 
 **Printing** (src/report.stet, src/main.stet). The proof stops at the cells that it hands to Stet's
@@ -263,8 +265,9 @@ table layout.
   heading is its time, price or minutes, action, power, charge, cash, fees or wear, digit for digit.
   Any totals follow under their own names, and the last line has the plan's profit.
 - A run that succeeds prints that table and nothing else, for the two files, the minutes and the
-  layout that it was given, and exits with 0. If a file is refused or the final charge can't be
-  reached, no plan is printed, and just the second of those exits with 1.
+  layout that it was given, and exits with 0.
+- No plan is printed if a file is refused, which exits with 2, or if the final charge can't be
+  reached, which exits with 1.
 - If both files are accepted and there's a plan, it's printed, unless the write fails.
 
 ### Checked on every run
@@ -283,13 +286,15 @@ table layout.
 - That neither of those checks ever stops the program, on generated batteries and the most extreme
   ones, with blocks and without.
 - That runs of one action are only cut when their average powers would miss a figure, and where
-  they're cut (src/blocks.stet).
+  they're cut (src/blocks.stet). [REVIEWS.md](REVIEWS.md) has a case that's cut needlessly.
 - That finer steps of energy earn nothing more, by comparing with a separate search in floats, with
   costs and without.
 - That the powers get no more places than they need, and that costs of zero give the same moves.
 - Which cells count as numbers, and how a price with more than four places is rounded. Every short
   cell, and generated ones of up to 15 digits, are compared with a separate reader.
-- Splitting the CSV into rows and cells, finding the times, and which headers are accepted.
+- Splitting the CSV into rows and cells, recognising the columns' names, and which headers are
+  accepted.
+- That each interval gets its own row's time, or its number if there's no `time` column.
 - That an empty last price is refused when `price` is the only column, on generated files.
 - Which cells are real times, and what time each one is, by comparing with a separate reader.
 - That times which line up get the same plan as with no check, and that a refusal names the first
