@@ -2,11 +2,7 @@
 
 ## Open questions about the spec
 
-**Should `--blocks` join intervals even where their average power earns something else?** The ticket
-joins all neighbours of the same action, at their average power. The control room holds that power,
-so where power and price both vary, it wouldn't get the printed cash or profit, which breaks rule 5.
-On example/prices.csv it would get 821.49 less than the printed 27271.58. Rule 5 is kept, so such a
-run is printed as more than one block. One row for every run would need rule 5 waived for blocks.
+None.
 
 ## Rules that must always hold
 
@@ -44,6 +40,7 @@ run is printed as more than one block. One row for every run would need rule 5 w
 - With `--blocks`, each run of neighbours with the same action is one block, if that table keeps
   rule 5. If it doesn't, the runs whose average power would change their cash, fees or wear at all
   are cut where their power changes. From the earliest, each block is the longest that changes none.
+  An average that misses by exactly 0.01 may be cut too.
 - Of the plans that earn the most after costs, the first interval where two differ picks between
   them. It gets the smaller change in stored energy, which may not be the lower power. If a charge
   and a discharge change it by the same amount, it gets the discharge. So the battery rests on a gap

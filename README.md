@@ -286,7 +286,7 @@ table layout.
 - That neither of those checks ever stops the program, on generated batteries and the most extreme
   ones, with blocks and without.
 - That runs of one action are only cut when their average powers would miss a figure, and where
-  they're cut (src/blocks.stet). [REVIEWS.md](REVIEWS.md) has a case that's cut needlessly.
+  they're cut (src/blocks.stet). A miss of exactly 0.01 may count as one.
 - That finer steps of energy earn nothing more, by comparing with a separate search in floats, with
   costs and without.
 - That the powers get no more places than they need, and that costs of zero give the same moves.
