@@ -906,3 +906,26 @@ test "a damaged file doesn't hang or crash the planner" (position: u16, new_byte
     report.format(intervals, best).size
   })
 }
+
+// The example's prices, with one more column that has the same cell in every row.
+fn sample_with_column(heading: Str, cell: Str) -> Text {
+  rows = sample_prices.lines()[1..].map(row => "{row},{cell}\n")
+  "time,price,{heading}\n{rows.join("")}"
+}
+
+fn unknown_column(name: Str) -> CommandResult {
+  refused(
+    2,
+    "prices.csv: the column {name} isn't one that the planner reads: "
+      + "rename it (see --help), or leave it out with --ignore-column",
+  )
+}
+
+test "a cost or a time under another heading is refused, and not dropped" with scenarios {
+  heading = each("buy_fee", "wear_cost_per_mwh")
+  with_tool(() => {
+    expect run_on(sample_with_column("buy_fee_per_mwh", "50")).stdout.ends_with(" 14232.76\n")
+    expect run_on(sample_with_column(heading, "50")) == unknown_column(heading)
+    expect run_on(sample_prices.replace("time", "timestamp")) == unknown_column("timestamp")
+  })
+}
