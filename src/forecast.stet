@@ -72,6 +72,10 @@ fn parse_fee(cell: Text?, line: Int, column: FeeColumn) -> Price? {
 // How many cells each row has, and where the ones that the planner uses are.
 data Columns { count: Size, price: Size, time: Size?, buy_fee: Size?, sell_fee: Size? }
 
+spec fn Columns.has(self, at: Int) -> Bool {
+  @price == at or @time == at or @buy_fee == at or @sell_fee == at
+}
+
 fn is_named(heading: Str, name: Str) -> Bool { heading.trim().lower_ascii() == name }
 
 // This is the only column with the name, or it's none and there's no such column.
@@ -98,8 +102,14 @@ fn read_header(edit reader: csv.Reader) -> Columns {
     csv.Reader.next.calls.size == 1
       and result.price < reader.row.size
       and is_named(reader.row[result.price], "price")
+      and is_column(result.time, reader.row, "time")
       and is_column(result.buy_fee, reader.row, "buy_fee_per_mwh")
       and is_column(result.sell_fee, reader.row, "sell_fee_per_mwh")
+  }
+
+  // No column with a heading is passed over.
+  claim if succeeds {
+    every at, heading in reader.row { result.has(at) or is_named(heading, "") }
   }
 
   if not reader.next() { fail Error.no_price_column }
@@ -144,6 +154,7 @@ fn next_row(edit reader: csv.Reader, columns: Columns) -> Row? {
   claim if succeeds and result is some(row) {
     columns.price < reader.row.size == columns.count
       and row.price == reader.row[columns.price].trim()
+      and is_cell_in(reader.row, columns.time, row.time)
       and is_cell_in(reader.row, columns.buy_fee, row.buy_fee)
       and is_cell_in(reader.row, columns.sell_fee, row.sell_fee)
       and row.line == reader.line
