@@ -34,6 +34,8 @@ None.
    costs.
 10. With `--blocks`, every interval is in exactly one block, in order, and no block mixes actions.
 11. `--blocks` never changes a total, or whether I get a plan.
+12. No column with a heading is ignored unless I named it, and ignoring one gives the plan that I'd
+    get without it.
 
 ## Other rules
 
@@ -61,9 +63,11 @@ None.
   found to be at fault once a real time is read.
 - Without a `time` column, rows are numbered from 1. Every row is padded to the longest time
   that's printed.
-- Column names may be in any case, and other columns are ignored, even if they share a name. A
-  second `price`, `time` or fee column is refused, and so is an unknown battery field. Wear is only
-  read from the battery, so a column with a wear field's name is one of those that are ignored.
+- An unknown battery field is refused. Wear is only read from the battery, so a column with a wear
+  field's name is an unknown one. A heading of just spaces is empty, and only A to Z match in either
+  case.
+- Naming one of the four columns in `--ignore-column` is a mistake in the command, so it's reported
+  before either file is read. An ignored column still counts as a column for blank lines at the end.
 - A fee in a column may be as large as a price. Only the battery's fees stop at 1,000,000.
 - A forecast with no prices is refused. So is a blank line between the header and the last price.
   A line of just spaces isn't blank, and is refused as a bad row even at the end.

@@ -37,6 +37,17 @@ written. A closed pipe, as after `| head`, ends it quietly with 141.
 the last price is refused with exit code 2, since it may be a missing price. The last price's own
 line ending isn't a blank line. With two or more columns, blank lines at the end are ignored.
 
+**The columns** are `price`, `time`, and the [two fees](#wear-and-fees), `buy_fee_per_mwh` and
+`sell_fee_per_mwh`. A heading may be in any case, and have spaces around it. Any other column may be
+a misnamed cost or time, so it gets no plan and exit code 2, and the message names the first one. A
+missing `price` column, or a repeat of one of the four, is reported before that. A column with an
+empty heading is ignored.
+
+`--ignore-column NAME` leaves out every column of that name, matched in the same way, and you get the
+plan that you would without them. Give it once for each name, as in
+`--ignore-column note --ignore-column "wind speed"`. A name that isn't in the file does no harm, but
+naming one of the four is refused.
+
 **The times** are in a `time` column, if there is one. A cell, without the spaces around it, is a
 real time if it's one of these three kinds:
 

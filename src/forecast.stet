@@ -18,6 +18,7 @@ pub table FeeColumn | heading: LogLine {
 pub type Error =
   | no_price_column
   | repeated_column(name: Text)
+  | unknown_column(heading: Text)
   | no_prices
   | blank_line(before: Int)
   | blank_last_line
@@ -30,6 +31,8 @@ pub Error is Shown {
     match self {
       :no_price_column => "the first line has to be a header with a column named price"
       :repeated_column(name) => "the header has more than one column named {name}"
+      :unknown_column(heading) =>
+        "the column {heading} is unknown: rename it, or leave it out with --ignore-column"
       :no_prices => "there are no prices"
       :blank_line(line) => "there's a blank line above line {line}, so a price may be missing"
       :blank_last_line => "there's a blank line after the last price, so a price may be missing"
@@ -76,7 +79,17 @@ spec fn Columns.has(self, at: Int) -> Bool {
   @price == at or @time == at or @buy_fee == at or @sell_fee == at
 }
 
-fn is_named(heading: Str, name: Str) -> Bool { heading.trim().lower_ascii() == name }
+fn is_named(heading: Str, name: Str) -> Bool {
+  heading.trim().lower_ascii() == name.trim().lower_ascii()
+}
+
+fn is_known(heading: Str) -> Bool {
+  ["price", "time", "buy_fee_per_mwh", "sell_fee_per_mwh"].any(name => is_named(heading, name))
+}
+
+// The name of a column that the owner wants left out.
+pub type IgnoredName = Text
+  where not is_known(it), "can't be price, time, buy_fee_per_mwh or sell_fee_per_mwh"
 
 // This is the only column with the name, or it's none and there's no such column.
 spec fn is_column(found: Size?, headings: [Text], name: Str) -> Bool {
@@ -97,7 +110,7 @@ fn find_column(headings: [Text], name: Str) -> Size? {
 }
 
 // This doesn't use `csv.named_reader`, which refuses a repeated name even among unused columns.
-fn read_header(edit reader: csv.Reader) -> Columns {
+fn read_header(edit reader: csv.Reader, ignored: [IgnoredName]) -> Columns {
   claim if succeeds {
     csv.Reader.next.calls.size == 1
       and result.price < reader.row.size
@@ -107,20 +120,29 @@ fn read_header(edit reader: csv.Reader) -> Columns {
       and is_column(result.sell_fee, reader.row, "sell_fee_per_mwh")
   }
 
-  // No column with a heading is passed over.
+  // No column with a heading is passed over, unless the owner named it.
   claim if succeeds {
-    every at, heading in reader.row { result.has(at) or is_named(heading, "") }
+    every at, heading in reader.row {
+      result.has(at) or is_named(heading, "") or any name in ignored { is_named(heading, name) }
+    }
   }
 
   if not reader.next() { fail Error.no_price_column }
   price = find_column(reader.row, "price") else fail Error.no_price_column
-  Columns {
+  columns = Columns {
     count: reader.row.size,
     price,
     time: find_column(reader.row, "time"),
     buy_fee: find_column(reader.row, "buy_fee_per_mwh"),
     sell_fee: find_column(reader.row, "sell_fee_per_mwh"),
   }
+
+  for heading in reader.row {
+    is_ignored = is_named(heading, "") or ignored.any(name => is_named(heading, name))
+    if not is_known(heading) and not is_ignored { fail Error.unknown_column(heading.trim()) }
+  }
+
+  columns
 }
 
 // A row below the header, with the cells that the planner uses.
@@ -222,11 +244,16 @@ fn check_last_time(intervals: [Interval], minutes: Minutes, first_line: Int, las
   }
 }
 
-// Without a `time` column, the intervals are numbered from 1. Other columns are ignored. Real times
-// have to be `minutes_apart`, and if that's none, any times are labels.
-pub fn parse(text: Str, minutes_apart: Minutes? = none) -> List<Interval> {
+// Without a `time` column, the intervals are numbered from 1. Real times have to be
+// `minutes_apart`, and if that's none, any times are labels.
+pub fn parse(
+  text: Str,
+  minutes_apart: Minutes? = none,
+  ignored: [IgnoredName] = [],
+) -> List<Interval> {
   claim csv.reader.calls.size <= 1
   claim before csv.reader(source, separator) { source == text and separator == ',' }
+  claim before read_header(_, names) { names == ignored }
   claim before next_row(_, columns) { read_header returned columns }
 
   // Every row to the end of the file gives one interval, in order.
@@ -259,14 +286,14 @@ pub fn parse(text: Str, minutes_apart: Minutes? = none) -> List<Interval> {
   }
 
   claim if fails Error.blank_last_line {
-    any read_header(_) returned columns { columns.count == 1 }
+    any read_header(_, _) returned columns { columns.count == 1 }
   }
 
   claim if fails Error.bad_time(_, _) { minutes_apart is not none and check_last_time failed _ }
   claim if fails Error.no_prices { next_row.calls.size == 1 and last next_row returned none }
 
   var reader = csv.reader(text, ',')
-  columns = read_header(edit reader)
+  columns = read_header(edit reader, ignored)
 
   var intervals = List<Interval>(), first_line = 0
   while next_row(edit reader, columns) is some(row) {

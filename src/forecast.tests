@@ -10,13 +10,14 @@ test "intervals are labeled by their time, or else numbered" {
 }
 
 test "a spreadsheet's export is read" {
-  expect parse("\u{feff}Zone, Price ,TIME\r\nnorth, 4.25 ,\"Jan 6, 00:00\"\r\n\r\n")
-    == [Interval { time: "Jan 6, 00:00", price: 4.25 }]
+  expect parse("\u{feff}Zone, Price ,TIME\r\nnorth, 4.25 ,\"Jan 6, 00:00\"\r\n\r\n", ignored: [
+    "zone",
+  ]) == [Interval { time: "Jan 6, 00:00", price: 4.25 }]
 }
 
-test "columns that aren't used may share a name" {
-  expect parse("time,price,wind,unit,load,unit\n09:00,42,310,MW,5.2,GW\n")
-    == [Interval { time: "09:00", price: 42 }]
+test "columns that are ignored may share a name" {
+  text = "time,price,wind,unit,load,unit\n09:00,42,310,MW,5.2,GW\n"
+  expect parse(text, ignored: ["wind", "unit", "load"]) == [Interval { time: "09:00", price: 42 }]
 }
 
 test "any price reads back" (price: Price) { expect prices("price\n{price}\n") == [price] }
@@ -56,13 +57,27 @@ test "a file can't have two time columns" {
   expect parse("time,price, Time\na,1,b\n") fails Error.repeated_column("time")
 }
 
+test "a missing price column or a repeated one is reported before an unknown one" {
+  expect parse("note,time\na,1\n") fails Error.no_price_column
+  name = each("price", "time", "buy_fee_per_mwh", "sell_fee_per_mwh")
+  expect parse("note,price,{name},{name}\na,1,1,1\n") fails Error.repeated_column(_)
+}
+
+test "only a whole heading is recognised or ignored" {
+  heading = each("notes", "not", "prices", "buy_fee_per_mwh\u{a0}")
+  expect parse("price,{heading}\n1,2\n", ignored: ["note", ""]) fails Error.unknown_column(_)
+}
+
 test "times in other forms are labels, and aren't checked" {
   expect parse("time,price\n6 Jan 11:00,1\n2027-01-06,2\n,3\n25:00,4\n", 60).size == 4
-  expect parse("price,start\n1,11:00\n2,09:00\n", 60).size == 2
+  expect parse("price,start\n1,11:00\n2,09:00\n", 60, ["start"]).size == 2
 }
 
 test "a time is refused by its own line, however many lines are above it" {
-  expect parse("\ntime,price,note\n9:00,1,\"a\nb\"\n11:00,2,\n", 60) fails Error.bad_time(5, _)
+  expect parse("\ntime,price,note\n9:00,1,\"a\nb\"\n11:00,2,\n", 60, ["note"]) fails Error.bad_time(
+    5,
+    _,
+  )
   expect parse("\ntime,price\nnine,1\nten,2\n11:00,3\n", 60) fails Error.bad_time(3, :not_real)
 }
 
@@ -163,7 +178,7 @@ test "a file gives every price in order, or the line of its first fault" (
   }
 
   if expected.is_empty() { fault = fault else "{Error.no_prices}" }
-  intervals = parse(text) catch e {
+  intervals = parse(text, ignored: ["load"]) catch e {
     expect fault == "{e}"
     return
   }
@@ -207,7 +222,7 @@ fn Heading.name(self) -> Text {
   }
 }
 
-test "adding other columns never changes a forecast, whatever they're named or hold" (
+test "the first other column that isn't named is refused, and the named ones change nothing" (
   others: List<(Heading, Text, u8)>,
   has_times: Bool,
 ) {
@@ -224,7 +239,17 @@ test "adding other columns never changes a forecast, whatever they're named or h
     for edit row in rows[1..] { row.insert(column, cell) }
   }
 
-  expect parse(file_of(rows)) == expected
+  var ignored: List<IgnoredName> = ["absent"], named = Set<Text>.of(["time", "price", ""])
+  for heading in rows[0] {
+    name = heading.trim().lower_ascii()
+    if named.has(name) { continue }
+    expect parse(file_of(rows), none, ignored) fails Error.unknown_column(found)
+      and found == heading.trim()
+    ignored.push(" {name.upper_ascii()}")
+    named.add(name)
+  }
+
+  expect parse(file_of(rows), none, ignored) == expected
 }
 
 fn file_of(rows: [List<Text>]) -> Text {

@@ -1,4 +1,4 @@
-// dispatch PRICES BATTERY --minutes N [--no-time-check] [--blocks]
+// dispatch PRICES BATTERY --minutes N [--no-time-check] [--ignore-column NAME]... [--blocks]
 //
 // Reads the two files, and prints the most profitable plan. Only this module reads or prints.
 import cli
@@ -13,7 +13,8 @@ import ./units
 // Plans a battery's charging and discharging for the most profit after wear and fees.
 data Options {
   // CSV with a price column, per MWh, and optionally a time column. Columns named buy_fee_per_mwh
-  // and sell_fee_per_mwh give fees that vary, which add to the battery's
+  // and sell_fee_per_mwh give fees that vary, which add to the battery's. Any other column with a
+  // heading is refused, unless --ignore-column names it
   prices: cli.File,
   // JSON with capacity_mwh, start_charge_mwh, final_charge_mwh, max_charge_mw, max_discharge_mw,
   // charge_loss_percent and discharge_loss_percent. These costs are optional, and zero if left out:
@@ -24,6 +25,9 @@ data Options {
   battery: cli.File,
   minutes: units.Minutes,  // the length of each interval
   no_time_check: Bool,     // make any times labels, such as local times when the clocks change
+  // leave out every column of PRICES with this heading, in any case. Give it once for each name.
+  // It can't name price, time or a fee column
+  ignore_column: List<forecast.IgnoredName>,
   // join neighbouring intervals of the same action into one row, with its minutes and average
   // power. They stay apart where holding that power wouldn't give the printed cash, fees, wear or
   // totals
@@ -31,7 +35,10 @@ data Options {
 }
 
 Options is cli.Cli {
-  prices as "PRICES", battery as "BATTERY", minutes as "-m --minutes"
+  prices as "PRICES",
+  battery as "BATTERY",
+  minutes as "-m --minutes",
+  ignore_column as "--ignore-column NAME"
 }
 
 // The ways that a run can fail. Each one holds the message for the user.
@@ -68,8 +75,9 @@ fn explain(error: plan.Error, battery: Battery, intervals: [Interval]) -> Failur
 // The forecast and the battery are the ones that were read from the files that the owner named.
 spec fn was_forecast_in(file: cli.File, intervals: [Interval]) -> Bool {
   any read_text(named) returned text {
-    identical(named, file)
-      and any forecast.parse(source, _) returned parsed { source == text and parsed == intervals }
+    identical(named, file) and any forecast.parse(source, _, _) returned parsed {
+      source == text and parsed == intervals
+    }
   }
 }
 
@@ -83,6 +91,7 @@ spec fn was_battery_in(file: cli.File, description: Battery) -> Bool {
 
 fn run(options: Options) {
   claim forecast.parse.calls.size <= 1
+  claim before forecast.parse(_, _, ignored) { ignored == options.ignore_column }
 
   // Nothing is planned unless both files were read without a fault, and then it's for just them.
   claim before plan.make(description, minutes, intervals, in_blocks) {
@@ -96,7 +105,7 @@ fn run(options: Options) {
   // one interval after the row above.
   claim before plan.make(_, minutes, _, _) {
     options.no_time_check
-      or every forecast.parse(_, _) returned intervals { forecast.line_up(intervals, minutes) }
+      or every forecast.parse(_, _, _) returned intervals { forecast.line_up(intervals, minutes) }
   }
 
   claim if options.no_time_check { forecast.parse never failed forecast.Error.bad_time(_, _) }
@@ -128,7 +137,7 @@ fn run(options: Options) {
   prices_text = read_text(options.prices)
   battery_text = read_text(options.battery)
   minutes_apart: units.Minutes? = if options.no_time_check { none } else { options.minutes }
-  intervals = forecast.parse(prices_text, minutes_apart) catch e {
+  intervals = forecast.parse(prices_text, minutes_apart, options.ignore_column) catch e {
     fail Failure.bad_input("{options.prices.text()}: {e}")
   }
 

@@ -916,8 +916,7 @@ fn sample_with_column(heading: Str, cell: Str) -> Text {
 fn unknown_column(name: Str) -> CommandResult {
   refused(
     2,
-    "prices.csv: the column {name} isn't one that the planner reads: "
-      + "rename it (see --help), or leave it out with --ignore-column",
+    "prices.csv: the column {name} is unknown: rename it, or leave it out with --ignore-column",
   )
 }
 
@@ -927,5 +926,45 @@ test "a cost or a time under another heading is refused, and not dropped" with s
     expect run_on(sample_with_column("buy_fee_per_mwh", "50")).stdout.ends_with(" 14232.76\n")
     expect run_on(sample_with_column(heading, "50")) == unknown_column(heading)
     expect run_on(sample_prices.replace("time", "timestamp")) == unknown_column("timestamp")
+  })
+}
+
+const lossless = [10, 0, 0, 10, 10, 0, 0]
+
+test "--ignore-column leaves out every column of each name, and no other" with scenarios {
+  expected = """
+    time    price  action      power_mw  charge_mwh    cash
+    47    10.0000  charge     10.000000    5.000000  -50.00
+    48    50.0000  discharge  10.000000    0.000000  250.00
+    1     30.0000  idle        0.000000    0.000000    0.00
+
+    Expected profit: 200.00
+
+    """
+
+  prices = """
+    time,Region,price,note,NOTE,
+    47,north,10,"calm, cold",a,
+    48,north,50,,b,
+    1,north,30,,c,
+    """
+
+  options = "--ignore-column region --ignore-column Note --ignore-column wind"
+  with_wear = "time,price,note,wear_cost_per_mwh\n09:00,10,a,50\n10:00,50,b,50\n"
+  with_tool(() => {
+    expect run_with(lossless, "", prices, 30, options) == CommandResult { stdout: expected }
+    expect run_with(lossless, "", with_wear, 60, "--ignore-column note")
+      == unknown_column("wear_cost_per_mwh")
+  })
+}
+
+test "--ignore-column can't name a column that the planner reads" with scenarios {
+  name = each("price", "time", "buy_fee_per_mwh", "sell_fee_per_mwh", "' Time '")
+  with_tool(() => {
+    expect run_on("price,buy_fee_per_mwh\n10,50\n50,50\n", "-m 60 --ignore-column {name}")
+      == refused(
+        2,
+        "--ignore-column: can't be price, time, buy_fee_per_mwh or sell_fee_per_mwh (see --help)",
+      )
   })
 }

@@ -48,6 +48,6 @@ fi
 expect_exit 0 "$PROGRAM" --help
 expect_text out usage
 for name in wear_cost_per_mwh high_charge_mwh high_charge_cost_per_mwh_hour buy_fee_per_mwh \
-  sell_fee_per_mwh --blocks; do
+  sell_fee_per_mwh --blocks --ignore-column; do
   expect_text out "$name"
 done
