@@ -968,3 +968,17 @@ test "--ignore-column can't name a column that the planner reads" with scenarios
       )
   })
 }
+
+fn line_break(line: Int) -> CommandResult {
+  refused(2, "prices.csv: line {line}: a cell holds a line break, so a quote may have joined rows")
+}
+
+test "two ditto marks don't swallow a price" with scenarios {
+  dittoed = sample_with_column("note", "").replace("60,", `60,"`).replace("38,", `38,"`)
+  short = "time,price,note\n09:00,10,calm\n10:00,50,\"\n11:00,90,\"\n"
+  options = "--minutes 60 --ignore-column note{each("", " --no-time-check")}"
+  with_tool(() => {
+    expect run_on(dittoed, options) == line_break(10)
+    expect run_on(short, options) == line_break(3)
+  })
+}
