@@ -109,6 +109,12 @@ fn find_column(headings: [Text], name: Str) -> Size? {
   column
 }
 
+spec fn is_one_line(cells: [Text]) -> Bool {
+  every cell in cells {
+    every byte in cell.bytes { byte != '\n' and byte != '\r' }
+  }
+}
+
 // This doesn't use `csv.named_reader`, which refuses a repeated name even among unused columns.
 fn read_header(edit reader: csv.Reader, ignored: [IgnoredName]) -> Columns {
   claim if succeeds {
@@ -119,6 +125,8 @@ fn read_header(edit reader: csv.Reader, ignored: [IgnoredName]) -> Columns {
       and is_column(result.buy_fee, reader.row, "buy_fee_per_mwh")
       and is_column(result.sell_fee, reader.row, "sell_fee_per_mwh")
   }
+
+  claim if succeeds { is_one_line(reader.row) }
 
   // No column with a heading is passed over, unless the owner named it.
   claim if succeeds {
@@ -181,6 +189,10 @@ fn next_row(edit reader: csv.Reader, columns: Columns) -> Row? {
       and is_cell_in(reader.row, columns.sell_fee, row.sell_fee)
       and row.line == reader.line
       and row.follows_blank_line == (reader.row_number > (old reader).row_number + 1)
+  }
+
+  claim if succeeds and result is some(row) and not row.follows_blank_line {
+    is_one_line(reader.row)
   }
 
   last_row = reader.row_number

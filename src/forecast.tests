@@ -209,6 +209,19 @@ test "a file gives a price for every row that was written, or is refused if any 
   }
 }
 
+// Any two quotes may pair up, in the header or below it, and in any column.
+test "in an accepted forecast, each line below the header is exactly one interval" (
+  marks: [(u8, u8); 2],
+) {
+  var rows: List<List<Text>> = [["time", "note", "price", ""]]
+  for price in 1..=4 { rows.push(["t", "", "{price}", ""]) }
+  for (row, column) in marks { rows[Int(row) % 5][Int(column) % 4] = each(`"`, `""`) }
+
+  text = rows.map(row => row.join(",")).join(each("\n", "\r\n"))
+  intervals = parse(text + each("", "\n\n"), ignored: ["note"]) catch _ { return }
+  expect intervals.map(interval => interval.price) == [1, 2, 3, 4]
+}
+
 // The few set names make repeats and near misses common.
 type Heading = unit | shouted_unit | spaces | near_miss | other(Text)
 
