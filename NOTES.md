@@ -36,6 +36,8 @@ None.
 11. `--blocks` never changes a total, or whether I get a plan.
 12. No column with a heading is ignored unless I named it, and ignoring one gives the plan that I'd
     get without it.
+13. In an accepted forecast, each line below the header is exactly one interval, apart from blank
+    lines at the end.
 
 ## Other rules
 
@@ -58,9 +60,11 @@ None.
   have to be capitals, and years run from 0000 to 9999.
 - An interval of a day or more goes round the dial too, so with `--minutes 1440`, 09:00 follows
   09:00.
-- A forecast is read from the top, and only the first fault that's found is reported. In one row, a
-  bad price comes first, then a bad buying fee, a bad selling fee and a bad time. A label is only
-  found to be at fault once a real time is read.
+- A forecast is read from the top, and only the first fault that's found is reported. In the header,
+  a missing `price` or a repeat comes first, then a line break, and then an unknown column. In one
+  row, a line break comes first, then the wrong number of cells, a bad price, a bad buying fee, a bad
+  selling fee and a bad time. A label is only found to be at fault once a real time is read.
+- A line break in a cell is an LF or a CR, even at the cell's edge.
 - Without a `time` column, rows are numbered from 1. Every row is padded to the longest time
   that's printed.
 - An unknown battery field is refused. Wear is only read from the battery, so a column with a wear

@@ -37,6 +37,10 @@ written. A closed pipe, as after `| head`, ends it quietly with 141.
 the last price is refused with exit code 2, since it may be a missing price. The last price's own
 line ending isn't a blank line. With two or more columns, blank lines at the end are ignored.
 
+Each row has to be on one line, since a stray quote, such as a ditto mark, can join rows and hide a
+price. A cell that holds a line break is refused with exit code 2, even in the header or an ignored
+column. The message names the line where its row starts.
+
 **The columns** are `price`, `time`, and the [two fees](#wear-and-fees), `buy_fee_per_mwh` and
 `sell_fee_per_mwh`. A heading may be in any case, and have spaces around it. Any other column may be
 a misnamed cost or time, so it gets no plan and exit code 2, and the message names the first one. A

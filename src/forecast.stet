@@ -22,6 +22,7 @@ pub type Error =
   | no_prices
   | blank_line(before: Int)
   | blank_last_line
+  | line_break(Int)
   | bad_price(Int)
   | bad_fee(line: Int, column: FeeColumn)
   | bad_time(line: Int, fault: times.Fault)
@@ -36,6 +37,7 @@ pub Error is Shown {
       :no_prices => "there are no prices"
       :blank_line(line) => "there's a blank line above line {line}, so a price may be missing"
       :blank_last_line => "there's a blank line after the last price, so a price may be missing"
+      :line_break(line) => "line {line}: a cell holds a line break, so a quote may have joined rows"
       :bad_price(line) => "line {line}: the price is too large or isn't a number, such as -12.5"
       :bad_fee(line, column) =>
         "line {line}: {column.heading} is too large or isn't a number, such as -12.5"
@@ -115,6 +117,14 @@ spec fn is_one_line(cells: [Text]) -> Bool {
   }
 }
 
+// CSV reads all that's between two quotes as one cell, even if they're ditto marks in different
+// rows. Every cell is checked, and before it's trimmed.
+fn check_one_line(cells: [Text], line: Int) {
+  claim if is_one_line(cells) { succeeds } else { fails Error.line_break(at) and at == line }
+
+  if cells.any(cell => cell.has('\n') or cell.has('\r')) { fail Error.line_break(line) }
+}
+
 // This doesn't use `csv.named_reader`, which refuses a repeated name even among unused columns.
 fn read_header(edit reader: csv.Reader, ignored: [IgnoredName]) -> Columns {
   claim if succeeds {
@@ -145,6 +155,7 @@ fn read_header(edit reader: csv.Reader, ignored: [IgnoredName]) -> Columns {
     sell_fee: find_column(reader.row, "sell_fee_per_mwh"),
   }
 
+  check_one_line(reader.row, reader.line)
   for heading in reader.row {
     is_ignored = is_named(heading, "") or ignored.any(name => is_named(heading, name))
     if not is_known(heading) and not is_ignored { fail Error.unknown_column(heading.trim()) }
@@ -197,13 +208,17 @@ fn next_row(edit reader: csv.Reader, columns: Columns) -> Row? {
 
   last_row = reader.row_number
   if not reader.next() { return none }
+  follows_blank_line = reader.row_number > last_row + 1
+
+  // A blank line above is the earlier fault, which `parse` reports.
+  if not follows_blank_line { check_one_line(reader.row, reader.line) }
   if reader.row.size != columns.count {
     fail csv.ParseError { line: reader.line, kind: :wrong_cell_count }
   }
 
   Row {
     line: reader.line,
-    follows_blank_line: reader.row_number > last_row + 1,
+    follows_blank_line,
     time: cell_in(reader.row, columns.time),
     price: reader.row[columns.price].trim(),
     buy_fee: cell_in(reader.row, columns.buy_fee),

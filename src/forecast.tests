@@ -74,10 +74,7 @@ test "times in other forms are labels, and aren't checked" {
 }
 
 test "a time is refused by its own line, however many lines are above it" {
-  expect parse("\ntime,price,note\n9:00,1,\"a\nb\"\n11:00,2,\n", 60, ["note"]) fails Error.bad_time(
-    5,
-    _,
-  )
+  expect parse("\n\ntime,price\n9:00,1\n11:00,2\n", 60) fails Error.bad_time(5, _)
   expect parse("\ntime,price\nnine,1\nten,2\n11:00,3\n", 60) fails Error.bad_time(3, :not_real)
 }
 
@@ -170,8 +167,8 @@ test "a file gives every price in order, or the line of its first fault" (
       :short => fault = fault else "{csv.ParseError { line: number, kind: :wrong_cell_count }}"
       _ if is_after_blank => fault = fault else "{Error.blank_line(number)}"
       :empty_price | :word => fault = fault else "{Error.bad_price(number)}"
-      :priced(given) | :priced_over_two_lines(given) =>
-        expected.push(Interval { time, price: given })
+      :priced_over_two_lines(_) => fault = fault else "{Error.line_break(number)}"
+      :priced(given) => expected.push(Interval { time, price: given })
     }
 
     number += 1 + time.count("\n")
@@ -209,6 +206,28 @@ test "a file gives a price for every row that was written, or is refused if any 
   }
 }
 
+test "a line break in any cell is refused, by the line where its row starts" {
+  var rows: List<List<Text>> = [
+    ["time", "price", "buy_fee_per_mwh", "sell_fee_per_mwh", "note", ""],
+    ["9:00", "1", "2", "3", "a", ""],
+    ["9:00", "x", "x", "x", "", "b"],
+  ]
+
+  (row, column, ending) = (each(0..3), each(0..6), each("\n", "\r\n", "\r"))
+  rows[row][column].insert(each(0, rows[row][column].size), ending)
+  expect parse(file_of(rows), 60, ["note"]) fails Error.line_break(line) and line == row + 1
+}
+
+test "a line break comes before an unknown column, or a row of the wrong length" {
+  expect parse("\nzone,price,\"a\nb\"\n1,2,3\n") fails Error.line_break(2)
+  expect parse("price,,\n1,\",\n2,,\"\n") fails Error.line_break(2)
+}
+
+test "a line break comes after a missing price column, or a blank line above it" {
+  expect parse("time,\"a\nb\"\n1,2\n") fails Error.no_price_column
+  expect parse("price,\n\n1,\"a\nb\"\n") fails Error.blank_line(3)
+}
+
 // Any two quotes may pair up, in the header or below it, and in any column.
 test "in an accepted forecast, each line below the header is exactly one interval" (
   marks: [(u8, u8); 2],
@@ -222,6 +241,8 @@ test "in an accepted forecast, each line below the header is exactly one interva
   expect intervals.map(interval => interval.price) == [1, 2, 3, 4]
 }
 
+fn on_one_line(text: Str) -> Text { text.replace("\n", " ").replace("\r", " ") }
+
 // The few set names make repeats and near misses common.
 type Heading = unit | shouted_unit | spaces | near_miss | other(Text)
 
@@ -231,7 +252,7 @@ fn Heading.name(self) -> Text {
     :shouted_unit => " UNIT"
     :spaces => " "
     :near_miss => "price time"
-    :other(name) => "x{name}"
+    :other(name) => "x{on_one_line(name)}"
   }
 }
 
@@ -249,7 +270,7 @@ test "the first other column that isn't named is refused, and the named ones cha
   for (heading, cell, position) in others {
     column = Int(position) % (rows[0].size + 1)
     rows[0].insert(column, heading.name())
-    for edit row in rows[1..] { row.insert(column, cell) }
+    for edit row in rows[1..] { row.insert(column, on_one_line(cell)) }
   }
 
   var ignored: List<IgnoredName> = ["absent"], named = Set<Text>.of(["time", "price", ""])

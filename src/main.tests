@@ -870,8 +870,8 @@ test "an empty last price is refused" with scenarios {
 
 test "a time can't add a row to the plan" with scenarios {
   with_tool(() => {
-    write_file("prices.csv", "time,price\n\"a\nb\",1\n")
-    expect run_command(hourly).stdout.lines()[1].starts_with("a\u{fffd}b ")
+    expect run_on("time,price\n\"a\nb\",1\n") == line_break(2)
+    expect run_on("time,price\na\u{b}b,1\n").stdout.lines()[1].starts_with("a\u{fffd}b ")
   })
 }
 
