@@ -982,3 +982,18 @@ test "two ditto marks don't swallow a price" with scenarios {
     expect run_on(short, options) == line_break(3)
   })
 }
+
+fn not_a_number(line: Int) -> CommandResult {
+  out_of_step(line, "not digits alone, though the first row's is, so this row may be a total")
+}
+
+test "a total under numbered rows isn't traded" with scenarios {
+  var prices: Text = "time,price\n"
+  for at, row in sample_prices.lines()[1..] { prices.add("{at + 1}{row["09:00".size..]}\n") }
+  with_tool(() => {
+    expect run_on(prices).stdout.ends_with(" 27271.58\n")
+    expect run_on("{prices}Total,381.5\n") == not_a_number(12)
+    expect run_on("{prices}Total,381.5\n", "-m 60 --no-time-check").stdout.ends_with(" 59815.48\n")
+    expect run_with(lossless, "", "time,price\n1,10\n2,50\n3,30\nTotal,90\n") == not_a_number(5)
+  })
+}
