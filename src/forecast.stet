@@ -250,6 +250,17 @@ pub spec fn line_up(intervals: [Interval], minutes: Int) -> Bool {
     }
 }
 
+spec fn is_digits_alone(time: Str) -> Bool {
+  time.size > 0 and every byte in time.bytes { '0' <= byte <= '9' }
+}
+
+// If the first interval is numbered, they all are, in any order.
+pub spec fn stay_numbered(intervals: [Interval]) -> Bool {
+  every interval in intervals {
+    if is_digits_alone(intervals[0].time) { is_digits_alone(interval.time) }
+  }
+}
+
 // Checks the last interval's time. The lines are those of the first interval and the last.
 fn check_last_time(intervals: [Interval], minutes: Minutes, first_line: Int, last_line: Int) {
   proved require intervals.size >= 1 and line_up(intervals[..intervals.size - 1], minutes)
@@ -292,6 +303,7 @@ pub fn parse(
   }
 
   claim if succeeds and minutes_apart is some(minutes) { line_up(result, minutes) }
+  claim if succeeds and minutes_apart is not none { stay_numbered(result) }
 
   // Nothing else takes a row from the reader. It's asked for the header, each row and the end.
   claim if succeeds { csv.Reader.next.calls.size == result.size + 2 }

@@ -73,6 +73,21 @@ test "times in other forms are labels, and aren't checked" {
   expect parse("price,start\n1,11:00\n2,09:00\n", 60, ["start"]).size == 2
 }
 
+test "under a numbered first row, the first label that isn't a number is refused" {
+  numbers: List<Text> = ["0", "48", " 007 ", "9".repeat(30)]
+  others: List<Text> = ["", " ", "Total", "-1", "+1", "1.0", "1e3", "1 2", "２"]
+  cells = numbers + others
+  labels = List.filled_by(3, _ => cells[each(0..cells.size)])
+  text = "time,price\n" + labels.map(label => "{label},1\n").join("")
+
+  expect parse(text).size == 3
+  if numbers.has(labels[0]) and labels.find_where(label => others.has(label)) is some(at) {
+    expect parse(text, 60) fails Error.bad_time(line, _) and line == at + 2
+  } else {
+    expect parse(text, 60) == parse(text)
+  }
+}
+
 test "a time is refused by its own line, however many lines are above it" {
   expect parse("\n\ntime,price\n9:00,1\n11:00,2\n", 60) fails Error.bad_time(5, _)
   expect parse("\ntime,price\nnine,1\nten,2\n11:00,3\n", 60) fails Error.bad_time(3, :not_real)
