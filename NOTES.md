@@ -63,7 +63,9 @@ None.
 - A forecast is read from the top, and only the first fault that's found is reported. In the header,
   a missing `price` or a repeat comes first, then a line break, and then an unknown column. In one
   row, a line break comes first, then the wrong number of cells, a bad price, a bad buying fee, a bad
-  selling fee and a bad time. A label is only found to be at fault once a real time is read.
+  selling fee and a bad time.
+- A label among numbered rows is at fault as soon as it's read. Any other label, or a number, is only
+  found to be at fault once a real time is read. Digits are 0 to 9, with no sign or point.
 - A line break in a cell is an LF or a CR, even at the cell's edge.
 - Without a `time` column, rows are numbered from 1. Every row is padded to the longest time
   that's printed.

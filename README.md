@@ -69,8 +69,13 @@ Times in any other form, such as `06/01/2027 09:00` or `2027-01-06T09:00:00.000Z
 If no row has a real time, they only label the rows. Then a row that's missing, repeated or out of
 order isn't noticed, and nor is the wrong `--minutes`.
 
-`--no-time-check` makes any times labels, and turns off no other check. Use it for local times on
-the days when the clocks change.
+If the first row's time is digits alone, the rows are numbered. A later label that isn't digits
+alone, such as `Total` or an empty one, is refused with its line and exit code 2. The numbers may
+come in any order, since periods start again each day. **Without real times or numbered rows, a total
+isn't noticed,** and is traded as a price.
+
+`--no-time-check` makes any times labels, so that neither real times nor numbered rows are checked.
+It turns off no other check. Use it for local times on the days when the clocks change.
 
 **The battery** is JSON, like [example/battery.json](example/battery.json), and needs every field
 in this table.

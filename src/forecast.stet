@@ -254,6 +254,12 @@ spec fn is_digits_alone(time: Str) -> Bool {
   time.size > 0 and every byte in time.bytes { '0' <= byte <= '9' }
 }
 
+fn is_number(time: Str) -> Bool {
+  claim result == is_digits_alone(time)
+
+  not time.is_empty() and time.bytes.all(byte => byte.is_digit())
+}
+
 // If the first interval is numbered, they all are, in any order.
 pub spec fn stay_numbered(intervals: [Interval]) -> Bool {
   every interval in intervals {
@@ -264,9 +270,11 @@ pub spec fn stay_numbered(intervals: [Interval]) -> Bool {
 // Checks the last interval's time. The lines are those of the first interval and the last.
 fn check_last_time(intervals: [Interval], minutes: Minutes, first_line: Int, last_line: Int) {
   proved require intervals.size >= 1 and line_up(intervals[..intervals.size - 1], minutes)
-  claim succeeds == line_up(intervals, minutes)
-  claim if fails Error.bad_time(line, _) {
-    line == if times.read(intervals[0].time) is none { first_line } else { last_line }
+  proved require stay_numbered(intervals[..intervals.size - 1])
+  claim succeeds == (line_up(intervals, minutes) and stay_numbered(intervals))
+  claim if fails Error.bad_time(line, fault) {
+    is_first_at_fault = fault is not :not_a_number and times.read(intervals[0].time) is none
+    line == if is_first_at_fault { first_line } else { last_line }
   }
 
   [.., above, last] = intervals else return
@@ -280,10 +288,14 @@ fn check_last_time(intervals: [Interval], minutes: Minutes, first_line: Int, las
       fail Error.bad_time(last_line, fault)
     }
   }
+
+  if not is_number(last.time) and is_number(intervals[0].time) {
+    fail Error.bad_time(last_line, :not_a_number)
+  }
 }
 
 // Without a `time` column, the intervals are numbered from 1. Real times have to be
-// `minutes_apart`, and if that's none, any times are labels.
+// `minutes_apart`, and numbered rows have to stay numbered. If it's none, any times are labels.
 pub fn parse(
   text: Str,
   minutes_apart: Minutes? = none,
@@ -338,7 +350,9 @@ pub fn parse(
   while next_row(edit reader, columns) is some(row) {
     invariant next_row.calls.size == intervals.size and are_from_rows(intervals)
     invariant csv.Reader.next.calls.size == intervals.size + 1
-    invariant if minutes_apart is some(minutes) { line_up(intervals, minutes) }
+    invariant if minutes_apart is some(minutes) {
+      line_up(intervals, minutes) and stay_numbered(intervals)
+    }
 
     // The reader skips blank lines, which would move every later price to an earlier interval.
     if row.follows_blank_line { fail Error.blank_line(row.line) }

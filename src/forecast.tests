@@ -88,6 +88,10 @@ test "under a numbered first row, the first label that isn't a number is refused
   }
 }
 
+test "a real time under numbered rows puts the numbers at fault" {
+  expect parse("time,price\n1,1\n2,2\n11:00,3\n", 60) fails Error.bad_time(2, :not_real)
+}
+
 test "a time is refused by its own line, however many lines are above it" {
   expect parse("\n\ntime,price\n9:00,1\n11:00,2\n", 60) fails Error.bad_time(5, _)
   expect parse("\ntime,price\nnine,1\nten,2\n11:00,3\n", 60) fails Error.bad_time(3, :not_real)

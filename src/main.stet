@@ -24,7 +24,9 @@ data Options {
   // With any cost or fee, the plan also shows its fees, wear and totals
   battery: cli.File,
   minutes: units.Minutes,  // the length of each interval
-  no_time_check: Bool,     // make any times labels, such as local times when the clocks change
+  // make any times labels, such as local times when the clocks change, or a word among numbered
+  // rows
+  no_time_check: Bool,
   // leave out every column of PRICES with this heading, in any case. Give it once for each name.
   // It can't name price, time or a fee column
   ignore_column: List<forecast.IgnoredName>,
@@ -102,10 +104,11 @@ fn run(options: Options) {
   }
 
   // Unless the owner turns the check off, a forecast with real times is only planned if each row is
-  // one interval after the row above.
+  // one interval after the row above, and one that starts with a number only if every row has one.
   claim before plan.make(_, minutes, _, _) {
-    options.no_time_check
-      or every forecast.parse(_, _, _) returned intervals { forecast.line_up(intervals, minutes) }
+    options.no_time_check or every forecast.parse(_, _, _) returned intervals {
+      forecast.line_up(intervals, minutes) and forecast.stay_numbered(intervals)
+    }
   }
 
   claim if options.no_time_check { forecast.parse never failed forecast.Error.bad_time(_, _) }

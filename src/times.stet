@@ -9,8 +9,8 @@ pub type Kind = clock | dated | with_offset
 // 1970, which is UTC's if there's an offset.
 pub data Time { kind: Kind, seconds: Int }
 
-// What can be wrong with a row's time, in a file that has real times.
-pub type Fault = not_real | another_kind | wrong_distance(Minutes)
+// What can be wrong with a row's time, in a file that has real times or numbered rows.
+pub type Fault = not_real | another_kind | wrong_distance(Minutes) | not_a_number
 
 pub Fault is Shown {
   fn text(self) -> LogLine {
@@ -18,6 +18,7 @@ pub Fault is Shown {
       :not_real => "not a real time, such as 09:00 or 2027-01-06 09:00, though another row's is"
       :another_kind => "of another kind than the first row's: it adds or lacks a date or an offset"
       :wrong_distance(minutes) => "the wrong distance from the row above, for --minutes {minutes}"
+      :not_a_number => "not digits alone, though the first row's is, so this row may be a total"
     }
   }
 }
