@@ -997,3 +997,29 @@ test "a total under numbered rows isn't traded" with scenarios {
     expect run_with(lossless, "", "time,price\n1,10\n2,50\n3,30\nTotal,90\n") == not_a_number(5)
   })
 }
+
+test "times whose seconds end in .000 are checked, and printed as they were written"
+    with scenarios {
+  expected = """
+    time                                 price  action      power_mw  charge_mwh     cash
+    2027-01-06T09:00:00.000Z           10.0000  charge     10.000000   10.000000  -100.00
+    2027-01-06T10:00Z                  50.0000  discharge  10.000000    0.000000   500.00
+    2027-01-06 12:00:00.0000000+01:00  30.0000  idle        0.000000    0.000000     0.00
+
+    Expected profit: 400.00
+
+    """
+
+  in_order = forecast_of([
+    "2027-01-06T09:00:00.000Z",
+    "2027-01-06T10:00Z",
+    "2027-01-06 12:00:00.0000000+01:00",
+  ])
+  newest_first = forecast_of([
+    "2027-01-06T11:00:00.000Z", "2027-01-06T10:00:00.000Z", "2027-01-06T09:00:00.000Z",
+  ])
+  with_tool(() => {
+    expect run_with(lossless, "", newest_first) == wrong_distance(3, 60)
+    expect run_with(lossless, "", in_order) == CommandResult { stdout: expected }
+  })
+}
