@@ -322,14 +322,21 @@ test "--no-time-check turns off no other check" with scenarios {
 }
 
 type OffsetMinutes = Int where -1440 < it < 1440
-type Spelling { is_short: Bool, has_t: Bool, prefers_24: Bool, offset: OffsetMinutes }
+type Zeros = Int where 0 <= it <= 30
+type Spelling { is_short: Bool, has_t: Bool, prefers_24: Bool, zeros: Zeros, offset: OffsetMinutes }
 
 // Writes the time that's so many seconds after the start of 1970.
 fn Spelling.write(self, kind: Kind, seconds: Int) -> Text {
   local = seconds + if kind == :with_offset { @offset * 60 } else { 0 }
   in_day = if @prefers_24 and local % 86400 == 0 { 86400 } else { local.floor_mod(86400) }
   hour = (in_day / 3600).zero_pad(if @is_short { 1 } else { 2 })
-  second = if @is_short and in_day % 60 == 0 { "" } else { ":{(in_day % 60).zero_pad(2)}" }
+  fraction = if @zeros == 0 { "" } else { ".{"0".repeat(@zeros)}" }
+  second = if @is_short and in_day % 60 == 0 {
+    ""
+  } else {
+    ":{(in_day % 60).zero_pad(2)}{fraction}"
+  }
+
   clock = "{hour}:{(in_day / 60 % 60).zero_pad(2)}{second}"
   dated = "{time.date(Moment.from_seconds(local - in_day))}{if @has_t { "T" } else { " " }}{clock}"
   offset = "{(@offset.abs() / 60).zero_pad(2)}:{(@offset.abs() % 60).zero_pad(2)}"

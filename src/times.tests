@@ -22,8 +22,13 @@ test "a date has to exist" {
 
 test "a clock time in any other form isn't real, with or without a date" {
   clock =
-    each("", "9", "0900", "9:0", "009:00", "+9:00", "09:00:", "09:00:00.0", "9:00 AM", "９:00")
+    each("", "9", "0900", "9:0", "009:00", "+9:00", "09:00:", "09:00:00.5", "9:00 AM", "９:00")
   expect read("{each("", "2027-01-06 ")}{clock}") is none
+}
+
+test "only seconds can have a point and zeros" {
+  expect read(each("09:00.0", "9.0:00", "09:00.0:00", "2027-01-06T09:00.000Z")) is none
+  expect read("2027-01-06T09:00:00{each("Z.0", "+01:00.0", ",000Z")}") is none
 }
 
 test "a date or an offset in any other form isn't real" {
@@ -54,12 +59,15 @@ fn in_full(cell: Str) -> (Kind, Text)? {
   for date in ["", "0000-00-00 ", "0000-00-00T"] {
     for clock in ["0:00", "00:00", "0:00:00", "00:00:00"] {
       for zone in ["", "Z", "+00:00", "-00:00"] {
-        if shape != "{date}{clock}{zone}" or (date == "" and zone != "") { continue }
         end = date.size + clock.size
+        zeros = cell.size - end - zone.size - 1
+        fraction = if clock.size >= 7 and zeros >= 1 { ".{"0".repeat(zeros)}" } else { "" }
+        if shape != "{date}{clock}{fraction}{zone}" or (date == "" and zone != "") { continue }
+        offset = try cell[end..].strip_prefix(fraction)
         padded = "{cell[date.size..end]}{if clock.size < 7 { ":00" } else { "" }}".pad_start(8, '0')
         if date == "" { return (:clock, "1970-01-01T{padded}Z") }
         if zone == "" { return (:dated, "{cell[..10]}T{padded}Z") }
-        return (:with_offset, "{cell[..10]}T{padded}{cell[end..]}")
+        return (:with_offset, "{cell[..10]}T{padded}{offset}")
       }
     }
   }
@@ -88,6 +96,10 @@ test "a time with any one character changed, added or dropped is read as a separ
     "1900-02-28T0:00:50Z",
     "2027-12-31 24:00+20:00",
     "1969-10-30T14:30:09-03:30",
+    "24:00:00.0",
+    "2027-01-06 9:00:10.00",
+    "2027-01-06T18:00:00.000Z",
+    "2027-01-06T18:00:59.0000000000000000000000-05:00",
   )
 
   for at in 0..=good.size {
