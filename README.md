@@ -61,11 +61,14 @@ real time if it's one of these three kinds:
 | A date that exists, then one space or a `T`, then a clock time | `2027-01-06 09:00`, `2027-01-06T9:00:00` | As if the clocks never change |
 | Such a date and time, then `Z` or an offset of under 24 hours | `2027-01-06T09:00Z`, `2027-01-06 09:00-05:00` | As instants, so they may cross a change of the clocks |
 
+In each kind, the seconds may be followed by a point and one or more zeros, as in
+`2027-01-06T09:00:00.000Z`. That's just another spelling.
+
 If any row has a real time, every row needs one, of the same kind as the first row's, and exactly
 `--minutes` after the one above. Spelling may vary within a kind. A file that breaks this gets no
 plan and exit code 2, and the message names the first line at fault.
 
-Times in any other form, such as `06/01/2027 09:00` or `2027-01-06T09:00:00.000Z`, aren't checked.
+Times in any other form, such as `06/01/2027 09:00` or `2027-01-06T09:00:00.500Z`, aren't checked.
 If no row has a real time, they only label the rows. Then a row that's missing, repeated or out of
 order isn't noticed, and nor is the wrong `--minutes`.
 

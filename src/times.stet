@@ -31,6 +31,14 @@ fn read_minute_or_second(digits: [u8]) -> Int? {
   if digits.size == 2 and number < 60 { number } else { none }
 }
 
+// The seconds may be followed by a point and one or more zeros.
+fn read_second(text: [u8]) -> Int? {
+  (digits, fraction) = text.cut('.')
+  zeros = fraction else "0".bytes
+  if zeros.is_empty() or zeros.any(byte => byte != '0') { return none }
+  read_minute_or_second(digits)
+}
+
 // Returns the seconds since midnight. Stet's own reader doesn't accept 9:00 or 24:00.
 fn read_clock(text: [u8]) -> Int? {
   (hour, some(rest)) = text.cut(':') else return none
@@ -39,7 +47,7 @@ fn read_clock(text: [u8]) -> Int? {
 
   seconds = (try hour.parse_digits(10)) * 3600
     + (try read_minute_or_second(minute)) * 60
-    + (try read_minute_or_second(second else "00".bytes))
+    + (try read_second(second else "00".bytes))
   if seconds <= seconds_per_day { seconds } else { none }
 }
 
