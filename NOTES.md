@@ -38,6 +38,7 @@ None.
     get without it.
 13. In an accepted forecast, each line below the header is exactly one interval, apart from blank
     lines at the end.
+14. I'm told that a final charge is out of reach about as fast as the files can be read.
 
 ## Other rules
 

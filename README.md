@@ -28,7 +28,9 @@ and the money made or spent. `--minutes` is the length of every interval.
 
 The exit code is 0 for a plan, 1 if the final charge can't be reached (the message says how close
 the battery can get), 2 for a mistake in the command or a file, and 3 if the plan couldn't be
-written. A closed pipe, as after `| head`, ends it quietly with 141.
+written. A closed pipe, as after `| head`, ends it quietly with 141. A final charge that's out of
+reach is reported about as fast as the files can be read, whatever the prices and costs, but a
+mistake in a file is reported first.
 
 ## The files
 

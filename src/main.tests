@@ -1030,3 +1030,26 @@ test "times whose seconds end in .000 are checked, and printed as they were writ
     expect run_with(lossless, "", in_order) == CommandResult { stdout: expected }
   })
 }
+
+const in_kwh = [200_000, 50_000, 200_000, 50, 50, 5, 5]
+
+test "a final charge that's out of reach is reported at prices that are slow to search"
+    with scenarios {
+  prices = "price\n" + List.filled_by(1440, at => "{at - 1440}\n").join("")
+  with_tool(() => {
+    expect run_with(in_kwh, "", prices, 5) == refused(
+      1,
+      "the final charge of 200000.000 MWh can't be reached: "
+        + "at full power in every interval, the battery only gets to 55700.000000 MWh",
+    )
+  })
+}
+
+test "a misleading forecast exits with 2, even if the final charge is out of reach" with scenarios {
+  with_tool(() => {
+    expect run_with(in_kwh, "", "price,buy_fee\n1,2\n") == unknown_column("buy_fee")
+    expect run_with(in_kwh, "", "price,\n1,\"\n2,\"\n") == line_break(2)
+    expect run_with(in_kwh, "", forecast_of(["1", "Total"])) == not_a_number(3)
+    expect run_with(in_kwh, "", forecast_of(["10:00:00.0", "9:00:00.0"])) == wrong_distance(3, 60)
+  })
+}

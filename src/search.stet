@@ -6,6 +6,7 @@ import ./curve { Line, Piece, Point, is_under }
 import ./model {
   Limits, Rates, has_no_plan, is_best_plan, is_plan, profit, wins_every_tie, wins_tie,
 }
+import ./reach
 import ./step
 
 // Once `done` intervals have passed, a battery with this point's charge can still make its profit.
@@ -105,6 +106,8 @@ pub fn best_moves(limits: Limits, rates: [Rates]) -> List<Int>? {
   // Finding that there's no plan takes next to no work, however many rates there are.
   claim if result is none { cost.steps() <= 100 }
 
+  if reach.closest_charge(limits, rates.size) != limits.end { return none }
+
   prove every rival: List<Int> {
     if is_plan(rival, limits, rates.size) {
       can_make(
@@ -158,7 +161,8 @@ pub fn best_moves(limits: Limits, rates: [Rates]) -> List<Int>? {
 
     outlook = outlooks.take_after(limits, rates, interval + 1)
     later = step.less_ageing(take outlook.curve, rates[interval])
-    choice = try step.best_choice(later, limits, rates[interval], charge)
+    choice = step.best_choice(later, limits, rates[interval], charge)
+      else panic("the final charge is within reach")
 
     // A plan that has come this same way offers its own next move, and the choice beats it.
     prove every rival: List<Int> {
@@ -185,5 +189,5 @@ pub fn best_moves(limits: Limits, rates: [Rates]) -> List<Int>? {
     charge += choice.move
   }
 
-  if charge == limits.end { moves } else { none }
+  moves
 }
