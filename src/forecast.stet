@@ -125,6 +125,20 @@ fn check_one_line(cells: [Text], line: Int) {
   if cells.any(cell => cell.has('\n') or cell.has('\r')) { fail Error.line_break(line) }
 }
 
+// A column that the planner doesn't read may be a cost or a time under the wrong heading.
+fn check_headings(headings: [Text], ignored: [IgnoredName]) {
+  spec are_expected = every heading in headings {
+    is_known(heading) or is_named(heading, "") or any name in ignored { is_named(heading, name) }
+  }
+
+  claim if are_expected { succeeds } else { fails Error.unknown_column(_) }
+
+  for heading in headings {
+    is_ignored = is_named(heading, "") or ignored.any(name => is_named(heading, name))
+    if not is_known(heading) and not is_ignored { fail Error.unknown_column(heading.trim()) }
+  }
+}
+
 // This doesn't use `csv.named_reader`, which refuses a repeated name even among unused columns.
 fn read_header(edit reader: csv.Reader, ignored: [IgnoredName]) -> Columns {
   claim if succeeds {
@@ -156,11 +170,7 @@ fn read_header(edit reader: csv.Reader, ignored: [IgnoredName]) -> Columns {
   }
 
   check_one_line(reader.row, reader.line)
-  for heading in reader.row {
-    is_ignored = is_named(heading, "") or ignored.any(name => is_named(heading, name))
-    if not is_known(heading) and not is_ignored { fail Error.unknown_column(heading.trim()) }
-  }
-
+  check_headings(reader.row, ignored)
   columns
 }
 
@@ -271,7 +281,12 @@ pub spec fn stay_numbered(intervals: [Interval]) -> Bool {
 fn check_last_time(intervals: [Interval], minutes: Minutes, first_line: Int, last_line: Int) {
   proved require intervals.size >= 1 and line_up(intervals[..intervals.size - 1], minutes)
   proved require stay_numbered(intervals[..intervals.size - 1])
-  claim succeeds == (line_up(intervals, minutes) and stay_numbered(intervals))
+  claim if line_up(intervals, minutes) and stay_numbered(intervals) {
+    succeeds
+  } else {
+    fails Error.bad_time(_, _)
+  }
+
   claim if fails Error.bad_time(line, fault) {
     is_first_at_fault = fault is not :not_a_number and times.read(intervals[0].time) is none
     line == if is_first_at_fault { first_line } else { last_line }

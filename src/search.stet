@@ -107,6 +107,8 @@ pub fn best_moves(limits: Limits, rates: [Rates]) -> List<Int>? {
   claim if result is none { cost.steps() <= 100 }
 
   if reach.closest_charge(limits, rates.size) != limits.end { return none }
+  spec direct = limits.full_power_moves(rates.size)
+  prove is_plan(direct, limits, rates.size)
 
   prove every rival: List<Int> {
     if is_plan(rival, limits, rates.size) {
@@ -159,10 +161,19 @@ pub fn best_moves(limits: Limits, rates: [Rates]) -> List<Int>? {
       }
     }
 
+    spec left = Point {
+      charge,
+      profit: profit(direct, limits, rates) - profit(moves, limits, rates),
+    }
+
+    prove can_make(left, limits, rates, interval)
     outlook = outlooks.take_after(limits, rates, interval + 1)
     later = step.less_ageing(take outlook.curve, rates[interval])
-    choice = step.best_choice(later, limits, rates[interval], charge)
-      else panic("the final charge is within reach")
+    found = step.best_choice(later, limits, rates[interval], charge)
+
+    // This step rules the panic out, which the claims alone wouldn't.
+    prove found is not none
+    choice = found else panic("the final charge is within reach")
 
     // A plan that has come this same way offers its own next move, and the choice beats it.
     prove every rival: List<Int> {
