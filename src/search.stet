@@ -1,7 +1,6 @@
 // Finds the most profitable plan, by dynamic programming. It works back from the final charge to
 // get the curve of the profit that's still to be made after each interval, and then goes forward
 // and takes the best move in each.
-import cost
 import ./curve { Line, Piece, Point, is_under }
 import ./model {
   Limits, Rates, has_no_plan, is_best_plan, is_plan, profit, wins_every_tie, wins_tie,
@@ -103,8 +102,8 @@ pub fn best_moves(limits: Limits, rates: [Rates]) -> List<Int>? {
   claim if result is some(moves) { wins_every_tie(moves, limits, rates) }
   claim if result is none { has_no_plan(limits, rates.size) }
 
-  // Finding that there's no plan takes next to no work, however many rates there are.
-  claim if result is none { cost.steps() <= 100 }
+  // The curves are the slow part, and none is worked out just to find that there's no plan.
+  claim if result is none { step.curve_before never called }
 
   if reach.closest_charge(limits, rates.size) != limits.end { return none }
   spec direct = limits.full_power_moves(rates.size)
