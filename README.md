@@ -236,9 +236,10 @@ credit of 30, the year takes about 20 seconds, and a week of smooth prices takes
 These hold for every battery and forecast, with or without costs, in any run that doesn't stop on
 one of the checks below.
 
-**The plan.** The claims are on `make` in src/plan.stet, and those that tie its units to MW, MWh,
-losses, fees and wear are in src/units.stet. The proofs compare plans that move energy in whole
-units, of [under 0.002 Wh](#method-and-precision). That finer steps earn no more is only tested.
+**The plan.** The claims are on `make` in src/plan.stet and `best_moves` in src/search.stet, and
+those that tie its units to MW, MWh, losses, fees and wear are in src/units.stet. The proofs compare
+plans that move energy in whole units, of [under 0.002 Wh](#method-and-precision). That finer steps
+earn no more is only tested.
 
 - No interval both charges and discharges.
 - Every power is within its limit, every charge is between empty and full, and the last is the final
@@ -247,6 +248,8 @@ units, of [under 0.002 Wh](#method-and-precision). That finer steps earn no more
   get the one that the rule for ties in NOTES.md picks.
 - The final charge is called unreachable only if no plan reaches it. If one does, you get a plan,
   unless the prices and costs are refused as too large to count. Costs change none of the limits.
+- When no plan reaches the final charge, the search says so without working out any profit curve.
+  How long that takes is only tested.
 - Prices and costs are never too large to count if filling the battery at the highest gross price,
   once for each interval and once more, would cost at most 1,000,000,000,000. An interval's gross
   price adds up its price, both fees and both kinds of wear for a MWh, all taken as positive.
@@ -270,9 +273,11 @@ units, of [under 0.002 Wh](#method-and-precision). That finer steps earn no more
 
 **Reading the files** (src/forecast.stet, src/battery.stet). The proof hands the whole file to
 Stet's CSV reader, and starts from the rows that it finds. Recognising a column's name, and reading a
-cell as a time, are only tested. A misspelled fee or `time` column is ignored without a warning, and
-these rules then say nothing about it.
+cell as a time, are only tested.
 
+- In an accepted forecast, every column is read as the price, the time or a fee, unless its heading
+  is empty or matches a name that was given to `--ignore-column`.
+- No cell of an accepted forecast holds a line break, even in the header or an ignored column.
 - Every row to the end of the file gives one interval, in order, with the price that's read from its
   `price` cell. If a cell can't be read, or the reader skipped a blank line above a row, there's no
   forecast. A price that fits in four places is read exactly.
@@ -281,6 +286,8 @@ these rules then say nothing about it.
 - Unless `--no-time-check` is given, a forecast in which any time is read as real is planned only if
   they all are, and each is of the same kind as the one above and exactly `--minutes` after it. With
   the option, no time is refused.
+- Unless that option is given, a forecast whose first time is digits alone is planned only if they
+  all are.
 - The battery is just what its JSON says, and JSON that describes a valid battery is accepted.
 
 **Printing** (src/report.stet, src/main.stet). The proof stops at the cells that it hands to Stet's
@@ -319,12 +326,15 @@ table layout.
   cell, and generated ones of up to 15 digits, are compared with a separate reader.
 - Splitting the CSV into rows and cells, recognising the columns' names, and which headers are
   accepted.
+- That each line below the header is one interval, with stray quotes anywhere in the file.
+- Which unknown column is named, which of several faults comes first, and that `--ignore-column`
+  can't name one of the four.
 - That each interval gets its own row's time, or its number if there's no `time` column.
 - That an empty last price is refused when `price` is the only column, on generated files.
 - Which cells are real times, and what time each one is, by comparing with a separate reader.
 - That times which line up get the same plan as with no check, and that a refusal names the first
   line at fault and what's wrong with it, on generated forecasts of each kind.
-- That other columns make no difference, that no limit has a default, and that a cost that's
+- That ignored columns make no difference, that no limit has a default, and that a cost that's
   `null`, out of range or without its partner is refused by name.
 - Lining up the columns, by reading generated tables back.
 - Exactly which prices and costs are too large to count.
@@ -332,4 +342,4 @@ table layout.
 - The largest input. test/year.sh plans a whole year, and follows the printed powers to its end.
   It plans it again with times, and checks that a missing row is noticed. Then it plans it with
   every kind of cost, and follows the powers through each figure. test/year_in_blocks.sh does that
-  for a year's blocks.
+  for a year's blocks. test/out_of_reach.sh checks that a year with no plan is refused promptly.
