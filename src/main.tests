@@ -1,28 +1,84 @@
 // These tests run the real main on a simulated machine.
+import json { Json }
 import tasks
 import time
 import server/scenarios { CommandResult, run_command, start_command, write_file }
 import ./times { Kind }
 
-const sample_prices: Str = embed "../example/prices.csv"
-const sample_battery: Str = embed "../example/battery.json"
+const example_prices: Str = embed "../example/prices.csv"
 const half_hourly_prices: Str = embed "../example/half_hourly_prices.csv"
-const costly_battery: Str = embed "../example/battery_with_costs.json"
+const example_json: Str = embed "../example/battery.json"
+const example_json_with_costs: Str = embed "../example/battery_with_costs.json"
 
+// What a test writes in the battery's file. Unlike a Battery, it may break the rules.
+data BatteryFile {
+  capacity_mwh: F64,
+  start_charge_mwh: F64 = 0,
+  final_charge_mwh: F64 = 0,
+  max_charge_mw: F64,
+  max_discharge_mw: F64,
+  charge_loss_percent: F64 = 0,
+  discharge_loss_percent: F64 = 0,
+  wear_cost_per_mwh: F64? = none,
+  high_charge_mwh: F64? = none,
+  high_charge_cost_per_mwh_hour: F64? = none,
+  buy_fee_per_mwh: F64? = none,
+  sell_fee_per_mwh: F64? = none,
+}
+
+BatteryFile is Json
+
+const example_battery = BatteryFile {
+  capacity_mwh: 200,
+  start_charge_mwh: 50,
+  final_charge_mwh: 50,
+  max_charge_mw: 100,
+  max_discharge_mw: 100,
+  charge_loss_percent: 5,
+  discharge_loss_percent: 5,
+}
+
+const lossless = BatteryFile { capacity_mwh: 10, max_charge_mw: 10, max_discharge_mw: 10 }
+const lossy = BatteryFile { ..lossless, charge_loss_percent: 20 }
+
+// Its charges were typed in kWh by mistake, so it would take months to fill.
+const in_kwh = BatteryFile {
+  capacity_mwh: 200_000,
+  start_charge_mwh: 50_000,
+  final_charge_mwh: 200_000,
+  max_charge_mw: 50,
+  max_discharge_mw: 50,
+  charge_loss_percent: 5,
+  discharge_loss_percent: 5,
+}
+
+// Runs the scene on a machine that has the planner and the files in example/.
 fn with_tool(scene: fn()) {
   scenarios.run(
     main,
     autostart: false,
-    files: [("prices.csv", sample_prices), ("battery.json", sample_battery)],
+    files: [
+      ("example/prices.csv", example_prices),
+      ("example/half_hourly_prices.csv", half_hourly_prices),
+      ("example/battery.json", example_json),
+      ("example/battery_with_costs.json", example_json_with_costs),
+    ],
     scene,
   )
+}
+
+// Writes prices.csv and battery.json, and runs the command on them.
+fn run_on(battery: BatteryFile, prices: Str, options: Str = "--minutes 60") -> CommandResult {
+  write_file("prices.csv", prices)
+  write_file("battery.json", json.encode(battery))
+  run_command("prices.csv battery.json {options}")
 }
 
 fn refused(exit_code: u8, message: Str) -> CommandResult {
   CommandResult { exit_code, stderr: "dispatch: {message}\n" }
 }
 
-const hourly = "prices.csv battery.json --minutes 60"
+const example_files = "example/prices.csv example/battery.json"
 
 test "prints the example's plan" with scenarios {
   expected = """
@@ -43,7 +99,7 @@ test "prints the example's plan" with scenarios {
     """
 
   with_tool(() => {
-    expect run_command(hourly) == CommandResult { stdout: expected }
+    expect run_command("{example_files} --minutes 60") == CommandResult { stdout: expected }
   })
 }
 
@@ -72,8 +128,8 @@ test "prints the plan for the example with costs" with scenarios {
     """
 
   with_tool(() => {
-    write_file("battery.json", costly_battery)
-    expect run_command(hourly) == CommandResult { stdout: expected }
+    expect run_command("example/prices.csv example/battery_with_costs.json --minutes 60")
+      == CommandResult { stdout: expected }
   })
 }
 
@@ -92,15 +148,19 @@ test "prints the blocks for the half-hourly example" with scenarios {
     """
 
   with_tool(() => {
-    expect run_on(half_hourly_prices, "--minutes 30 --blocks") == CommandResult { stdout: expected }
+    expect run_command("example/half_hourly_prices.csv example/battery.json --minutes 30 --blocks")
+      == CommandResult { stdout: expected }
   })
 }
 
 test "a power that's under a watt is printed" with scenarios {
-  leaky = """
-    \{"capacity_mwh": 1, "start_charge_mwh": 0.004, "final_charge_mwh": 0, "max_charge_mw": 1,
-     "max_discharge_mw": 1, "charge_loss_percent": 0, "discharge_loss_percent": 99.99}
-    """
+  leaky = BatteryFile {
+    capacity_mwh: 1,
+    start_charge_mwh: 0.004,
+    max_charge_mw: 1,
+    max_discharge_mw: 1,
+    discharge_loss_percent: 99.99,
+  }
 
   expected = """
     time   price  action      power_mw  charge_mwh  cash
@@ -112,55 +172,48 @@ test "a power that's under a watt is printed" with scenarios {
     """
 
   with_tool(() => {
-    write_file("battery.json", leaky)
-    write_file("prices.csv", "price\n1\n2\n")
-    expect run_command(hourly) == CommandResult { stdout: expected }
+    expect run_on(leaky, "price\n1\n2\n") == CommandResult { stdout: expected }
   })
 }
 
 test "a final charge that's out of reach gets a message and no plan" with scenarios {
+  battery = BatteryFile { ..example_battery, final_charge_mwh: 200 }
   with_tool(() => {
-    write_file(
-      "battery.json",
-      sample_battery.replace(`final_charge_mwh": 50`, `final_charge_mwh": 200`),
-    )
-    expect run_command("prices.csv battery.json -m 6 --no-time-check") == refused(
+    expect run_on(battery, example_prices, "-m 6 --no-time-check") == refused(
       1,
       "the final charge of 200.000 MWh can't be reached: "
         + "at full power in every interval, the battery only gets to 145.000000 MWh",
     )
 
     // The example's rows are hourly, and that fault comes first.
-    expect run_command("prices.csv battery.json -m 6") == wrong_distance(3, 6)
+    expect run_on(battery, example_prices, "-m 6") == wrong_distance(3, 6)
   })
 }
 
 test "a mistake in a file is reported with the file's name" with scenarios {
   with_tool(() => {
-    expect run_command("x battery.json -m 60") == refused(2, "x: no such file or folder")
-    expect run_command("prices.csv y -m 60") == refused(2, "y: no such file or folder")
+    expect run_command("x example/battery.json -m 60") == refused(2, "x: no such file or folder")
+    expect run_command("example/prices.csv y -m 60") == refused(2, "y: no such file or folder")
 
-    write_file("battery.json", sample_battery.replace("200", "20"))
-    expect run_command(hourly) == refused(2, "battery.json: start_charge_mwh is above capacity_mwh")
+    overfull = BatteryFile { ..example_battery, capacity_mwh: 20 }
+    expect run_on(overfull, example_prices)
+      == refused(2, "battery.json: start_charge_mwh is above capacity_mwh")
 
-    write_file("prices.csv", "price\n1\nn/a\n")
-    expect run_command(hourly)
+    // A mistake in the forecast comes before one in the battery.
+    expect run_on(overfull, "price\n1\nn/a\n")
       == refused(2, "prices.csv: line 3: the price is too large or isn't a number, such as -12.5")
 
-    write_file("prices.csv", "price\n1\n\n3\n")
-    expect run_command(hourly)
+    expect run_on(overfull, "price\n1\n\n3\n")
       == refused(2, "prices.csv: there's a blank line above line 4, so a price may be missing")
 
-    write_file("prices.csv", "price,Price\n1,2\n")
-    expect run_command(hourly)
+    expect run_on(overfull, "price,Price\n1,2\n")
       == refused(2, "prices.csv: the header has more than one column named price")
   })
 }
 
 test "prices that are too large to count are refused" with scenarios {
   with_tool(() => {
-    write_file("prices.csv", "price\n1e12\n")
-    expect run_command(hourly) == refused(
+    expect run_on(example_battery, "price\n1e12\n") == refused(
       2,
       "over 1,000,000,000,000 is at stake, which is too much to count exactly: "
         + "give the prices in a larger unit, such as thousands",
@@ -170,16 +223,10 @@ test "prices that are too large to count are refused" with scenarios {
 
 test "the length of an interval is never guessed" with scenarios {
   with_tool(() => {
-    expect run_command("prices.csv battery.json") == refused(2, "--minutes is needed (see --help)")
-    expect run_command("prices.csv battery.json -m 0")
+    expect run_command(example_files) == refused(2, "--minutes is needed (see --help)")
+    expect run_command("{example_files} -m 0")
       == refused(2, "--minutes must be at least 1 (see --help)")
   })
-}
-
-// Runs the command on these prices, with the example's battery.
-fn run_on(prices: Str, options: Str = "--minutes 60") -> CommandResult {
-  write_file("prices.csv", prices)
-  run_command("prices.csv battery.json {options}")
 }
 
 fn out_of_step(line: Int, fault: Str) -> CommandResult {
@@ -202,11 +249,12 @@ fn wrong_distance(line: Int, minutes: Int) -> CommandResult {
 }
 
 test "rows that are newest first, have a gap or don't match --minutes are refused" with scenarios {
-  newest_first = "time,price\n" + sample_prices.lines()[1..].reversed().join("\n")
+  newest_first = "time,price\n" + example_prices.lines()[1..].reversed().join("\n")
   with_tool(() => {
-    expect run_on(newest_first) == wrong_distance(3, 60)
-    expect run_on(sample_prices.replace("12:00,-30\n", "")) == wrong_distance(5, 60)
-    expect run_on(sample_prices, "--minutes 15") == wrong_distance(3, 15)
+    expect run_on(example_battery, newest_first) == wrong_distance(3, 60)
+    expect run_on(example_battery, example_prices.replace("12:00,-30\n", ""))
+      == wrong_distance(5, 60)
+    expect run_on(example_battery, example_prices, "--minutes 15") == wrong_distance(3, 15)
   })
 }
 
@@ -219,22 +267,22 @@ fn forecast_of(cells: [Str], prices: [Int] = [10, 50, 30]) -> Text {
 
 test "each kind of real time is checked" with scenarios {
   with_tool(() => {
-    expect run_on(forecast_of(["11:00", "10:00", "09:00"])) == wrong_distance(3, 60)
-    expect run_on(forecast_of(["2028-02-28 22:00", "2028-02-28 23:00", "2028-03-01 00:00"]))
-      == wrong_distance(4, 60)
-    expect run_on(forecast_of(["2027-01-06T09:00Z", "2027-01-06T09:15Z", "2027-01-06T09:30Z"]))
+    expect run_on(example_battery, forecast_of(["11:00", "10:00", "09:00"]))
       == wrong_distance(3, 60)
-    expect run_on(forecast_of(["2027-02-29 23:00", "2027-03-01 00:00", "2027-03-01 01:00"]))
-      == not_real(2)
-    expect run_on(forecast_of(["09:00", "10:00", ""])) == not_real(4)
-    expect run_on(forecast_of(["2027-01-06 09:00", "2027-01-06 10:00Z"])) == another_kind(3)
+    expect run_on(example_battery, forecast_of([
+      "2028-02-28 22:00", "2028-02-28 23:00", "2028-03-01 00:00",
+    ])) == wrong_distance(4, 60)
+    expect run_on(example_battery, forecast_of([
+      "2027-01-06T09:00Z", "2027-01-06T09:15Z", "2027-01-06T09:30Z",
+    ])) == wrong_distance(3, 60)
+    expect run_on(example_battery, forecast_of([
+      "2027-02-29 23:00", "2027-03-01 00:00", "2027-03-01 01:00",
+    ])) == not_real(2)
+    expect run_on(example_battery, forecast_of(["09:00", "10:00", ""])) == not_real(4)
+    expect run_on(example_battery, forecast_of(["2027-01-06 09:00", "2027-01-06 10:00Z"]))
+      == another_kind(3)
   })
 }
-
-const small_battery = """
-  \{"capacity_mwh": 10, "start_charge_mwh": 0, "final_charge_mwh": 0, "max_charge_mw": 10,
-   "max_discharge_mw": 10, "charge_loss_percent": 20, "discharge_loss_percent": 0}
-  """
 
 test "clock times may run through midnight" with scenarios {
   expected = """
@@ -249,8 +297,7 @@ test "clock times may run through midnight" with scenarios {
     """
 
   with_tool(() => {
-    write_file("battery.json", small_battery)
-    expect run_on("time,price\n23:30,10\n24:00,50\n0:30,-5\n01:00:00,40\n\n", "--minutes 30")
+    expect run_on(lossy, "time,price\n23:30,10\n24:00,50\n0:30,-5\n01:00:00,40\n\n", "--minutes 30")
       == CommandResult { stdout: expected }
   })
 }
@@ -278,8 +325,7 @@ test "times with offsets may cross a change of the clocks" with scenarios {
     """
 
   with_tool(() => {
-    write_file("battery.json", small_battery)
-    expect run_on(prices) == CommandResult { stdout: expected }
+    expect run_on(lossy, prices) == CommandResult { stdout: expected }
   })
 }
 
@@ -301,9 +347,9 @@ test "local times need --no-time-check to cross a change of the clocks" with sce
     """
 
   with_tool(() => {
-    write_file("battery.json", small_battery)
-    expect run_on(prices) == wrong_distance(4, 60)
-    expect run_on(prices, "--minutes 60 --no-time-check") == CommandResult { stdout: expected }
+    expect run_on(lossy, prices) == wrong_distance(4, 60)
+    expect run_on(lossy, prices, "--minutes 60 --no-time-check")
+      == CommandResult { stdout: expected }
   })
 }
 
@@ -316,8 +362,9 @@ test "--no-time-check turns off no other check" with scenarios {
   )
 
   with_tool(() => {
-    checked = run_on(prices)
-    expect checked.exit_code == 2 and run_on(prices, "--minutes 60 --no-time-check") == checked
+    checked = run_on(example_battery, prices)
+    expect checked.exit_code == 2
+      and run_on(example_battery, prices, "--minutes 60 --no-time-check") == checked
   })
 }
 
@@ -387,13 +434,14 @@ test "real times are planned just when every row lines up, and else the first fa
   }
 
   with_tool(() => {
-    unchecked = run_on(prices, "--minutes {minutes} --no-time-check")
+    unchecked = run_on(example_battery, prices, "--minutes {minutes} --no-time-check")
     expect unchecked.exit_code == 0 and unchecked.stderr == ""
     for at, cell in cells {
       expect unchecked.stdout.lines()[at + 1].starts_with("{cell} ")
     }
 
-    expect run_on(prices, "--minutes {minutes}") == (first_fault(rows, minutes) else unchecked)
+    expect run_on(example_battery, prices, "--minutes {minutes}")
+      == (first_fault(rows, minutes) else unchecked)
   })
 }
 
@@ -412,28 +460,16 @@ fn first_fault(rows: [(Kind, Int)?], minutes: Int) -> CommandResult? {
   none
 }
 
-// Runs the command on a battery with these limits and losses, and these other members.
-fn run_with(
-  limits: [Int; 7],
-  costs: Str,
-  prices: Str,
-  minutes: Int = 60,
-  options: Str = "",
-) -> CommandResult {
-  write_file(
-    "battery.json",
-    """
-      \{"capacity_mwh": {limits[0]}, "start_charge_mwh": {limits[1]},
-       "final_charge_mwh": {limits[2]}, "max_charge_mw": {limits[3]},
-       "max_discharge_mw": {limits[4]}, "charge_loss_percent": {limits[5]},
-       "discharge_loss_percent": {limits[6]}{if costs.is_empty() { "" } else { "," }} {costs}}
-      """,
-  )
-
-  run_on(prices, "--minutes {minutes} {options}")
-}
-
 test "wear makes the battery pass up a small gap, and the table shows the costs" with scenarios {
+  battery = BatteryFile {
+    capacity_mwh: 100,
+    max_charge_mw: 100,
+    max_discharge_mw: 100,
+    charge_loss_percent: 10,
+    discharge_loss_percent: 10,
+    wear_cost_per_mwh: 25,
+  }
+
   expected = """
     time      price  action       power_mw  charge_mwh      cash  fees     wear
     09:00   20.0000  charge      11.111111   10.000000   -222.22  0.00     0.00
@@ -451,15 +487,23 @@ test "wear makes the battery pass up a small gap, and the table shows the costs"
 
     """
 
-  costs = `"wear_cost_per_mwh": 25`
   prices = "time,price\n09:00,20\n10:00,50\n11:00,20\n12:00,120\n"
   with_tool(() => {
-    expect run_with([100, 0, 0, 100, 100, 10, 10], costs, prices)
-      == CommandResult { stdout: expected }
+    expect run_on(battery, prices) == CommandResult { stdout: expected }
   })
 }
 
 test "the battery rests on a gap that exactly covers the losses and costs" with scenarios {
+  battery = BatteryFile {
+    capacity_mwh: 80,
+    max_charge_mw: 100,
+    max_discharge_mw: 100,
+    charge_loss_percent: 20,
+    wear_cost_per_mwh: 20,
+    buy_fee_per_mwh: 4,
+    sell_fee_per_mwh: 5,
+  }
+
   expected = """
     time    price  action  power_mw  charge_mwh  cash  fees  wear
     1     32.0000  idle    0.000000    0.000000  0.00  0.00  0.00
@@ -475,31 +519,48 @@ test "the battery rests on a gap that exactly covers the losses and costs" with 
 
     """
 
-  costs = `"wear_cost_per_mwh": 20, "buy_fee_per_mwh": 4, "sell_fee_per_mwh": 5`
   prices = "price\n32\n70\n"
   with_tool(() => {
-    expect run_with([80, 0, 0, 100, 100, 20, 0], costs, prices)
-      == CommandResult { stdout: expected }
+    expect run_on(battery, prices) == CommandResult { stdout: expected }
   })
 }
 
 test "costs that are refused exit with 2, even if the final charge is out of reach" with scenarios {
-  slow = [500_000, 500_000, 0, 1, 100_000, 0, 0]
+  slow = BatteryFile {
+    capacity_mwh: 500_000,
+    start_charge_mwh: 500_000,
+    max_charge_mw: 1,
+    max_discharge_mw: 100_000,
+  }
+
+  dear = BatteryFile { ..slow, wear_cost_per_mwh: 1e6, sell_fee_per_mwh: 1e6 }
+  prices = "price\n1\n2\n3\n"
   with_tool(() => {
-    expect run_with(slow, `"wear_cost_per_mwh": 1`, "price\n1\n2\n3\n").exit_code == 1
-    expect run_with(slow, `"wear_cost_per_mwh": -1`, "price\n1\n2\n3\n")
+    expect run_on(BatteryFile { ..slow, wear_cost_per_mwh: 1 }, prices).exit_code == 1
+    expect run_on(BatteryFile { ..slow, wear_cost_per_mwh: -1 }, prices)
       == refused(2, `battery.json: "wear_cost_per_mwh": must be 0 to 1000000`)
-    expect run_with(slow, `"wear_cost_per_mwh": 1e6, "sell_fee_per_mwh": 1e6`, "price\n1\n2\n3\n")
-      == refused(
-        2,
-        "over 1,000,000,000,000 is at stake, which is too much to count exactly: "
-          + "give the prices and costs in a larger unit, such as thousands",
-      )
+    expect run_on(dear, prices) == refused(
+      2,
+      "over 1,000,000,000,000 is at stake, which is too much to count exactly: "
+        + "give the prices and costs in a larger unit, such as thousands",
+    )
   })
 }
 
 test "every interval pays for a high charge, and reaching the final charge may lose money"
     with scenarios {
+  battery = BatteryFile {
+    capacity_mwh: 100,
+    start_charge_mwh: 100,
+    final_charge_mwh: 90,
+    max_charge_mw: 10,
+    max_discharge_mw: 10,
+    discharge_loss_percent: 20,
+    wear_cost_per_mwh: 30,
+    high_charge_mwh: 80,
+    high_charge_cost_per_mwh_hour: 0.5,
+  }
+
   expected = """
     time    price  action     power_mw  charge_mwh    cash  fees    wear
     1     10.0000  idle       0.000000  100.000000    0.00  0.00   20.00
@@ -516,26 +577,40 @@ test "every interval pays for a high charge, and reaching the final charge may l
 
     """
 
-  costs = `"wear_cost_per_mwh": 30, "high_charge_mwh": 80, "high_charge_cost_per_mwh_hour": 0.5`
   prices = "price\n10\n25\n25\n"
   with_tool(() => {
-    expect run_with([100, 100, 90, 10, 10, 0, 20], costs, prices, 120)
-      == CommandResult { stdout: expected }
+    expect run_on(battery, prices, "--minutes 120") == CommandResult { stdout: expected }
   })
 }
 
 test "a level of high charge without its cost is refused" with scenarios {
+  battery = BatteryFile {
+    capacity_mwh: 100,
+    max_charge_mw: 100,
+    max_discharge_mw: 100,
+    charge_loss_percent: 10,
+    discharge_loss_percent: 10,
+    high_charge_mwh: 80,
+  }
+
   with_tool(() => {
-    expect run_with([100, 0, 0, 100, 100, 10, 10], `"high_charge_mwh": 80`, "price\n20\n120\n")
-      == refused(
-        2,
-        "battery.json: "
-          + "high_charge_cost_per_mwh_hour is needed, since a level of high charge is given",
-      )
+    expect run_on(battery, "price\n20\n120\n") == refused(
+      2,
+      "battery.json: "
+        + "high_charge_cost_per_mwh_hour is needed, since a level of high charge is given",
+    )
   })
 }
 
 test "a fee in the battery adds to one in the forecast" with scenarios {
+  battery = BatteryFile {
+    capacity_mwh: 40,
+    max_charge_mw: 100,
+    max_discharge_mw: 100,
+    charge_loss_percent: 20,
+    buy_fee_per_mwh: 2.5,
+  }
+
   expected = """
     time      price  action       power_mw  charge_mwh     cash     fees  wear
     16:00   10.0000  idle         0.000000    0.000000     0.00     0.00  0.00
@@ -553,15 +628,23 @@ test "a fee in the battery adds to one in the forecast" with scenarios {
 
     """
 
-  costs = `"buy_fee_per_mwh": 2.5`
   prices = "time,price,Buy_Fee_Per_MWh,sell_fee_per_mwh\n16:00,10,15,0\n16:30,18,1,0\n17:00,90,1,-8\n17:30,100,1,4\n"
   with_tool(() => {
-    expect run_with([40, 0, 0, 100, 100, 20, 0], costs, prices, 30)
-      == CommandResult { stdout: expected }
+    expect run_on(battery, prices, "--minutes 30") == CommandResult { stdout: expected }
   })
 }
 
 test "a credit is earned, but never by charging and discharging at once" with scenarios {
+  battery = BatteryFile {
+    capacity_mwh: 50,
+    start_charge_mwh: 50,
+    final_charge_mwh: 50,
+    max_charge_mw: 100,
+    max_discharge_mw: 100,
+    charge_loss_percent: 20,
+    discharge_loss_percent: 20,
+  }
+
   expected = """
     time     price  action      power_mw  charge_mwh     cash      fees  wear
     1      10.0000  discharge  40.000000    0.000000   400.00      0.00  0.00
@@ -580,12 +663,19 @@ test "a credit is earned, but never by charging and discharging at once" with sc
 
   prices = "price,buy_fee_per_mwh\n10,-30\n-20,-30\n-20,-30\n"
   with_tool(() => {
-    expect run_with([50, 50, 50, 100, 100, 20, 20], "", prices)
-      == CommandResult { stdout: expected }
+    expect run_on(battery, prices) == CommandResult { stdout: expected }
   })
 }
 
 test "the battery only goes above its high charge just before it sells" with scenarios {
+  battery = BatteryFile {
+    capacity_mwh: 100,
+    max_charge_mw: 200,
+    max_discharge_mw: 200,
+    high_charge_mwh: 60,
+    high_charge_cost_per_mwh_hour: 8,
+  }
+
   expected = """
     time     price  action       power_mw  charge_mwh      cash  fees    wear
     1      10.0000  charge     120.000000   60.000000   -600.00  0.00    0.00
@@ -604,18 +694,24 @@ test "the battery only goes above its high charge just before it sells" with sce
 
     """
 
-  costs = `"high_charge_mwh": 60, "high_charge_cost_per_mwh_hour": 8`
   prices = "price,sell_fee_per_mwh\n10,0\n40,35\n40,35\n20,35\n100,0\n"
   with_tool(() => {
-    expect run_with([100, 0, 0, 200, 200, 0, 0], costs, prices, 30)
-      == CommandResult { stdout: expected }
+    expect run_on(battery, prices, "--minutes 30") == CommandResult { stdout: expected }
   })
 }
 
 test "an empty fee is refused with its column and line" with scenarios {
+  battery = BatteryFile {
+    capacity_mwh: 100,
+    max_charge_mw: 100,
+    max_discharge_mw: 100,
+    charge_loss_percent: 10,
+    discharge_loss_percent: 10,
+  }
+
   prices = "price,sell_fee_per_mwh\n20,1\n50,\n120,1\n"
   with_tool(() => {
-    expect run_with([100, 0, 0, 100, 100, 10, 10], "", prices) == refused(
+    expect run_on(battery, prices) == refused(
       2,
       "prices.csv: line 3: sell_fee_per_mwh is too large or isn't a number, such as -12.5",
     )
@@ -623,13 +719,13 @@ test "an empty fee is refused with its column and line" with scenarios {
 }
 
 test "any one cost that's given as zero shows the costs, and changes no move" with scenarios {
-  (costs, heading, cell) = each(
-    (`"wear_cost_per_mwh": 0`, "", ""),
-    (`"high_charge_mwh": 0, "high_charge_cost_per_mwh_hour": 0`, "", ""),
-    (`"buy_fee_per_mwh": 0`, "", ""),
-    (`"sell_fee_per_mwh": 0`, "", ""),
-    ("", ",buy_fee_per_mwh", ",0"),
-    ("", ",sell_fee_per_mwh", ",0"),
+  (battery, heading, cell) = each(
+    (BatteryFile { ..lossy, wear_cost_per_mwh: 0 }, "", ""),
+    (BatteryFile { ..lossy, high_charge_mwh: 0, high_charge_cost_per_mwh_hour: 0 }, "", ""),
+    (BatteryFile { ..lossy, buy_fee_per_mwh: 0 }, "", ""),
+    (BatteryFile { ..lossy, sell_fee_per_mwh: 0 }, "", ""),
+    (lossy, ",buy_fee_per_mwh", ",0"),
+    (lossy, ",sell_fee_per_mwh", ",0"),
   )
 
   expected = """
@@ -648,12 +744,14 @@ test "any one cost that's given as zero shows the costs, and changes no move" wi
     """
 
   with_tool(() => {
-    expect run_with([10, 0, 0, 10, 10, 20, 0], costs, "price{heading}\n10{cell}\n50{cell}\n")
+    expect run_on(battery, "price{heading}\n10{cell}\n50{cell}\n")
       == CommandResult { stdout: expected }
   })
 }
 
 test "--blocks joins neighbours of the same action, and idle ones too" with scenarios {
+  battery = BatteryFile { capacity_mwh: 200, max_charge_mw: 100, max_discharge_mw: 100 }
+
   expected = """
     time   minutes  action       power_mw  charge_mwh      cash
     09:00      120  charge     100.000000  200.000000  -3000.00
@@ -666,13 +764,14 @@ test "--blocks joins neighbours of the same action, and idle ones too" with scen
 
   prices = "time,price\n09:00,10\n10:00,20\n11:00,50\n12:00,55\n13:00,100\n14:00,90\n"
   with_tool(() => {
-    expect run_with([200, 0, 0, 100, 100, 0, 0], "", prices, 60, "--blocks")
-      == CommandResult { stdout: expected }
+    expect run_on(battery, prices, "--minutes 60 --blocks") == CommandResult { stdout: expected }
   })
 }
 
 test "a block has the average power, and its first interval's number if there are no times"
     with scenarios {
+  battery = BatteryFile { capacity_mwh: 150, max_charge_mw: 100, max_discharge_mw: 100 }
+
   expected = """
     time  minutes  action      power_mw  charge_mwh      cash
     1         120  charge     75.000000  150.000000  -1500.00
@@ -684,12 +783,23 @@ test "a block has the average power, and its first interval's number if there ar
 
   prices = "price\n10\n10\n80\n80\n"
   with_tool(() => {
-    expect run_with([150, 0, 0, 100, 100, 0, 0], "", prices, 60, "--blocks")
-      == CommandResult { stdout: expected }
+    expect run_on(battery, prices, "--minutes 60 --blocks") == CommandResult { stdout: expected }
   })
 }
 
 test "a block's fees and wear cover all of it, and the totals stay" with scenarios {
+  battery = BatteryFile {
+    capacity_mwh: 180,
+    max_charge_mw: 100,
+    max_discharge_mw: 81,
+    charge_loss_percent: 10,
+    discharge_loss_percent: 10,
+    wear_cost_per_mwh: 5,
+    high_charge_mwh: 160,
+    high_charge_cost_per_mwh_hour: 0.5,
+    buy_fee_per_mwh: 2,
+  }
+
   expected = """
     time   minutes  action       power_mw  charge_mwh      cash    fees    wear
     11:00      120  charge     100.000000  180.000000   3000.00  400.00   10.00
@@ -706,11 +816,6 @@ test "a block's fees and wear cover all of it, and the totals stay" with scenari
 
     """
 
-  costs = """
-    "wear_cost_per_mwh": 5, "high_charge_mwh": 160, "high_charge_cost_per_mwh_hour": 0.5,
-    "buy_fee_per_mwh": 2
-    """
-
   prices = """
     time,price,sell_fee_per_mwh
     11:00,-20,0
@@ -723,8 +828,7 @@ test "a block's fees and wear cover all of it, and the totals stay" with scenari
     """
 
   with_tool(() => {
-    expect run_with([180, 0, 0, 100, 81, 10, 10], costs, prices, 60, "--blocks")
-      == CommandResult { stdout: expected }
+    expect run_on(battery, prices, "--minutes 60 --blocks") == CommandResult { stdout: expected }
   })
 }
 
@@ -748,18 +852,23 @@ test "a block shows its first time as it was written, and its whole length" with
     2027-01-07 00:10,100
     """
 
-  battery_text = """
-    \{"capacity_mwh": 0.25, "start_charge_mwh": 0, "final_charge_mwh": 0, "max_charge_mw": 1,
-     "max_discharge_mw": 1, "charge_loss_percent": 0, "discharge_loss_percent": 0}
-    """
-
+  battery = BatteryFile { capacity_mwh: 0.25, max_charge_mw: 1, max_discharge_mw: 1 }
   with_tool(() => {
-    write_file("battery.json", battery_text)
-    expect run_on(prices, "--minutes 5 --blocks") == CommandResult { stdout: expected }
+    expect run_on(battery, prices, "--minutes 5 --blocks") == CommandResult { stdout: expected }
   })
 }
 
 test "a plan that only rests is one block" with scenarios {
+  battery = BatteryFile {
+    capacity_mwh: 200,
+    start_charge_mwh: 50,
+    final_charge_mwh: 50,
+    max_charge_mw: 100,
+    max_discharge_mw: 100,
+    charge_loss_percent: 5,
+    discharge_loss_percent: 5,
+  }
+
   expected = """
     time   minutes  action  power_mw  charge_mwh  cash
     09:00      120  idle    0.000000   50.000000  0.00
@@ -770,12 +879,13 @@ test "a plan that only rests is one block" with scenarios {
 
   prices = "time,price\n09:00,40\n09:30,41\n10:00,42\n10:30,41\n"
   with_tool(() => {
-    expect run_with([200, 50, 50, 100, 100, 5, 5], "", prices, 30, "--blocks")
-      == CommandResult { stdout: expected }
+    expect run_on(battery, prices, "--minutes 30 --blocks") == CommandResult { stdout: expected }
   })
 }
 
 test "a block may be a single interval, and --blocks works with --no-time-check" with scenarios {
+  battery = BatteryFile { capacity_mwh: 100, max_charge_mw: 100, max_discharge_mw: 100 }
+
   expected = """
     time   minutes  action       power_mw  charge_mwh      cash
     00:00       60  charge     100.000000  100.000000  -1000.00
@@ -789,36 +899,30 @@ test "a block may be a single interval, and --blocks works with --no-time-check"
 
   prices = "time,price\n00:00,10\n01:00,90\n01:00,20\n02:00,80\n"
   with_tool(() => {
-    expect run_with([100, 0, 0, 100, 100, 0, 0], "", prices, 60, "--blocks --no-time-check")
+    expect run_on(battery, prices, "--minutes 60 --blocks --no-time-check")
       == CommandResult { stdout: expected }
   })
 }
 
 test "--blocks changes no refusal" with scenarios {
-  (limits, prices, exit_code, message) = each(
-    (
-      [200, 0, 200, 50, 50, 0, 0],
-      "time,price\n09:00,10\n10:00,20\n11:00,30\n",
-      1,
-      "can't be reached",
-    ),
-    (
-      [200, 0, 0, 100, 100, 0, 0],
-      "time,price\n09:00,10\n10:00,10\n12:00,10\n13:00,90\n",
-      2,
-      "line 4",
-    ),
-    ([200, 0, 0, 100, 100, 0, 0], "price\n1e12\n", 2, "too much to count"),
+  fast = BatteryFile { capacity_mwh: 200, max_charge_mw: 100, max_discharge_mw: 100 }
+  slow = BatteryFile { ..fast, final_charge_mwh: 200, max_charge_mw: 50, max_discharge_mw: 50 }
+  (battery, prices, exit_code, message) = each(
+    (slow, "time,price\n09:00,10\n10:00,20\n11:00,30\n", 1, "can't be reached"),
+    (fast, "time,price\n09:00,10\n10:00,10\n12:00,10\n13:00,90\n", 2, "line 4"),
+    (fast, "price\n1e12\n", 2, "too much to count"),
   )
 
   with_tool(() => {
-    joined = run_with(limits, "", prices, 60, "--blocks")
+    joined = run_on(battery, prices, "--minutes 60 --blocks")
     expect joined.exit_code == exit_code and joined.stdout == "" and joined.stderr.contains(message)
-    expect joined == run_with(limits, "", prices)
+    expect joined == run_on(battery, prices)
   })
 }
 
 test "a block may run through midnight" with scenarios {
+  battery = BatteryFile { capacity_mwh: 20, max_charge_mw: 10, max_discharge_mw: 20 }
+
   expected = """
     time   minutes  action      power_mw  charge_mwh     cash
     23:00      120  charge     10.000000   20.000000  -300.00
@@ -830,8 +934,7 @@ test "a block may run through midnight" with scenarios {
 
   prices = "time,price\n23:00,10\n24:00,20\n1:00,90\n"
   with_tool(() => {
-    expect run_with([20, 0, 0, 10, 20, 0, 0], "", prices, 60, "--blocks")
-      == CommandResult { stdout: expected }
+    expect run_on(battery, prices, "--minutes 60 --blocks") == CommandResult { stdout: expected }
   })
 }
 
@@ -855,36 +958,44 @@ test "the example's runs are cut where their average power wouldn't give their c
     """
 
   with_tool(() => {
-    expect run_command("{hourly} --blocks") == CommandResult { stdout: expected }
+    expect run_command("{example_files} --minutes 60 --blocks")
+      == CommandResult { stdout: expected }
   })
 }
 
 test "a block may be longer than the longest interval that can be given" with scenarios {
   with_tool(() => {
-    joined = run_on("price\n5\n5\n5\n", "--minutes {Int.max_value()} --blocks")
+    joined = run_on(example_battery, "price\n5\n5\n5\n", "--minutes {Int.max_value()} --blocks")
     expect joined.stdout.lines()[1].starts_with("1     27670116110564327421  idle  ")
   })
 }
 
 test "an empty last price is refused" with scenarios {
   with_tool(() => {
-    expect run_on("price\n10\n50\n\n", "--minutes 60{each("", " --no-time-check")}") == refused(
-      2,
-      "prices.csv: there's a blank line after the last price, so a price may be missing",
+    expect run_on(
+      example_battery,
+      "price\n10\n50\n\n",
+      "--minutes 60{each("", " --no-time-check")}",
     )
+      == refused(
+        2,
+        "prices.csv: there's a blank line after the last price, so a price may be missing",
+      )
   })
 }
 
 test "a time can't add a row to the plan" with scenarios {
   with_tool(() => {
-    expect run_on("time,price\n\"a\nb\",1\n") == line_break(2)
-    expect run_on("time,price\na\u{b}b,1\n").stdout.lines()[1].starts_with("a\u{fffd}b ")
+    expect run_on(example_battery, "time,price\n\"a\nb\",1\n") == line_break(2)
+    expect run_on(example_battery, "time,price\na\u{b}b,1\n").stdout
+      .lines()[1]
+      .starts_with("a\u{fffd}b ")
   })
 }
 
 test "a reader that goes away ends the tool with 141" with scenarios {
   with_tool(() => {
-    process = start_command(hourly)
+    process = start_command("{example_files} --minutes 60")
     process.close_output()
     expect process.wait_for_exit(1m) == 141
   })
@@ -900,9 +1011,9 @@ fn damaged(text: Str, position: u16, new_byte: u8?) -> Text {
 
 test "a damaged file doesn't hang or crash the planner" (position: u16, new_byte: u8?) {
   (prices_text, battery_text) = each(
-    (damaged(sample_prices, position, new_byte), Text(sample_battery)),
-    (Text(sample_prices), damaged(sample_battery, position, new_byte)),
-    (Text(sample_prices), damaged(costly_battery, position, new_byte)),
+    (damaged(example_prices, position, new_byte), Text(example_json)),
+    (Text(example_prices), damaged(example_json, position, new_byte)),
+    (Text(example_prices), damaged(example_json_with_costs, position, new_byte)),
   )
 
   intervals = forecast.parse(prices_text, each(none, 60)) catch _ { return }
@@ -915,8 +1026,8 @@ test "a damaged file doesn't hang or crash the planner" (position: u16, new_byte
 }
 
 // The example's prices, with one more column that has the same cell in every row.
-fn sample_with_column(heading: Str, cell: Str) -> Text {
-  rows = sample_prices.lines()[1..].map(row => "{row},{cell}\n")
+fn example_with_column(heading: Str, cell: Str) -> Text {
+  rows = example_prices.lines()[1..].map(row => "{row},{cell}\n")
   "time,price,{heading}\n{rows.join("")}"
 }
 
@@ -930,13 +1041,13 @@ fn unknown_column(name: Str) -> CommandResult {
 test "a cost or a time under another heading is refused, and not dropped" with scenarios {
   heading = each("buy_fee", "wear_cost_per_mwh")
   with_tool(() => {
-    expect run_on(sample_with_column("buy_fee_per_mwh", "50")).stdout.ends_with(" 14232.76\n")
-    expect run_on(sample_with_column(heading, "50")) == unknown_column(heading)
-    expect run_on(sample_prices.replace("time", "timestamp")) == unknown_column("timestamp")
+    expect run_on(example_battery, example_with_column("buy_fee_per_mwh", "50")).stdout
+      .ends_with(" 14232.76\n")
+    expect run_on(example_battery, example_with_column(heading, "50")) == unknown_column(heading)
+    expect run_on(example_battery, example_prices.replace("time", "timestamp"))
+      == unknown_column("timestamp")
   })
 }
-
-const lossless = [10, 0, 0, 10, 10, 0, 0]
 
 test "--ignore-column leaves out every column of each name, and no other" with scenarios {
   expected = """
@@ -959,8 +1070,8 @@ test "--ignore-column leaves out every column of each name, and no other" with s
   options = "--ignore-column region --ignore-column Note --ignore-column wind"
   with_wear = "time,price,note,wear_cost_per_mwh\n09:00,10,a,50\n10:00,50,b,50\n"
   with_tool(() => {
-    expect run_with(lossless, "", prices, 30, options) == CommandResult { stdout: expected }
-    expect run_with(lossless, "", with_wear, 60, "--ignore-column note")
+    expect run_on(lossless, prices, "--minutes 30 {options}") == CommandResult { stdout: expected }
+    expect run_on(lossless, with_wear, "--minutes 60 --ignore-column note")
       == unknown_column("wear_cost_per_mwh")
   })
 }
@@ -968,7 +1079,11 @@ test "--ignore-column leaves out every column of each name, and no other" with s
 test "--ignore-column can't name a column that the planner reads" with scenarios {
   name = each("price", "time", "buy_fee_per_mwh", "sell_fee_per_mwh", "' Time '")
   with_tool(() => {
-    expect run_on("price,buy_fee_per_mwh\n10,50\n50,50\n", "-m 60 --ignore-column {name}")
+    expect run_on(
+      example_battery,
+      "price,buy_fee_per_mwh\n10,50\n50,50\n",
+      "-m 60 --ignore-column {name}",
+    )
       == refused(
         2,
         "--ignore-column: can't be price, time, buy_fee_per_mwh or sell_fee_per_mwh (see --help)",
@@ -981,12 +1096,12 @@ fn line_break(line: Int) -> CommandResult {
 }
 
 test "two ditto marks don't swallow a price" with scenarios {
-  dittoed = sample_with_column("note", "").replace("60,", `60,"`).replace("38,", `38,"`)
+  dittoed = example_with_column("note", "").replace("60,", `60,"`).replace("38,", `38,"`)
   short = "time,price,note\n09:00,10,calm\n10:00,50,\"\n11:00,90,\"\n"
   options = "--minutes 60 --ignore-column note{each("", " --no-time-check")}"
   with_tool(() => {
-    expect run_on(dittoed, options) == line_break(10)
-    expect run_on(short, options) == line_break(3)
+    expect run_on(example_battery, dittoed, options) == line_break(10)
+    expect run_on(example_battery, short, options) == line_break(3)
   })
 }
 
@@ -996,12 +1111,13 @@ fn not_a_number(line: Int) -> CommandResult {
 
 test "a total under numbered rows isn't traded" with scenarios {
   var prices: Text = "time,price\n"
-  for at, row in sample_prices.lines()[1..] { prices.add("{at + 1}{row["09:00".size..]}\n") }
+  for at, row in example_prices.lines()[1..] { prices.add("{at + 1}{row["09:00".size..]}\n") }
   with_tool(() => {
-    expect run_on(prices).stdout.ends_with(" 27271.58\n")
-    expect run_on("{prices}Total,381.5\n") == not_a_number(12)
-    expect run_on("{prices}Total,381.5\n", "-m 60 --no-time-check").stdout.ends_with(" 59815.48\n")
-    expect run_with(lossless, "", "time,price\n1,10\n2,50\n3,30\nTotal,90\n") == not_a_number(5)
+    expect run_on(example_battery, prices).stdout.ends_with(" 27271.58\n")
+    expect run_on(example_battery, "{prices}Total,381.5\n") == not_a_number(12)
+    expect run_on(example_battery, "{prices}Total,381.5\n", "-m 60 --no-time-check").stdout
+      .ends_with(" 59815.48\n")
+    expect run_on(lossless, "time,price\n1,10\n2,50\n3,30\nTotal,90\n") == not_a_number(5)
   })
 }
 
@@ -1026,18 +1142,16 @@ test "times whose seconds end in .000 are checked, and printed as they were writ
     "2027-01-06T11:00:00.000Z", "2027-01-06T10:00:00.000Z", "2027-01-06T09:00:00.000Z",
   ])
   with_tool(() => {
-    expect run_with(lossless, "", newest_first) == wrong_distance(3, 60)
-    expect run_with(lossless, "", in_order) == CommandResult { stdout: expected }
+    expect run_on(lossless, newest_first) == wrong_distance(3, 60)
+    expect run_on(lossless, in_order) == CommandResult { stdout: expected }
   })
 }
-
-const in_kwh = [200_000, 50_000, 200_000, 50, 50, 5, 5]
 
 test "a final charge that's out of reach is reported at prices that are slow to search"
     with scenarios {
   prices = "price\n" + List.filled_by(1440, at => "{at - 1440}\n").join("")
   with_tool(() => {
-    expect run_with(in_kwh, "", prices, 5) == refused(
+    expect run_on(in_kwh, prices, "--minutes 5") == refused(
       1,
       "the final charge of 200000.000 MWh can't be reached: "
         + "at full power in every interval, the battery only gets to 55700.000000 MWh",
@@ -1047,9 +1161,9 @@ test "a final charge that's out of reach is reported at prices that are slow to 
 
 test "a misleading forecast exits with 2, even if the final charge is out of reach" with scenarios {
   with_tool(() => {
-    expect run_with(in_kwh, "", "price,buy_fee\n1,2\n") == unknown_column("buy_fee")
-    expect run_with(in_kwh, "", "price,\n1,\"\n2,\"\n") == line_break(2)
-    expect run_with(in_kwh, "", forecast_of(["1", "Total"])) == not_a_number(3)
-    expect run_with(in_kwh, "", forecast_of(["10:00:00.0", "9:00:00.0"])) == wrong_distance(3, 60)
+    expect run_on(in_kwh, "price,buy_fee\n1,2\n") == unknown_column("buy_fee")
+    expect run_on(in_kwh, "price,\n1,\"\n2,\"\n") == line_break(2)
+    expect run_on(in_kwh, forecast_of(["1", "Total"])) == not_a_number(3)
+    expect run_on(in_kwh, forecast_of(["10:00:00.0", "9:00:00.0"])) == wrong_distance(3, 60)
   })
 }
