@@ -247,6 +247,12 @@ test "a line break comes after a missing price column, or a blank line above it"
   expect parse("price,\n\n1,\"a\nb\"\n") fails Error.blank_line(3)
 }
 
+test "under a blank line, only the wrong number of cells is reported in its place" {
+  cell = each("1", "x", "\"1\n\"")
+  expect parse("price,\n\n{cell}\n") fails csv.ParseError { line: 3, kind: :wrong_cell_count }
+  expect parse("price,\n\n{cell},\n") fails Error.blank_line(3)
+}
+
 // Any two quotes may pair up, in the header or below it, and in any column.
 test "in an accepted forecast, each line below the header is exactly one interval" (
   marks: [(u8, u8); 2],

@@ -123,6 +123,31 @@ test "a power that's under a watt is printed" with scenarios {
   })
 }
 
+test "a discharge wins a tie with a charge that moves the same energy" with scenarios {
+  battery = BatteryFile {
+    capacity_mwh: 18,
+    start_charge_mwh: 8,
+    final_charge_mwh: 8,
+    max_charge_mw: 10,
+    max_discharge_mw: 2,
+    discharge_loss_percent: 50,
+  }
+
+  expected = """
+    time     price  action     power_mw  charge_mwh    cash
+    1     -40.0000  discharge  2.000000    4.000000  -80.00
+    2     -40.0000  charge     4.000000    8.000000  160.00
+
+    Expected profit: 80.00
+
+    """
+
+  prices = "price\n-40\n-40\n"
+  with_tool(() => {
+    expect run_on(battery, prices) == CommandResult { stdout: expected }
+  })
+}
+
 test "the length of an interval is never guessed" with scenarios {
   with_tool(() => {
     expect run_command(example_files) == refused(2, "--minutes is needed (see --help)")

@@ -157,6 +157,12 @@ test "a total under numbered rows isn't traded" with scenarios {
   })
 }
 
+test "a real time under numbered rows is refused at the first row's line" with scenarios {
+  with_tool(() => {
+    expect run_on(lossless, forecast_of(["1", "2", "11:00"])) == not_real(2)
+  })
+}
+
 type OffsetMinutes = Int where -1440 < it < 1440
 type Zeros = Int where 0 <= it <= 30
 type Spelling { is_short: Bool, has_t: Bool, prefers_24: Bool, zeros: Zeros, offset: OffsetMinutes }

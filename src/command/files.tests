@@ -1,7 +1,8 @@
 // Mistakes in the files, and which of a forecast's columns and rows are read.
-import server/scenarios { CommandResult, run_command }
+import json
+import server/scenarios { CommandResult, run_command, write_file }
 import ../main { example_prices, with_tool }
-import ./inputs { BatteryFile, example_battery, lossless, run_on }
+import ./inputs { BatteryFile, example_battery, lossless, lossy, run_on }
 import ./refusals { line_break, refused, unknown_column }
 
 // The example's prices, with one more column that has the same cell in every row.
@@ -124,5 +125,36 @@ test "a time can't add a row to the plan" with scenarios {
     expect run_on(example_battery, "time,price\na\u{b}b,1\n").stdout
       .lines()[1]
       .starts_with("a\u{fffd}b ")
+  })
+}
+
+test "a price's extra places round to even, and a cost may be in quotes" with scenarios {
+  expected = """
+    time     price  action      power_mw  charge_mwh     cash  fees  wear
+    night  10.0000  charge     10.000000    8.000000  -100.00  0.00  0.00
+    peak   50.0002  discharge   8.000000    0.000000   400.00  0.00  0.00
+
+    Bought: 10.000 MWh
+    Sold: 8.000 MWh
+    Full cycles: 0.80
+    Cash: 300.00
+    Fees: 0.00
+    Wear: 0.00
+    Expected profit: 300.00
+
+    """
+
+  with_tool(() => {
+    write_file("prices.csv", "time,price\r\nnight,10.00005\r\npeak,50.00015\r\n")
+    write_file("battery.json", json.encode(lossy).replace("}", `, "wear_cost_per_mwh": "0"}`))
+    expect run_command("prices.csv battery.json --minutes 60") == CommandResult { stdout: expected }
+  })
+}
+
+test "a blank line is reported before a line break in the row under it" with scenarios {
+  prices = "price,note\n10,a\n\n50,\"b\nc\"\n"
+  with_tool(() => {
+    expect run_on(lossless, prices, "--minutes 60 --ignore-column note")
+      == refused(2, "prices.csv: there's a blank line above line 4, so a price may be missing")
   })
 }

@@ -223,3 +223,50 @@ test "--blocks changes no refusal" with scenarios {
     expect joined == run_on(battery, prices)
   })
 }
+
+test "a buying fee that varies cuts a run of charging, and not one of discharging" with scenarios {
+  battery = BatteryFile { capacity_mwh: 15, max_charge_mw: 10, max_discharge_mw: 10 }
+
+  expected = """
+    time   minutes  action      power_mw  charge_mwh     cash   fees  wear
+    09:00       60  charge     10.000000   10.000000  -100.00  10.00  0.00
+    10:00       60  charge      5.000000   15.000000   -50.00  25.00  0.00
+    11:00      120  discharge   7.500000    0.000000  1200.00   0.00  0.00
+
+    Bought: 15.000 MWh
+    Sold: 15.000 MWh
+    Full cycles: 1.00
+    Cash: 1050.00
+    Fees: 35.00
+    Wear: 0.00
+    Expected profit: 1015.00
+
+    """
+
+  prices = "time,price,buy_fee_per_mwh\n09:00,10,1\n10:00,10,5\n11:00,80,1\n12:00,80,5\n"
+  with_tool(() => {
+    expect run_on(battery, prices, "--minutes 60 --blocks") == CommandResult { stdout: expected }
+  })
+}
+
+test "a long block's power is printed to more places" with scenarios {
+  battery = BatteryFile {
+    capacity_mwh: 53,
+    final_charge_mwh: 53,
+    max_charge_mw: 10,
+    max_discharge_mw: 10,
+  }
+
+  expected = """
+    time  minutes  action   power_mw  charge_mwh     cash
+    1         360  charge  8.8333333   53.000000  -530.00
+
+    Expected profit: -530.00
+
+    """
+
+  prices = "price\n10\n10\n10\n10\n10\n10\n"
+  with_tool(() => {
+    expect run_on(battery, prices, "--minutes 60 --blocks") == CommandResult { stdout: expected }
+  })
+}

@@ -1,7 +1,7 @@
 // A final charge that can't be reached, and the faults that are reported before it.
 import server/scenarios
 import ../main { example_prices, with_tool }
-import ./inputs { BatteryFile, example_battery, forecast_of, in_kwh, run_on }
+import ./inputs { BatteryFile, example_battery, forecast_of, in_kwh, lossless, run_on }
 import ./refusals { line_break, not_a_number, refused, unknown_column, wrong_distance }
 
 test "a final charge that's out of reach gets a message and no plan" with scenarios {
@@ -58,5 +58,33 @@ test "a misleading forecast exits with 2, even if the final charge is out of rea
     expect run_on(in_kwh, "price,\n1,\"\n2,\"\n") == line_break(2)
     expect run_on(in_kwh, forecast_of(["1", "Total"])) == not_a_number(3)
     expect run_on(in_kwh, forecast_of(["10:00:00.0", "9:00:00.0"])) == wrong_distance(3, 60)
+  })
+}
+
+test "the closest charge is rounded toward the start" with scenarios {
+  full = BatteryFile { ..lossless, start_charge_mwh: 10 }
+  with_tool(() => {
+    expect run_on(full, "price\n" + "6\n".repeat(11), "--minutes 5") == refused(
+      1,
+      "the final charge of 0.000 MWh can't be reached: "
+        + "at full power in every interval, the battery only gets to 0.833334 MWh",
+    )
+  })
+}
+
+test "too large a stake exits with 2, even if the final charge is out of reach" with scenarios {
+  battery = BatteryFile {
+    capacity_mwh: 200,
+    final_charge_mwh: 200,
+    max_charge_mw: 50,
+    max_discharge_mw: 50,
+  }
+
+  with_tool(() => {
+    expect run_on(battery, "price\n1e12\n") == refused(
+      2,
+      "over 1,000,000,000,000 is at stake, which is too much to count exactly: "
+        + "give the prices in a larger unit, such as thousands",
+    )
   })
 }
