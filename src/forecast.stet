@@ -10,28 +10,26 @@ pub type Price = Decimal(4)
 // A fee is none if the forecast has no column for it.
 pub data Interval { time: Text, price: Price, buy_fee: Price? = none, sell_fee: Price? = none }
 
-pub table FeeColumn | heading: LogLine {
-  buy               | "buy_fee_per_mwh"
-  sell              | "sell_fee_per_mwh"
-}
+// The columns that the planner reads. Each one's name is its heading.
+pub type Column = price | time | buy_fee_per_mwh | sell_fee_per_mwh
 
 pub type Error =
   | no_price_column
-  | repeated_column(name: Text)
+  | repeated_column(Column)
   | unknown_column(heading: Text)
   | no_prices
   | blank_line(before: Int)
   | blank_last_line
   | line_break(Int)
   | bad_price(Int)
-  | bad_fee(line: Int, column: FeeColumn)
+  | bad_fee(line: Int, column: Column)
   | bad_time(line: Int, fault: times.Fault)
 
 pub Error is Shown {
   fn text(self) -> LogLine {
     match self {
       :no_price_column => "the first line has to be a header with a column named price"
-      :repeated_column(name) => "the header has more than one column named {name}"
+      :repeated_column(column) => "the header has more than one column named {column.name}"
       :unknown_column(heading) =>
         "the column {heading} is unknown: rename it, or leave it out with --ignore-column"
       :no_prices => "there are no prices"
@@ -40,7 +38,7 @@ pub Error is Shown {
       :line_break(line) => "line {line}: a cell holds a line break, so a quote may have joined rows"
       :bad_price(line) => "line {line}: the price is too large or isn't a number, such as -12.5"
       :bad_fee(line, column) =>
-        "line {line}: {column.heading} is too large or isn't a number, such as -12.5"
+        "line {line}: {column.name} is too large or isn't a number, such as -12.5"
       :bad_time(line, fault) =>
         "line {line}: the time is {fault} (--no-time-check makes any times labels)"
     }
@@ -63,7 +61,7 @@ spec fn is_fee_in(cell: Text?, fee: Price?) -> Bool {
   if cell is some(text) { fee is not none and parse_price(text) == fee } else { fee is none }
 }
 
-fn parse_fee(cell: Text?, line: Int, column: FeeColumn) -> Price? {
+fn parse_fee(cell: Text?, line: Int, column: Column) -> Price? {
   claim if cell is some(text) and parse_price(text) is none {
     fails Error.bad_fee(at, named) and at == line and named == column
   } else {
@@ -75,9 +73,9 @@ fn parse_fee(cell: Text?, line: Int, column: FeeColumn) -> Price? {
 }
 
 // How many cells each row has, and where the ones that the planner uses are.
-data Columns { count: Size, price: Size, time: Size?, buy_fee: Size?, sell_fee: Size? }
+data Header { width: Size, price: Size, time: Size?, buy_fee: Size?, sell_fee: Size? }
 
-spec fn Columns.has(self, at: Int) -> Bool {
+spec fn Header.has(self, at: Int) -> Bool {
   @price == at or @time == at or @buy_fee == at or @sell_fee == at
 }
 
@@ -85,9 +83,7 @@ fn is_named(heading: Str, name: Str) -> Bool {
   heading.trim().lower_ascii() == name.trim().lower_ascii()
 }
 
-fn is_known(heading: Str) -> Bool {
-  ["price", "time", "buy_fee_per_mwh", "sell_fee_per_mwh"].any(name => is_named(heading, name))
-}
+fn is_known(heading: Str) -> Bool { Column.all.any(column => is_named(heading, column.name)) }
 
 // The name of a column that the owner wants left out.
 pub type IgnoredName = Text
@@ -100,15 +96,15 @@ spec fn is_column(found: Size?, headings: [Text], name: Str) -> Bool {
 }
 
 // A name that's there twice is refused, since taking either column would be a guess.
-fn find_column(headings: [Text], name: Str) -> Size? {
-  claim if succeeds { is_column(result, headings, name) }
+fn find_column(headings: [Text], column: Column) -> Size? {
+  claim if succeeds { is_column(result, headings, column.name) }
 
-  column = try headings.find_where(heading => is_named(heading, name))
-  if headings[column + 1..].any(heading => is_named(heading, name)) {
-    fail Error.repeated_column(name)
+  at = try headings.find_where(heading => is_named(heading, column.name))
+  if headings[at + 1..].any(heading => is_named(heading, column.name)) {
+    fail Error.repeated_column(column)
   }
 
-  column
+  at
 }
 
 spec fn is_one_line(cells: [Text]) -> Bool {
@@ -140,7 +136,7 @@ fn check_headings(headings: [Text], ignored: [IgnoredName]) {
 }
 
 // This doesn't use `csv.named_reader`, which refuses a repeated name even among unused columns.
-fn read_header(edit reader: csv.Reader, ignored: [IgnoredName]) -> Columns {
+fn read_header(edit reader: csv.Reader, ignored: [IgnoredName]) -> Header {
   claim if succeeds {
     csv.Reader.next.calls.size == 1
       and result.price < reader.row.size
@@ -160,18 +156,18 @@ fn read_header(edit reader: csv.Reader, ignored: [IgnoredName]) -> Columns {
   }
 
   if not reader.next() { fail Error.no_price_column }
-  price = find_column(reader.row, "price") else fail Error.no_price_column
-  columns = Columns {
-    count: reader.row.size,
+  price = find_column(reader.row, :price) else fail Error.no_price_column
+  header = Header {
+    width: reader.row.size,
     price,
-    time: find_column(reader.row, "time"),
-    buy_fee: find_column(reader.row, "buy_fee_per_mwh"),
-    sell_fee: find_column(reader.row, "sell_fee_per_mwh"),
+    time: find_column(reader.row, :time),
+    buy_fee: find_column(reader.row, :buy_fee_per_mwh),
+    sell_fee: find_column(reader.row, :sell_fee_per_mwh),
   }
 
   check_one_line(reader.row, reader.line)
   check_headings(reader.row, ignored)
-  columns
+  header
 }
 
 // A row below the header, with the cells that the planner uses.
@@ -195,7 +191,7 @@ fn cell_in(cells: [Text], column: Size?) -> Text? {
   Text(cells[try column].trim())
 }
 
-fn next_row(edit reader: csv.Reader, columns: Columns) -> Row? {
+fn next_row(edit reader: csv.Reader, header: Header) -> Row? {
   claim if succeeds {
     csv.Reader.next.calls.size == 1
       and last csv.Reader.next returned has_row
@@ -203,11 +199,11 @@ fn next_row(edit reader: csv.Reader, columns: Columns) -> Row? {
   }
 
   claim if succeeds and result is some(row) {
-    columns.price < reader.row.size == columns.count
-      and row.price == reader.row[columns.price].trim()
-      and is_cell_in(reader.row, columns.time, row.time)
-      and is_cell_in(reader.row, columns.buy_fee, row.buy_fee)
-      and is_cell_in(reader.row, columns.sell_fee, row.sell_fee)
+    header.price < reader.row.size == header.width
+      and row.price == reader.row[header.price].trim()
+      and is_cell_in(reader.row, header.time, row.time)
+      and is_cell_in(reader.row, header.buy_fee, row.buy_fee)
+      and is_cell_in(reader.row, header.sell_fee, row.sell_fee)
       and row.line == reader.line
       and row.follows_blank_line == (reader.row_number > (old reader).row_number + 1)
   }
@@ -222,17 +218,17 @@ fn next_row(edit reader: csv.Reader, columns: Columns) -> Row? {
 
   // A blank line above is the earlier fault, which `parse` reports.
   if not follows_blank_line { check_one_line(reader.row, reader.line) }
-  if reader.row.size != columns.count {
+  if reader.row.size != header.width {
     fail csv.ParseError { line: reader.line, kind: :wrong_cell_count }
   }
 
   Row {
     line: reader.line,
     follows_blank_line,
-    time: cell_in(reader.row, columns.time),
-    price: reader.row[columns.price].trim(),
-    buy_fee: cell_in(reader.row, columns.buy_fee),
-    sell_fee: cell_in(reader.row, columns.sell_fee),
+    time: cell_in(reader.row, header.time),
+    price: reader.row[header.price].trim(),
+    buy_fee: cell_in(reader.row, header.buy_fee),
+    sell_fee: cell_in(reader.row, header.sell_fee),
   }
 }
 
@@ -319,7 +315,7 @@ pub fn parse(
   claim csv.reader.calls.size <= 1
   claim before csv.reader(source, separator) { source == text and separator == ',' }
   claim before read_header(_, names) { names == ignored }
-  claim before next_row(_, columns) { read_header returned columns }
+  claim before next_row(_, header) { read_header returned header }
 
   // Every row to the end of the file gives one interval, in order.
   claim if succeeds {
@@ -343,7 +339,8 @@ pub fn parse(
   claim if fails Error.bad_fee(line, column) {
     last next_row returned some(row)
       and row.line == line
-      and (if column == :buy { row.buy_fee } else { row.sell_fee }) is some(cell)
+      and column is :buy_fee_per_mwh | :sell_fee_per_mwh
+      and (if column == :buy_fee_per_mwh { row.buy_fee } else { row.sell_fee }) is some(cell)
       and parse_price(cell) is none
   }
 
@@ -352,17 +349,17 @@ pub fn parse(
   }
 
   claim if fails Error.blank_last_line {
-    any read_header(_, _) returned columns { columns.count == 1 }
+    any read_header(_, _) returned header { header.width == 1 }
   }
 
   claim if fails Error.bad_time(_, _) { minutes_apart is not none and check_last_time failed _ }
   claim if fails Error.no_prices { next_row.calls.size == 1 and last next_row returned none }
 
   var reader = csv.reader(text, ',')
-  columns = read_header(edit reader, ignored)
+  header = read_header(edit reader, ignored)
 
   var intervals = List<Interval>(), first_line = 0
-  while next_row(edit reader, columns) is some(row) {
+  while next_row(edit reader, header) is some(row) {
     invariant next_row.calls.size == intervals.size and are_from_rows(intervals)
     invariant csv.Reader.next.calls.size == intervals.size + 1
     invariant if minutes_apart is some(minutes) {
@@ -372,8 +369,8 @@ pub fn parse(
     // The reader skips blank lines, which would move every later price to an earlier interval.
     if row.follows_blank_line { fail Error.blank_line(row.line) }
     price = parse_price(row.price) else fail Error.bad_price(row.line)
-    buy_fee = parse_fee(row.buy_fee, row.line, :buy)
-    sell_fee = parse_fee(row.sell_fee, row.line, :sell)
+    buy_fee = parse_fee(row.buy_fee, row.line, :buy_fee_per_mwh)
+    sell_fee = parse_fee(row.sell_fee, row.line, :sell_fee_per_mwh)
     intervals.push(Interval {
       time: row.time else "{intervals.size + 1}",
       price,
@@ -389,6 +386,6 @@ pub fn parse(
 
   // With no other column, an empty last price is a blank line, which the reader skipped.
   ends_in_blank_line = text.ends_with("\n\n") or text.ends_with("\n\r\n")
-  if columns.count == 1 and ends_in_blank_line { fail Error.blank_last_line }
+  if header.width == 1 and ends_in_blank_line { fail Error.blank_last_line }
   intervals
 }

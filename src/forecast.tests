@@ -49,12 +49,12 @@ test "blank lines at the end are refused only when price is the only column" {
 
 test "a file needs one price column and a price" {
   expect parse(each("", "10\n20\n", "time,cost\na,1\n")) fails Error.no_price_column
-  expect parse("price,Price\n1,2\n") fails Error.repeated_column("price")
+  expect parse("price,Price\n1,2\n") fails Error.repeated_column(:price)
   expect parse("price\n") fails Error.no_prices
 }
 
 test "a file can't have two time columns" {
-  expect parse("time,price, Time\na,1,b\n") fails Error.repeated_column("time")
+  expect parse("time,price, Time\na,1,b\n") fails Error.repeated_column(:time)
 }
 
 test "a missing price column or a repeated one is reported before an unknown one" {
@@ -335,23 +335,23 @@ test "every fee in a file comes back with its own row" (rows: List<(Price, Price
 test "what isn't a fee is refused, with its column and line" {
   cell = each("", " ", `""`, "NaN", "inf", "1e30", "$5", "null", `"1,234"`)
   start = "price,buy_fee_per_mwh,sell_fee_per_mwh\n1,2,3\n"
-  expect parse("{start}1,{cell},3\n") fails Error.bad_fee(3, :buy)
-  expect parse("{start}1,2,{cell}{each("", "\n")}") fails Error.bad_fee(3, :sell)
+  expect parse("{start}1,{cell},3\n") fails Error.bad_fee(3, :buy_fee_per_mwh)
+  expect parse("{start}1,2,{cell}{each("", "\n")}") fails Error.bad_fee(3, :sell_fee_per_mwh)
   expect parse("{start}1,2\n") fails csv.ParseError { line: 3, kind: :wrong_cell_count }
 }
 
 test "a file can't have two columns for one fee" {
   expect parse("price,buy_fee_per_mwh,Buy_fee_per_mwh\n1,2,2\n") fails Error.repeated_column(
-    "buy_fee_per_mwh"
+    :buy_fee_per_mwh
   )
   expect parse("sell_fee_per_mwh,price, sell_fee_per_mwh\n1,2,2\n") fails Error.repeated_column(
-    "sell_fee_per_mwh"
+    :sell_fee_per_mwh
   )
 }
 
 test "in one row, the price is read first, then the fees, and then the time" {
   start = "time,sell_fee_per_mwh,buy_fee_per_mwh,price\n9:00,1,1,1\n9:00,"
   expect parse("{start}x,x,x\n", 60) fails Error.bad_price(3)
-  expect parse("{start}x,x,1\n", 60) fails Error.bad_fee(3, :buy)
-  expect parse("{start}x,1,1\n", 60) fails Error.bad_fee(3, :sell)
+  expect parse("{start}x,x,1\n", 60) fails Error.bad_fee(3, :buy_fee_per_mwh)
+  expect parse("{start}x,1,1\n", 60) fails Error.bad_fee(3, :sell_fee_per_mwh)
 }

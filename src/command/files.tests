@@ -1,6 +1,7 @@
 // Mistakes in the files, and which of a forecast's columns and rows are read.
 import json
 import server/scenarios { CommandResult, run_command, write_file }
+import ../forecast { Column }
 import ../main { example_prices, with_tool }
 import ./inputs { BatteryFile, example_battery, lossless, lossy, run_on }
 import ./refusals { line_break, refused, unknown_column }
@@ -106,6 +107,14 @@ test "--ignore-column can't name a column that the planner reads" with scenarios
         2,
         "--ignore-column: can't be price, time, buy_fee_per_mwh or sell_fee_per_mwh (see --help)",
       )
+  })
+}
+
+// The message of a `where` is fixed text, so this keeps its list up with Column.
+test "the refusal of --ignore-column lists every column that the planner reads" with scenarios {
+  name = each(Column.all).name
+  with_tool(() => {
+    expect run_on(lossless, example_prices, "-m 60 --ignore-column {name}").stderr.contains(name)
   })
 }
 
