@@ -245,66 +245,6 @@ spec fn are_from_rows(intervals: [Interval]) -> Bool {
   }
 }
 
-// No interval has a real time, or else they all do, and each is that long after the one above.
-pub spec fn line_up(intervals: [Interval], minutes: Int) -> Bool {
-  (every interval in intervals { times.read(interval.time) is none })
-    or every at, interval in intervals {
-      times.read(interval.time) is some(time)
-        and if at > 0 {
-          times.read(intervals[at - 1].time) is some(above) and time.is_after(above, minutes)
-        }
-    }
-}
-
-spec fn is_digits_alone(time: Str) -> Bool {
-  time.size > 0 and every byte in time.bytes { '0' <= byte <= '9' }
-}
-
-fn is_number(time: Str) -> Bool {
-  claim result == is_digits_alone(time)
-
-  not time.is_empty() and time.bytes.all(byte => byte.is_digit())
-}
-
-// If the first interval is numbered, they all are, in any order.
-pub spec fn stay_numbered(intervals: [Interval]) -> Bool {
-  every interval in intervals {
-    if is_digits_alone(intervals[0].time) { is_digits_alone(interval.time) }
-  }
-}
-
-// Checks the last interval's time. The lines are those of the first interval and the last.
-fn check_last_time(intervals: [Interval], minutes: Minutes, first_line: Int, last_line: Int) {
-  proved require intervals.size >= 1 and line_up(intervals[..intervals.size - 1], minutes)
-  proved require stay_numbered(intervals[..intervals.size - 1])
-  claim if line_up(intervals, minutes) and stay_numbered(intervals) {
-    succeeds
-  } else {
-    fails Error.bad_time(_, _)
-  }
-
-  claim if fails Error.bad_time(line, fault) {
-    is_first_at_fault = fault is not :not_a_number and times.read(intervals[0].time) is none
-    line == if is_first_at_fault { first_line } else { last_line }
-  }
-
-  [.., above, last] = intervals else return
-  match (times.read(above.time), times.read(last.time)) {
-    (none, none) => {}
-
-    // Every row above passed as a label, and they're now all at fault.
-    (none, some(_)) => fail Error.bad_time(first_line, :not_real)
-    (some(_), none) => fail Error.bad_time(last_line, :not_real)
-    (some(earlier), some(time)) => if time.fault_after(earlier, minutes) is some(fault) {
-      fail Error.bad_time(last_line, fault)
-    }
-  }
-
-  if not is_number(last.time) and is_number(intervals[0].time) {
-    fail Error.bad_time(last_line, :not_a_number)
-  }
-}
-
 // Without a `time` column, the intervals are numbered from 1. Real times have to be
 // `minutes_apart`, and numbered rows have to stay numbered. If it's none, any times are labels.
 pub fn parse(
@@ -325,8 +265,8 @@ pub fn parse(
       and are_from_rows(result)
   }
 
-  claim if succeeds and minutes_apart is some(minutes) { line_up(result, minutes) }
-  claim if succeeds and minutes_apart is not none { stay_numbered(result) }
+  claim if succeeds and minutes_apart is some(minutes) { times.line_up(result, minutes) }
+  claim if succeeds and minutes_apart is not none { times.stay_numbered(result) }
 
   // Nothing else takes a row from the reader. It's asked for the header, each row and the end.
   claim if succeeds { csv.Reader.next.calls.size == result.size + 2 }
@@ -352,7 +292,7 @@ pub fn parse(
     any read_header(_, _) returned header { header.width == 1 }
   }
 
-  claim if fails Error.bad_time(_, _) { minutes_apart is not none and check_last_time failed _ }
+  claim if fails Error.bad_time(_, _) { minutes_apart is not none and times.check_last failed _ }
   claim if fails Error.no_prices { next_row.calls.size == 1 and last next_row returned none }
 
   var reader = csv.reader(text, ',')
@@ -363,7 +303,7 @@ pub fn parse(
     invariant next_row.calls.size == intervals.size and are_from_rows(intervals)
     invariant csv.Reader.next.calls.size == intervals.size + 1
     invariant if minutes_apart is some(minutes) {
-      line_up(intervals, minutes) and stay_numbered(intervals)
+      times.line_up(intervals, minutes) and times.stay_numbered(intervals)
     }
 
     // The reader skips blank lines, which would move every later price to an earlier interval.
@@ -379,7 +319,7 @@ pub fn parse(
     })
 
     if intervals.size == 1 { first_line = row.line }
-    if minutes_apart is some(minutes) { check_last_time(intervals, minutes, first_line, row.line) }
+    if minutes_apart is some(minutes) { times.check_last(intervals, minutes, first_line, row.line) }
   }
 
   if intervals.is_empty() { fail Error.no_prices }

@@ -8,6 +8,7 @@ import ./battery { Battery }
 import ./forecast { Interval }
 import ./plan
 import ./report
+import ./times
 import ./units
 
 // Plans a battery's charging and discharging for the most profit after wear and fees.
@@ -107,7 +108,7 @@ fn run(options: Options) {
   // one interval after the row above, and one that starts with a number only if every row has one.
   claim before plan.make(_, minutes, _, _) {
     options.no_time_check or every forecast.parse(_, _, _) returned intervals {
-      forecast.line_up(intervals, minutes) and forecast.stay_numbered(intervals)
+      times.line_up(intervals, minutes) and times.stay_numbered(intervals)
     }
   }
 

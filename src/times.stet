@@ -1,5 +1,7 @@
-// Reads the times in a forecast, and compares each with the one above it.
+// The rules for a forecast's times. Real times have to be one interval apart, numbered rows have to
+// stay numbered, and any other times are just labels.
 import time { Date }
+import ./forecast { Error, Interval }
 import ./units { Minutes }
 
 // These are like 09:00, 2027-01-06 09:00 and 2027-01-06T09:00+01:00.
@@ -7,7 +9,7 @@ pub type Kind = clock | dated | with_offset
 
 // A real time. The seconds count from midnight for a clock time, and otherwise from the start of
 // 1970, which is UTC's if there's an offset.
-pub data Time { kind: Kind, seconds: Int }
+data Time { kind: Kind, seconds: Int }
 
 // What can be wrong with a row's time, in a file that has real times or numbered rows.
 pub type Fault = not_real | another_kind | wrong_distance(Minutes) | not_a_number
@@ -41,6 +43,8 @@ fn read_second(text: [u8]) -> Int? {
 
 // Returns the seconds since midnight. Stet's own reader doesn't accept 9:00 or 24:00.
 fn read_clock(text: [u8]) -> Int? {
+  claim if result is not none { text.has(':') }
+
   (hour, some(rest)) = text.cut(':') else return none
   (minute, second) = rest.cut(':')
   if hour.size > 2 { return none }
@@ -61,7 +65,9 @@ fn read_offset(text: [u8]) -> Int? {
 }
 
 // Returns none if the cell isn't a real time. Its spaces have already been trimmed.
-pub fn read(cell: Str) -> Time? {
+fn read(cell: Str) -> Time? {
+  claim if is_digits_alone(cell) { result is none }
+
   if read_clock(cell) is some(seconds) { return Time { kind: :clock, seconds } }
 
   date_size = "2027-01-06".size
@@ -76,12 +82,12 @@ pub fn read(cell: Str) -> Time? {
 
 // The time is of the same kind as the one above it, and exactly that many minutes later. Clock
 // times go round a 24-hour dial.
-pub spec fn Time.is_after(self, above: Time, minutes: Int) -> Bool {
+spec fn Time.is_after(self, above: Time, minutes: Int) -> Bool {
   miss = @seconds - (above.seconds + 60 * minutes)
   @kind == above.kind and if @kind == :clock { miss % 86_400 == 0 } else { miss == 0 }
 }
 
-pub fn Time.fault_after(self, above: Time, minutes: Minutes) -> Fault? {
+fn Time.fault_after(self, above: Time, minutes: Minutes) -> Fault? {
   claim (result is none) == @is_after(above, minutes)
   claim (result is some(:another_kind)) == (@kind != above.kind)
 
@@ -91,4 +97,61 @@ pub fn Time.fault_after(self, above: Time, minutes: Minutes) -> Fault? {
   miss = i128(@seconds) - above.seconds - i128(minutes) * 60
   is_due = if @kind == :clock { miss % seconds_per_day == 0 } else { miss == 0 }
   if is_due { none } else { :wrong_distance(minutes) }
+}
+
+// No interval has a real time, or else they all do, and each is that long after the one above.
+pub spec fn line_up(intervals: [Interval], minutes: Int) -> Bool {
+  (every interval in intervals { read(interval.time) is none }) or every at, interval in intervals {
+    read(interval.time) is some(time)
+      and if at > 0 {
+        read(intervals[at - 1].time) is some(above) and time.is_after(above, minutes)
+      }
+  }
+}
+
+spec fn is_digits_alone(time: Str) -> Bool {
+  time.size > 0 and every byte in time.bytes { '0' <= byte <= '9' }
+}
+
+fn is_number(time: Str) -> Bool {
+  claim result == is_digits_alone(time)
+
+  not time.is_empty() and time.bytes.all(byte => byte.is_digit())
+}
+
+// If the first interval is numbered, they all are, in any order.
+pub spec fn stay_numbered(intervals: [Interval]) -> Bool {
+  every interval in intervals {
+    if is_digits_alone(intervals[0].time) { is_digits_alone(interval.time) }
+  }
+}
+
+// Checks the last interval's time. The lines are those of the first interval and the last.
+pub fn check_last(intervals: [Interval], minutes: Minutes, first_line: Int, last_line: Int) {
+  proved require intervals.size >= 1 and line_up(intervals[..intervals.size - 1], minutes)
+  proved require stay_numbered(intervals[..intervals.size - 1])
+  claim if line_up(intervals, minutes) and stay_numbered(intervals) {
+    succeeds
+  } else {
+    fails Error.bad_time(_, _)
+  }
+
+  claim if fails Error.bad_time(line, fault) {
+    is_first_at_fault = fault is not :not_a_number and read(intervals[0].time) is none
+    line == if is_first_at_fault { first_line } else { last_line }
+  }
+
+  [.., above, last] = intervals else return
+  match (read(above.time), read(last.time)) {
+    (none, none) => if is_number(intervals[0].time) and not is_number(last.time) {
+      fail Error.bad_time(last_line, :not_a_number)
+    }
+
+    // Every row above passed as a label or a number, and they're now all at fault.
+    (none, some(_)) => fail Error.bad_time(first_line, :not_real)
+    (some(_), none) => fail Error.bad_time(last_line, :not_real)
+    (some(earlier), some(time)) => if time.fault_after(earlier, minutes) is some(fault) {
+      fail Error.bad_time(last_line, fault)
+    }
+  }
 }
