@@ -114,11 +114,11 @@ spec fn is_one_line(cells: [Text]) -> Bool {
 }
 
 // CSV reads all that's between two quotes as one cell, even if they're ditto marks in different
-// rows. Every cell is checked, and before it's trimmed.
-fn check_one_line(cells: [Text], line: Int) {
-  claim if is_one_line(cells) { succeeds } else { fails Error.line_break(at) and at == line }
+// rows. So this looks at every cell, and before it's trimmed.
+fn has_line_break(cells: [Text]) -> Bool {
+  claim result == not is_one_line(cells)
 
-  if cells.any(cell => cell.has('\n') or cell.has('\r')) { fail Error.line_break(line) }
+  cells.any(cell => cell.has('\n') or cell.has('\r'))
 }
 
 // A column that the planner doesn't read may be a cost or a time under the wrong heading.
@@ -165,20 +165,16 @@ fn read_header(edit reader: csv.Reader, ignored: [IgnoredName]) -> Header {
     sell_fee: find_column(reader.row, :sell_fee_per_mwh),
   }
 
-  check_one_line(reader.row, reader.line)
+  if has_line_break(reader.row) { fail Error.line_break(reader.line) }
   check_headings(reader.row, ignored)
   header
 }
 
-// A row below the header, with the cells that the planner uses.
-data Row {
-  line: Size,
-  follows_blank_line: Bool,
-  time: Text?,
-  price: Text,
-  buy_fee: Text?,
-  sell_fee: Text?,
-}
+// The cells of a row that the planner uses, without the spaces around them.
+data Cells { time: Text?, price: Text, buy_fee: Text?, sell_fee: Text? }
+
+// A row below the header, as it was found. Its cells are none if it has too many or too few.
+data RawRow { line: Size, follows_blank_line: Bool, has_line_break: Bool, cells: Cells? }
 
 spec fn is_cell_in(cells: [Text], column: Size?, cell: Text?) -> Bool {
   at = column else return cell is none
@@ -191,7 +187,8 @@ fn cell_in(cells: [Text], column: Size?) -> Text? {
   Text(cells[try column].trim())
 }
 
-fn next_row(edit reader: csv.Reader, header: Header) -> Row? {
+// This only describes the row. It leaves `parse` to refuse it, and to choose among its faults.
+fn next_row(edit reader: csv.Reader, header: Header) -> RawRow? {
   claim if succeeds {
     csv.Reader.next.calls.size == 1
       and last csv.Reader.next returned has_row
@@ -199,49 +196,57 @@ fn next_row(edit reader: csv.Reader, header: Header) -> Row? {
   }
 
   claim if succeeds and result is some(row) {
-    header.price < reader.row.size == header.width
-      and row.price == reader.row[header.price].trim()
-      and is_cell_in(reader.row, header.time, row.time)
-      and is_cell_in(reader.row, header.buy_fee, row.buy_fee)
-      and is_cell_in(reader.row, header.sell_fee, row.sell_fee)
-      and row.line == reader.line
+    row.line == reader.line
       and row.follows_blank_line == (reader.row_number > (old reader).row_number + 1)
+      and row.has_line_break != is_one_line(reader.row)
+      and (row.cells is none) == (reader.row.size != header.width)
   }
 
-  claim if succeeds and result is some(row) and not row.follows_blank_line {
-    is_one_line(reader.row)
+  claim if succeeds and result is some(row) and row.cells is some(cells) {
+    header.price < reader.row.size
+      and cells.price == reader.row[header.price].trim()
+      and is_cell_in(reader.row, header.time, cells.time)
+      and is_cell_in(reader.row, header.buy_fee, cells.buy_fee)
+      and is_cell_in(reader.row, header.sell_fee, cells.sell_fee)
   }
 
   last_row = reader.row_number
   if not reader.next() { return none }
-  follows_blank_line = reader.row_number > last_row + 1
 
-  // A blank line above is the earlier fault, which `parse` reports.
-  if not follows_blank_line { check_one_line(reader.row, reader.line) }
-  if reader.row.size != header.width {
-    fail csv.ParseError { line: reader.line, kind: :wrong_cell_count }
+  cells: Cells? = if reader.row.size == header.width {
+    Cells {
+      time: cell_in(reader.row, header.time),
+      price: reader.row[header.price].trim(),
+      buy_fee: cell_in(reader.row, header.buy_fee),
+      sell_fee: cell_in(reader.row, header.sell_fee),
+    }
+  } else {
+    none
   }
 
-  Row {
+  RawRow {
     line: reader.line,
-    follows_blank_line,
-    time: cell_in(reader.row, header.time),
-    price: reader.row[header.price].trim(),
-    buy_fee: cell_in(reader.row, header.buy_fee),
-    sell_fee: cell_in(reader.row, header.sell_fee),
+    follows_blank_line: reader.row_number > last_row + 1,
+    has_line_break: has_line_break(reader.row),
+    cells,
   }
 }
 
-// Each interval is from the row that was read in its turn, and has that row's own price, fees and
-// time.
+// The row is one whole line, and the interval has its price, fees and time.
+spec fn is_from_row(interval: Interval, row: RawRow) -> Bool {
+  not row.follows_blank_line
+    and not row.has_line_break
+    and row.cells is some(cells)
+    and parse_price(cells.price) == interval.price
+    and is_fee_in(cells.buy_fee, interval.buy_fee)
+    and is_fee_in(cells.sell_fee, interval.sell_fee)
+    and if cells.time is some(time) { interval.time == time }
+}
+
+// Each interval is from the row that was read in its turn.
 spec fn are_from_rows(intervals: [Interval]) -> Bool {
   intervals.size <= next_row.calls.size and every at, interval in intervals {
-    next_row.calls[at].result is some(some(row))
-      and not row.follows_blank_line
-      and parse_price(row.price) == interval.price
-      and is_fee_in(row.buy_fee, interval.buy_fee)
-      and is_fee_in(row.sell_fee, interval.sell_fee)
-      and if row.time is some(time) { interval.time == time }
+    next_row.calls[at].result is some(some(row)) and is_from_row(interval, row)
   }
 }
 
@@ -273,14 +278,18 @@ pub fn parse(
 
   // A row is only refused for a fault that it has, and by its own line.
   claim if fails Error.bad_price(line) {
-    last next_row returned some(row) and row.line == line and parse_price(row.price) is none
+    last next_row returned some(row)
+      and row.line == line
+      and row.cells is some(cells)
+      and parse_price(cells.price) is none
   }
 
   claim if fails Error.bad_fee(line, column) {
     last next_row returned some(row)
       and row.line == line
+      and row.cells is some(cells)
       and column is :buy_fee_per_mwh | :sell_fee_per_mwh
-      and (if column == :buy_fee_per_mwh { row.buy_fee } else { row.sell_fee }) is some(cell)
+      and (if column == :buy_fee_per_mwh { cells.buy_fee } else { cells.sell_fee }) is some(cell)
       and parse_price(cell) is none
   }
 
@@ -306,13 +315,18 @@ pub fn parse(
       times.line_up(intervals, minutes) and times.stay_numbered(intervals)
     }
 
+    // A row's faults are reported in this order. Under a blank line, a line break is passed over,
+    // since one of the next two checks is sure to refuse the row.
+    if row.has_line_break and not row.follows_blank_line { fail Error.line_break(row.line) }
+    cells = row.cells else fail csv.ParseError { line: row.line, kind: :wrong_cell_count }
+
     // The reader skips blank lines, which would move every later price to an earlier interval.
     if row.follows_blank_line { fail Error.blank_line(row.line) }
-    price = parse_price(row.price) else fail Error.bad_price(row.line)
-    buy_fee = parse_fee(row.buy_fee, row.line, :buy_fee_per_mwh)
-    sell_fee = parse_fee(row.sell_fee, row.line, :sell_fee_per_mwh)
+    price = parse_price(cells.price) else fail Error.bad_price(row.line)
+    buy_fee = parse_fee(cells.buy_fee, row.line, :buy_fee_per_mwh)
+    sell_fee = parse_fee(cells.sell_fee, row.line, :sell_fee_per_mwh)
     intervals.push(Interval {
-      time: row.time else "{intervals.size + 1}",
+      time: cells.time else "{intervals.size + 1}",
       price,
       buy_fee,
       sell_fee,
