@@ -20,8 +20,8 @@ fn is_same_when_averaged(moves: [Int], intervals: [Interval], scale: Scale, star
   (span, total) = (i128(moves.size), i128(moves.sum()))
 
   // These add up what averaging changes. Each is multiplied by the span, to keep it whole.
-  var cash: i128 = 0, fees: i128 = 0, high_charge: i128 = 0
-  var above = (start - wear.high) * span, averaged_above = above
+  var cash: i128 = 0, fees: i128 = 0, high_charge_cost: i128 = 0
+  var above = (start - wear.high_charge) * span, averaged_above = above
   for at, move in moves {
     interval = intervals[at]
     fee = (if move > 0 { interval.buy_fee } else { interval.sell_fee }) else 0
@@ -29,10 +29,10 @@ fn is_same_when_averaged(moves: [Int], intervals: [Interval], scale: Scale, star
     fees += (total - move * span) * fee.units
     above += move * span
     averaged_above += total
-    high_charge += max(averaged_above, 0) - max(above, 0)
+    high_charge_cost += max(averaged_above, 0) - max(above, 0)
   }
 
-  cash == 0 and fees == 0 and (high_charge == 0 or wear.hold == 0)
+  cash == 0 and fees == 0 and (high_charge_cost == 0 or wear.high_charge_rate == 0)
 }
 
 // Returns the span of the row that begins with the first of these moves, at this charge.

@@ -62,9 +62,9 @@ test "a price and a fee that cancel out still cut a run, since each is printed" 
 }
 
 // The first interval ends at 55 MWh, or at 57 on average.
-test "a run is cut if its average would age the battery more" {
+test "a run is cut if its average would pay more for a high charge" {
   (high, cost, span): (battery.Amount, battery.Cost, Int) =
     each((57, 1, 2), (56.999, 1, 1), (0, 1, 1), (0, 0, 2))
-  ageing = Battery { ..lossless, high_charge_mwh: high, high_charge_cost_per_mwh_hour: cost }
-  expect span_of(:same_money, [5, 9], priced([20, 20]), ageing) == span
+  costly = Battery { ..lossless, high_charge_mwh: high, high_charge_cost_per_mwh_hour: cost }
+  expect span_of(:same_money, [5, 9], priced([20, 20]), costly) == span
 }

@@ -116,7 +116,7 @@ test "a row's power is held through each of its intervals, at that interval's pr
 }
 
 // The first row buys 5 MWh at a fee of 2 and 5 at 3. It ends its intervals 1 and 5 MWh too high.
-test "a row pays the fees and the ageing of each of its intervals" {
+test "a row pays the fees and the cost of a high charge in each of its intervals" {
   error = each(-2..=2)
   var intervals = priced([10, 40, 100])
   intervals[1].buy_fee = 1

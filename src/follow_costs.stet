@@ -31,7 +31,7 @@ spec fn wear_paid(action: Action, battery: Battery, minutes: Minutes) -> Int {
 
 // What an interval pays for a high charge, once this much has been bought and sold since the start.
 // `above` is in MWh, over `per_mwh` times 10,000 times `share_out`.
-spec fn ageing_paid(
+spec fn high_charge_paid(
   all_bought: Int,
   all_sold: Int,
   plan: Plan,
@@ -75,7 +75,7 @@ spec fn interval_sums(
     sold: out,
     fees: fees_paid(action, interval, battery, minutes),
     wear: wear_paid(action, battery, minutes)
-      + ageing_paid(before.bought + into, before.sold + out, plan, battery, minutes),
+      + high_charge_paid(before.bought + into, before.sold + out, plan, battery, minutes),
   }
 }
 
@@ -200,7 +200,7 @@ fn Tally.add(self, other: Tally) -> Tally {
   }
 }
 
-fn ageing(
+fn high_charge_cost(
   all_bought: Integer,
   all_sold: Integer,
   per: Denominators,
@@ -209,7 +209,8 @@ fn ageing(
 ) -> Integer {
   claim every plan: Plan {
     if per.are_for(plan, battery) {
-      result.value() == ageing_paid(all_bought.value(), all_sold.value(), plan, battery, minutes)
+      result.value()
+        == high_charge_paid(all_bought.value(), all_sold.value(), plan, battery, minutes)
     }
   }
 
@@ -243,8 +244,9 @@ fn follow_interval(
   sell_fee = i128((battery.sell_fee_per_mwh else 0).units) + (interval.sell_fee else 0).units
   fees = into.mul(Integer.from_i128(buy_fee)).add(out.mul(Integer.from_i128(sell_fee)))
   wear = out.mul_int(10_000 * 10_000 * 60).mul_int((battery.wear_cost_per_mwh else 0).units)
-  aged = ageing(before.bought.add(into), before.sold.add(out), per, battery, minutes)
-  Tally { bought: into, sold: out, fees, wear: wear.add(aged) }
+  for_high_charge =
+    high_charge_cost(before.bought.add(into), before.sold.add(out), per, battery, minutes)
+  Tally { bought: into, sold: out, fees, wear: wear.add(for_high_charge) }
 }
 
 fn follow_row(

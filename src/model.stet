@@ -11,22 +11,27 @@ pub spec fn Limits.holds(self, charge: Int) -> Bool { 0 <= charge <= @capacity }
 pub spec fn Limits.allows(self, move: Int) -> Bool { -@max_fall <= move <= @max_rise }
 
 // What a unit of stored energy costs to add in one interval, and what it earns when it's taken out.
-// Both include the losses, and either may be the larger, or below zero. Each unit above the charge
-// `high` at the end of the interval costs `hold`, whatever the move was.
-pub data Rates { buy: i128, sell: i128, hold: i128 = 0, high: Int = 0 } where high >= 0
+// Both include the losses, and either may be the larger, or below zero. Each unit above
+// `high_charge` at the end of the interval costs `high_charge_rate`, whatever the move was.
+pub data Rates { buy: i128, sell: i128, high_charge_rate: i128 = 0, high_charge: Int = 0 }
+  where high_charge >= 0
 
 pub spec fn Rates.earns(self, move: Int) -> Int { @sell * max(-move, 0) - @buy * max(move, 0) }
 
-pub spec fn Rates.ageing(self, charge: Int) -> Int { @hold * max(charge - @high, 0) }
+pub spec fn Rates.high_charge_cost(self, charge: Int) -> Int {
+  @high_charge_rate * max(charge - @high_charge, 0)
+}
 
 // What an interval leaves, given its move and the charge at its end.
-pub spec fn Rates.leaves(self, move: Int, charge: Int) -> Int { @earns(move) - @ageing(charge) }
+pub spec fn Rates.leaves(self, move: Int, charge: Int) -> Int {
+  @earns(move) - @high_charge_cost(charge)
+}
 
 pub fn Rates.gain(self, move: Int, charge: Int) -> i128 {
   claim result == @leaves(move, charge)
 
   traded = if move > 0 { -@buy * move } else { -@sell * move }
-  if charge > @high { traded - @hold * (charge - @high) } else { traded }
+  if charge > @high_charge { traded - @high_charge_rate * (charge - @high_charge) } else { traded }
 }
 
 pub spec fn Limits.charge_after(self, moves: [Int]) -> Int { @start + moves.sum() }
@@ -151,7 +156,7 @@ pub proof fn resting_is_a_plan(limits: Limits, rates: [Rates]) {
   spec resting = rates.map(_ => 0)
   claim if limits.start == limits.end {
     is_plan(resting, limits, rates.size)
-      and if every interval in rates { interval.ageing(limits.start) == 0 } {
+      and if every interval in rates { interval.high_charge_cost(limits.start) == 0 } {
         profit(resting, limits, rates) == 0
       }
   }

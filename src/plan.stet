@@ -400,7 +400,7 @@ pub fn make(
   limits = scale.limits()
   rates = intervals.map(interval => scale.rates(interval))
   prove if is_free_to_rest {
-    every each in rates { each.ageing(limits.start) == 0 }
+    every each in rates { each.high_charge_cost(limits.start) == 0 }
   }
 
   proof model.resting_is_a_plan(limits, rates)

@@ -281,12 +281,12 @@ test "the most extreme batteries get a plan at every price that can be counted" 
   }
 }
 
-// Doubles the price and fees until they're refused, beside the largest ageing that's under half of
-// the limit. Then the last plan is as near to an overflow as any can be.
+// Doubles the price and fees until they're refused, beside the largest cost of a high charge that's
+// under half of the limit. Then the last plan is as near to an overflow as any can be.
 test "the most extreme batteries get a plan at every cost that can be counted" {
   capacity: battery.Amount = each(0.001, 499_999.999)
   minutes = each(1, 1_000_000_007, Int.max_value())
-  most_ageing = i128(500_000_000_000) * 10_000 * 1000 * 60 / 4 / capacity.units / minutes
+  most_high_charge_cost = i128(500_000_000_000) * 10_000 * 1000 * 60 / 4 / capacity.units / minutes
   extreme = Battery {
     ..lossless,
     capacity_mwh: capacity,
@@ -296,7 +296,7 @@ test "the most extreme batteries get a plan at every cost that can be counted" {
     discharge_loss_percent: each(0.01, 99.99),
     wear_cost_per_mwh: 100_000,
     high_charge_mwh: each(0, capacity - 0.001),
-    high_charge_cost_per_mwh_hour: PerMwh.units(Int(min(most_ageing, 10_000_000_000))),
+    high_charge_cost_per_mwh_hour: PerMwh.units(Int(min(most_high_charge_cost, 10_000_000_000))),
   }
 
   (price_sign, buy_sign, sell_sign) = each((1, 0, 0), (0, 1, 0), (0, 0, 1), (1, -1, 1), (1, 1, 1))

@@ -15,7 +15,12 @@ spec fn can_make(point: Point, limits: Limits, rates: [Rates], done: Int) -> Boo
 
   if done == rates.size { return point.charge == limits.end and point.profit <= 0 }
   limits.holds(point.charge) and any move in -limits.max_fall..=limits.max_rise {
-    can_make(step.aged(step.after(point, rates[done], move), rates[done]), limits, rates, done + 1)
+    can_make(
+      step.plus_high_charge_cost(step.after(point, rates[done], move), rates[done]),
+      limits,
+      rates,
+      done + 1,
+    )
   }
 }
 
@@ -61,7 +66,11 @@ fn work_back(limits: Limits, rates: [Rates], later: Outlook, done: Size) -> Outl
 
   var pieces = copy later.curve
   for interval in reverse done..later.done {
-    pieces = step.curve_before(step.less_ageing(pieces, rates[interval]), limits, rates[interval])
+    pieces = step.curve_before(
+      step.less_high_charge_cost(pieces, rates[interval]),
+      limits,
+      rates[interval],
+    )
   }
 
   Outlook { done, curve: pieces }
@@ -167,7 +176,7 @@ pub fn best_moves(limits: Limits, rates: [Rates]) -> List<Int>? {
 
     prove can_make(left, limits, rates, interval)
     outlook = outlooks.take_after(limits, rates, interval + 1)
-    later = step.less_ageing(take outlook.curve, rates[interval])
+    later = step.less_high_charge_cost(take outlook.curve, rates[interval])
     found = step.best_choice(later, limits, rates[interval], charge)
 
     // This step rules the panic out, which the claims alone wouldn't.
@@ -185,7 +194,7 @@ pub fn best_moves(limits: Limits, rates: [Rates]) -> List<Int>? {
       }
     } by {
       rest_can_be_made(rival, limits, rates, interval + 1)
-      prove step.aged(
+      prove step.plus_high_charge_cost(
         step.after(
           Point { charge, profit: profit(rival, limits, rates) - profit(moves, limits, rates) },
           rates[interval],

@@ -15,7 +15,7 @@ fn most_profit(limits: Limits, rates: [Rates]) -> i128? {
         profit = so_far
           + interval.sell * max(before - after, 0)
           - interval.buy * max(after - before, 0)
-          - interval.hold * max(after - interval.high, 0)
+          - interval.high_charge_rate * max(after - interval.high_charge, 0)
         next[after] = max(next[after] else profit, profit)
       }
     }
@@ -34,7 +34,7 @@ fn follow(limits: Limits, rates: [Rates], moves: [Int]) -> i128 {
     charge += move
     expect -limits.max_fall <= move <= limits.max_rise and 0 <= charge <= limits.capacity
     profit += rates[interval].sell * max(-move, 0) - rates[interval].buy * max(move, 0)
-    profit -= rates[interval].hold * max(charge - rates[interval].high, 0)
+    profit -= rates[interval].high_charge_rate * max(charge - rates[interval].high_charge, 0)
   }
 
   expect charge == limits.end
@@ -59,14 +59,14 @@ test "matches trying every move, for any rates" (
   max_rise: Amount,
   max_fall: Amount,
   rates: List<(Rate, Rate)>,
-  hold: Amount,
-  high: Amount,
+  high_charge_rate: Amount,
+  high_charge: Amount,
 ) {
-  paid = each(0, hold)
+  paid = each(0, high_charge_rate)
   capacity = max(sizes[0], max(sizes[1], sizes[2]))
   expect_best(
     Limits { capacity, max_rise, max_fall, start: sizes[0], end: sizes[1] },
-    rates.map(((buy, sell)) => Rates { buy, sell, hold: paid, high }),
+    rates.map(((buy, sell)) => Rates { buy, sell, high_charge_rate: paid, high_charge }),
   )
 }
 
@@ -89,8 +89,8 @@ test "matches trying every move, through long runs of negative prices" (seed: u3
 
   expect_best(limits, lossy(prices))
 
-  (hold, high) = (1 + rng.below(20), rng.below(capacity + 1))
-  expect_best(limits, lossy(prices).map(rates => Rates { ..rates, hold, high }))
+  (high_charge_rate, high_charge) = (1 + rng.below(20), rng.below(capacity + 1))
+  expect_best(limits, lossy(prices).map(rates => Rates { ..rates, high_charge_rate, high_charge }))
 }
 
 const empty = Limits { capacity: 10, max_rise: 10, max_fall: 10, start: 0, end: 0 }
@@ -108,8 +108,14 @@ test "at a negative price, a full battery pays to make room, and is paid more to
 }
 
 test "charge above the high level is only held if the gap more than pays for every interval" {
-  (hold, moves): (Int, List<Int>) = each((4, [10, 0, -10]), (5, [6, 0, -6]))
-  rates = [(10, 0), (90, 0), (90, 20)].map(((buy, sell)) => Rates { buy, sell, hold, high: 6 })
+  (high_charge_rate, moves): (Int, List<Int>) = each((4, [10, 0, -10]), (5, [6, 0, -6]))
+  rates = [(10, 0), (90, 0), (90, 20)].map(((buy, sell)) => Rates {
+    buy,
+    sell,
+    high_charge_rate,
+    high_charge: 6,
+  })
+
   expect best_moves(empty, rates) == moves
 }
 
@@ -153,11 +159,12 @@ test "of all the best plans, the search picks the one that the rule for ties doe
   max_rise: FewUnits,
   max_fall: FewUnits,
   pairs: [(FewRates, FewRates); 4],
-  high: FewUnits,
+  high_charge: FewUnits,
 ) {
   limits = Limits { capacity: 4, max_rise, max_fall, start: charges[0], end: charges[1] }
-  hold = each(0, 1)
-  rates = pairs[..each(2..=4)].map(((buy, sell)) => Rates { buy, sell, hold, high })
+  high_charge_rate = each(0, 1)
+  rates =
+    pairs[..each(2..=4)].map(((buy, sell)) => Rates { buy, sell, high_charge_rate, high_charge })
   expect best_moves(limits, rates)
     == all_plans(limits, rates.size).min_by(moves => preference(limits, rates, moves))
 }

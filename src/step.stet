@@ -105,44 +105,45 @@ fn Trade.before_curve(self, later: [Piece], capacity: Int) -> List<Piece> {
   curve.higher_of(@before_curve(later[..half], capacity), @before_curve(later[half..], capacity))
 }
 
-// The profit that has to be made after an interval, to leave this much once its ageing is paid for.
-pub spec fn aged(point: Point, rates: Rates) -> Point {
-  Point { charge: point.charge, profit: point.profit + rates.ageing(point.charge) }
+// The profit that has to be made after an interval, to leave this much once a high charge is paid
+// for.
+pub spec fn plus_high_charge_cost(point: Point, rates: Rates) -> Point {
+  Point { charge: point.charge, profit: point.profit + rates.high_charge_cost(point.charge) }
 }
 
 // Takes the cost of ending an interval at each charge off the curve that follows the interval.
-pub fn less_ageing(take later: List<Piece>, rates: Rates) -> List<Piece> {
+pub fn less_high_charge_cost(take later: List<Piece>, rates: Rates) -> List<Piece> {
   claim every point: Point {
-    is_under(point, result) == is_under(aged(point, rates), old later)
+    is_under(point, result) == is_under(plus_high_charge_cost(point, rates), old later)
   }
 
-  if rates.hold == 0 { return later }
+  if rates.high_charge_rate == 0 { return later }
   var pieces = List<Piece>()
   pieces.reserve(later.size + 1)
-  for piece in later { append_aged(edit pieces, piece, rates) }
+  for piece in later { append_bent(edit pieces, piece, rates) }
 
   pieces
 }
 
 // Adds the piece as it is up to the high charge, and bent down from there on.
-fn append_aged(edit pieces: List<Piece>, piece: Piece, rates: Rates) {
+fn append_bent(edit pieces: List<Piece>, piece: Piece, rates: Rates) {
   claim every point: Point {
     is_under(point, pieces)
-      == (is_under(point, old pieces) or is_under_piece(aged(point, rates), piece))
+      == (is_under(point, old pieces) or is_under_piece(plus_high_charge_cost(point, rates), piece))
   }
 
   Piece { from, to, line } = piece
-  if from <= rates.high {
-    curve.append(edit pieces, Piece { from, to: min(to, rates.high), line })
+  if from <= rates.high_charge {
+    curve.append(edit pieces, Piece { from, to: min(to, rates.high_charge), line })
   }
 
-  if to > rates.high {
+  if to > rates.high_charge {
     bent = Line {
-      slope: line.slope - rates.hold,
-      intercept: line.intercept + rates.hold * rates.high,
+      slope: line.slope - rates.high_charge_rate,
+      intercept: line.intercept + rates.high_charge_rate * rates.high_charge,
     }
 
-    curve.append(edit pieces, Piece { from: max(from, rates.high + 1), to, line: bent })
+    curve.append(edit pieces, Piece { from: max(from, rates.high_charge + 1), to, line: bent })
   }
 }
 

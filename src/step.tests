@@ -31,8 +31,8 @@ test "a discharge wins a tie with a charge of the same size, on one piece or on 
     == Choice { move: -3, profit: -12 }
 }
 
-test "ageing bends a curve down above the high charge" {
-  rates = Rates { buy: 0, sell: 0, hold: 2, high: 6 }
-  expect less_ageing([piece(0, 3, 9, 0), piece(4, 8, 5, 1), piece(9, 10, 1, 30)], rates)
+test "the cost of a high charge bends a curve down above its level" {
+  rates = Rates { buy: 0, sell: 0, high_charge_rate: 2, high_charge: 6 }
+  expect less_high_charge_cost([piece(0, 3, 9, 0), piece(4, 8, 5, 1), piece(9, 10, 1, 30)], rates)
     == [piece(0, 3, 9, 0), piece(4, 6, 5, 1), piece(7, 8, 3, 13), piece(9, 10, -1, 42)]
 }

@@ -108,7 +108,7 @@ spec fn Scale.is_at_meter(self, rates: Rates, buy_price: Int, sell_price: Int) -
       == buy_price * 10_000 * @money_per_cent()
     and rates.sell * @energy_per_kwh() * 10_000 * 100_000
       == sell_price * (10_000 - @battery.discharge_loss_percent.units) * @money_per_cent()
-    and rates.hold == 0
+    and rates.high_charge_rate == 0
 }
 
 fn Scale.at_meter(self, buy_price: i128, sell_price: i128) -> Rates {
@@ -150,18 +150,18 @@ pub fn Scale.wear_rates(self) -> Rates {
   claim -3 * 10_000 * 10_000 * (@battery.wear_cost_per_mwh else 0).units <= result.sell <= 0
 
   // A kWh above the high level pays its cost for minutes / 60 hours.
-  claim result.high == (@battery.high_charge_mwh else 0).units * @energy_per_kwh()
-  claim result.hold * @energy_per_kwh() * 100_000 * 60
+  claim result.high_charge == (@battery.high_charge_mwh else 0).units * @energy_per_kwh()
+  claim result.high_charge_rate * @energy_per_kwh() * 100_000 * 60
     == (@battery.high_charge_cost_per_mwh_hour else 0).units * @minutes * @money_per_cent()
-  claim 0 <= result.hold * 60 <= 3 * 10_000 * 10_000 * @ageing_price()
+  claim 0 <= result.high_charge_rate * 60 <= 3 * 10_000 * 10_000 * @high_charge_price()
 
   share = i128(kept(@battery.charge_loss_percent))
   Rates {
     buy: 0,
     sell: -share * (3 * whole) * (@battery.wear_cost_per_mwh else 0).units,
-    hold: share * (3 * whole / 60) * (@battery.high_charge_cost_per_mwh_hour else 0).units
-      * @minutes,
-    high: @energy(@battery.high_charge_mwh else 0),
+    high_charge_rate: share * (3 * whole / 60)
+      * (@battery.high_charge_cost_per_mwh_hour else 0).units * @minutes,
+    high_charge: @energy(@battery.high_charge_mwh else 0),
   }
 }
 
@@ -183,7 +183,7 @@ pub fn Scale.rates(self, interval: Interval) -> Rates {
       and (@battery.high_charge_cost_per_mwh_hour else 0) == 0 {
     result.buy == @cash_rates(interval).buy
       and result.sell == @cash_rates(interval).sell
-      and result.hold == 0
+      and result.high_charge_rate == 0
   }
 
   (cash, fees, wear) = (@cash_rates(interval), @fee_rates(interval), @wear_rates())
@@ -210,14 +210,14 @@ spec fn Scale.gross_price(self, interval: Interval) -> Int {
 spec fn size_of(amount: Int) -> Int { max(amount, -amount) }
 
 // Sixty times what it costs to hold a MWh of high charge for an interval.
-spec fn Scale.ageing_price(self) -> Int {
+spec fn Scale.high_charge_price(self) -> Int {
   (@battery.high_charge_cost_per_mwh_hour else 0).units * @minutes
 }
 
 // No interval's gross price, with the cost of a high charge for that long, is above the highest.
 spec fn Scale.are_within(self, intervals: [Interval], highest: Price) -> Bool {
   highest >= 0 and every interval in intervals {
-    @gross_price(interval) * 60 + @ageing_price() <= highest.units * 60
+    @gross_price(interval) * 60 + @high_charge_price() <= highest.units * 60
   }
 }
 
@@ -227,8 +227,8 @@ spec fn Scale.cost_of_fills(self, price: Price, fills: Int) -> Int {
 }
 
 // The cost of the largest move in every interval, and of a full battery in the dearest one, with no
-// regard to sign. Ageing counts on the whole capacity, since the search's lines run back to empty.
-// It's none if that overflows.
+// regard to sign. A high charge's cost counts on the whole capacity, since the search's lines run
+// back to empty. It's none if that overflows.
 fn Scale.stake(self, intervals: [Interval]) -> i128? {
   claim every highest: Price {
     most = @cost_of_fills(highest, intervals.size + 1)
@@ -239,7 +239,7 @@ fn Scale.stake(self, intervals: [Interval]) -> i128? {
 
   limits = @limits()
   rates = intervals.map(interval => @gross_rate(interval))
-  hold = @wear_rates().hold
+  high_charge_rate = @wear_rates().high_charge_rate
   top_rate = rates.max() else 0
   largest_move = max(limits.max_rise, limits.max_fall)
   prove every highest: Price {
@@ -262,18 +262,20 @@ fn Scale.stake(self, intervals: [Interval]) -> i128? {
     prove every highest: Price {
       if @are_within(intervals, highest) {
         0 <= rate * largest_move
-          and 0 <= hold * limits.capacity
-          and total + rate * largest_move + hold * limits.capacity
+          and 0 <= high_charge_rate * limits.capacity
+          and total + rate * largest_move + high_charge_rate * limits.capacity
             <= @cost_of_fills(highest, at + 2)
             <= @cost_of_fills(highest, intervals.size + 1)
       }
     } by {
-      prove rate >= 0 and hold >= 0 and rate + hold <= highest.units * 3 * 10_000 * 10_000
-      prove rate * largest_move + hold * limits.capacity <= @cost_of_fills(highest, 1)
+      prove rate >= 0
+        and high_charge_rate >= 0
+        and rate + high_charge_rate <= highest.units * 3 * 10_000 * 10_000
+      prove rate * largest_move + high_charge_rate * limits.capacity <= @cost_of_fills(highest, 1)
     }
 
     total = try total.checked_add(try rate.checked_mul(largest_move))
-    total = try total.checked_add(try hold.checked_mul(limits.capacity))
+    total = try total.checked_add(try high_charge_rate.checked_mul(limits.capacity))
   }
 
   total
