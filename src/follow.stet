@@ -38,12 +38,12 @@ spec fn earned(action: Action, price: Price, minutes: Minutes) -> Int {
 }
 
 spec fn is_charge_right(plan: Plan, at: Int, battery: Battery, minutes: Minutes) -> Bool {
-  require 0 <= at < plan.steps.size
+  require 0 <= at < plan.rows.size
 
   share_out = 10_000 - battery.discharge_loss_percent.units
   is_close(
-    plan.steps[at].charge_mwh.units - battery.start_charge_mwh.units * 1000,
-    plan.steps[..at + 1].sum(step => step.span * stored(step.action, battery, minutes)),
+    plan.rows[at].charge_mwh.units - battery.start_charge_mwh.units * 1000,
+    plan.rows[..at + 1].sum(row => row.span * stored(row.action, battery, minutes)),
     pow10(plan.power_places) * 60 * 10_000 * share_out,
   )
 }
@@ -62,8 +62,8 @@ pub spec fn can_be_followed(
   minutes: Minutes,
   intervals: [Interval],
 ) -> Bool {
-  covered(plan.steps) == intervals.size
-    and (every at in 0..plan.steps.size { is_row_right(plan, at, battery, minutes, intervals) })
+  covered(plan.rows) == intervals.size
+    and (every at in 0..plan.rows.size { is_row_right(plan, at, battery, minutes, intervals) })
     and match plan.totals {
       none => is_cash_right(plan, plan.profit.units, all_earned(plan, minutes, intervals))
       some(totals) => are_costs_right(plan, totals, battery, minutes, intervals)
@@ -71,15 +71,15 @@ pub spec fn can_be_followed(
 }
 
 spec fn row_earned(plan: Plan, at: Int, minutes: Minutes, intervals: [Interval]) -> Int {
-  require 0 <= at < plan.steps.size, covered(plan.steps) == intervals.size
+  require 0 <= at < plan.rows.size, covered(plan.rows) == intervals.size
 
-  plan.intervals_of(at, intervals).sum(held => earned(plan.steps[at].action, held.price, minutes))
+  plan.intervals_of(at, intervals).sum(held => earned(plan.rows[at].action, held.price, minutes))
 }
 
 spec fn all_earned(plan: Plan, minutes: Minutes, intervals: [Interval]) -> Int {
-  require covered(plan.steps) == intervals.size
+  require covered(plan.rows) == intervals.size
 
-  range_list(0, plan.steps.size).sum(at => row_earned(plan, at, minutes, intervals))
+  range_list(0, plan.rows.size).sum(at => row_earned(plan, at, minutes, intervals))
 }
 
 spec fn is_row_right(
@@ -89,12 +89,12 @@ spec fn is_row_right(
   minutes: Minutes,
   intervals: [Interval],
 ) -> Bool {
-  require 0 <= at < plan.steps.size, covered(plan.steps) == intervals.size
+  require 0 <= at < plan.rows.size, covered(plan.rows) == intervals.size
 
-  step = plan.steps[at]
-  step.action is not :charge(0) | :discharge(0)
+  row = plan.rows[at]
+  row.action is not :charge(0) | :discharge(0)
     and is_charge_right(plan, at, battery, minutes)
-    and is_cash_right(plan, step.cash.units, row_earned(plan, at, minutes, intervals))
+    and is_cash_right(plan, row.cash.units, row_earned(plan, at, minutes, intervals))
 }
 
 fn is_within_one(printed: Integer, numerator: Integer, denominator: Integer) -> Bool {
@@ -127,7 +127,7 @@ fn follow_cash(action: Action, block: [Interval], minutes: Minutes) -> Integer {
 }
 
 pub fn check(plan: Plan, battery: Battery, minutes: Minutes, intervals: [Interval]) -> Bool {
-  require plan.steps.sum(step => step.span) == intervals.size
+  require plan.rows.sum(row => row.span) == intervals.size
   claim result == can_be_followed(plan, battery, minutes, intervals)
 
   share_in = 10_000 - battery.charge_loss_percent.units
@@ -139,29 +139,29 @@ pub fn check(plan: Plan, battery: Battery, minutes: Minutes, intervals: [Interva
   fall = Integer.from_i128(i128(minutes) * 1_000_000 * 10_000 * 10_000)
 
   var gained = Integer.from_int(0), earnings = Integer.from_int(0), first = 0
-  for at, step in plan.steps {
-    invariant first == covered(plan.steps[..at])
+  for at, row in plan.rows {
+    invariant first == covered(plan.rows[..at])
     invariant gained.value()
-      == plan.steps[..at].sum(done => done.span * stored(done.action, battery, minutes))
+      == plan.rows[..at].sum(done => done.span * stored(done.action, battery, minutes))
     invariant earnings.value()
       == range_list(0, at).sum(done => row_earned(plan, done, minutes, intervals))
     invariant every done in 0..at { is_row_right(plan, done, battery, minutes, intervals) }
 
-    sold = selling_power(step.action).mul_int(step.span)
-    gained = gained.sub(sold.mul(if step.action is :charge(_) { rise } else { fall }))
-    cash = follow_cash(step.action, intervals[first..first + step.span], minutes)
-    first += step.span
+    sold = selling_power(row.action).mul_int(row.span)
+    gained = gained.sub(sold.mul(if row.action is :charge(_) { rise } else { fall }))
+    cash = follow_cash(row.action, intervals[first..first + row.span], minutes)
+    first += row.span
     earnings = earnings.add(cash)
     printed_gain =
-      Integer.from_int(step.charge_mwh.units).sub_int(battery.start_charge_mwh.units * 1000)
+      Integer.from_int(row.charge_mwh.units).sub_int(battery.start_charge_mwh.units * 1000)
     prove per_wh.value() == pow10(plan.power_places) * 60 * 10_000 * share_out
     prove per_cent.value() == pow10(plan.power_places) * 60 * 100
     prove gained.value()
-      == plan.steps[..at + 1].sum(done => done.span * stored(done.action, battery, minutes))
+      == plan.rows[..at + 1].sum(done => done.span * stored(done.action, battery, minutes))
     prove cash.value() == row_earned(plan, at, minutes, intervals)
-    is_right = step.action is not :charge(0) | :discharge(0)
+    is_right = row.action is not :charge(0) | :discharge(0)
       and is_within_one(printed_gain, gained, per_wh)
-      and is_within_one(Integer.from_int(step.cash.units), cash, per_cent)
+      and is_within_one(Integer.from_int(row.cash.units), cash, per_cent)
     prove is_right == is_row_right(plan, at, battery, minutes, intervals)
     if not is_right { return false }
   }

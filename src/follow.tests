@@ -1,5 +1,5 @@
 import ./helpers { priced }
-import ./plan { Step }
+import ./plan { Row }
 import ./units { Cycles, Money, Reading }
 
 const lossy = Battery {
@@ -14,10 +14,10 @@ const lossy = Battery {
 
 // Half an hour at 10 MW buys 5 MWh and stores 4. Half an hour at 6 MW sells 3 and gives up 6.
 const exact = Plan {
-  steps: [
-    Step { action: :charge(10_000_000), charge_mwh: 6, cash: -50 },
-    Step { action: :idle, charge_mwh: 6, cash: 0 },
-    Step { action: :discharge(6_000_000), charge_mwh: 0, cash: 300 },
+  rows: [
+    Row { action: :charge(10_000_000), charge_mwh: 6, cash: -50 },
+    Row { action: :idle, charge_mwh: 6, cash: 0 },
+    Row { action: :discharge(6_000_000), charge_mwh: 0, cash: 300 },
   ],
   profit: 250,
   power_places: 6,
@@ -29,8 +29,8 @@ test "each printed number may be off by one in its last place, and no more" {
   (at, error) = (each(0..3), each(-2..=2))
   var plan = exact
   match each("charge", "cash", "profit") {
-    "charge" => plan.steps[at].charge_mwh += Reading.units(error)
-    "cash" => plan.steps[at].cash += Money.units(error)
+    "charge" => plan.rows[at].charge_mwh += Reading.units(error)
+    "cash" => plan.rows[at].cash += Money.units(error)
     else => plan.profit += Money.units(error)
   }
 
@@ -40,17 +40,17 @@ test "each printed number may be off by one in its last place, and no more" {
 // The extra 2 W stores 0.8 Wh, and the missing 1 W leaves 1 Wh more.
 test "errors that are each small enough can add up to too much" {
   var plan = exact
-  plan.steps[0].action = :charge(10_000_002)
+  plan.rows[0].action = :charge(10_000_002)
   expect passes(plan)
-  plan.steps[2].action = :discharge(5_999_999)
+  plan.rows[2].action = :discharge(5_999_999)
   expect not passes(plan)
-  plan.steps[0].action = exact.steps[0].action
+  plan.rows[0].action = exact.rows[0].action
   expect passes(plan)
 }
 
 test "a row can't charge or discharge at no power" {
   var plan = exact
-  plan.steps[1].action = each(Action.charge(0), Action.discharge(0))
+  plan.rows[1].action = each(Action.charge(0), Action.discharge(0))
   expect not passes(plan)
 }
 
@@ -69,11 +69,11 @@ const costly = Battery {
 test "each cost and total may be off by one in its last place, and no more" {
   (at, error) = (each(0..3), each(-2..=2))
   var plan = Plan { ..exact, profit: 198 }
-  plan.steps[0].fees = 10
-  plan.steps[0].wear = 1.5
-  plan.steps[1].wear = 1.5
-  plan.steps[2].fees = -3
-  plan.steps[2].wear = 42
+  plan.rows[0].fees = 10
+  plan.rows[0].wear = 1.5
+  plan.rows[1].wear = 1.5
+  plan.rows[2].fees = -3
+  plan.rows[2].wear = 42
   var totals = Totals {
     bought_kwh: 5000,
     sold_kwh: 3000,
@@ -84,8 +84,8 @@ test "each cost and total may be off by one in its last place, and no more" {
   }
 
   match each("row fees", "row wear", "bought", "sold", "cycles", "cash", "fees", "wear", "profit") {
-    "row fees" => plan.steps[at].fees += Money.units(error)
-    "row wear" => plan.steps[at].wear += Money.units(error)
+    "row fees" => plan.rows[at].fees += Money.units(error)
+    "row wear" => plan.rows[at].wear += Money.units(error)
     "bought" => totals.bought_kwh += error
     "sold" => totals.sold_kwh += error
     "cycles" => totals.full_cycles += Cycles.units(error)
@@ -101,9 +101,9 @@ test "each cost and total may be off by one in its last place, and no more" {
 
 // Each half hour at 10 MW buys 5 MWh, so the charge is 6 MWh, and then 10.
 const joined = Plan {
-  steps: [
-    Step { span: 2, action: :charge(10_000_000), charge_mwh: 10, cash: -250 },
-    Step { action: :discharge(10_000_000), charge_mwh: 0, cash: 500 },
+  rows: [
+    Row { span: 2, action: :charge(10_000_000), charge_mwh: 10, cash: -250 },
+    Row { action: :discharge(10_000_000), charge_mwh: 0, cash: 500 },
   ],
   profit: 250,
   power_places: 6,
@@ -130,13 +130,13 @@ test "a row pays the fees and the cost of a high charge in each of its intervals
   }
 
   var plan = Plan { ..joined, totals, profit: 151 }
-  plan.steps[0].fees = 25
-  plan.steps[0].wear = 9
-  plan.steps[1].fees = -5
-  plan.steps[1].wear = 70
+  plan.rows[0].fees = 25
+  plan.rows[0].wear = 9
+  plan.rows[1].fees = -5
+  plan.rows[1].wear = 70
   match each("fees", "wear") {
-    "fees" => plan.steps[0].fees += Money.units(error)
-    else => plan.steps[0].wear += Money.units(error)
+    "fees" => plan.rows[0].fees += Money.units(error)
+    else => plan.rows[0].wear += Money.units(error)
   }
 
   expect check(plan, costly, 30, intervals) == (error.abs() <= 1)

@@ -106,12 +106,12 @@ spec fn sums_of(
   minutes: Minutes,
   intervals: [Interval],
 ) -> Sums {
-  require 0 <= rows <= plan.steps.size, covered(plan.steps) == intervals.size
+  require 0 <= rows <= plan.rows.size, covered(plan.rows) == intervals.size
 
   if rows == 0 { return Sums { bought: 0, sold: 0, fees: 0, wear: 0 } }
   before = sums_of(rows - 1, plan, battery, minutes, intervals)
   block = plan.intervals_of(rows - 1, intervals)
-  sums_after(before, plan.steps[rows - 1].action, block, plan, battery, minutes)
+  sums_after(before, plan.rows[rows - 1].action, block, plan, battery, minutes)
 }
 
 spec fn are_row_costs_right(
@@ -121,13 +121,13 @@ spec fn are_row_costs_right(
   minutes: Minutes,
   intervals: [Interval],
 ) -> Bool {
-  require 0 <= at < plan.steps.size, covered(plan.steps) == intervals.size
+  require 0 <= at < plan.rows.size, covered(plan.rows) == intervals.size
 
-  step = plan.steps[at]
+  row = plan.rows[at]
   before = sums_of(at, plan, battery, minutes, intervals)
   after = sums_of(at + 1, plan, battery, minutes, intervals)
-  is_cash_right(plan, step.fees.units, after.fees - before.fees)
-    and is_wear_right(plan, battery, step.wear.units, after.wear - before.wear)
+  is_cash_right(plan, row.fees.units, after.fees - before.fees)
+    and is_wear_right(plan, battery, row.wear.units, after.wear - before.wear)
 }
 
 // Full cycles are what's taken out of the battery, divided by its capacity.
@@ -165,10 +165,10 @@ spec fn are_costs_right(
   minutes: Minutes,
   intervals: [Interval],
 ) -> Bool {
-  require covered(plan.steps) == intervals.size
+  require covered(plan.rows) == intervals.size
 
-  sums = sums_of(plan.steps.size, plan, battery, minutes, intervals)
-  (every at in 0..plan.steps.size { are_row_costs_right(plan, at, battery, minutes, intervals) })
+  sums = sums_of(plan.rows.size, plan, battery, minutes, intervals)
+  (every at in 0..plan.rows.size { are_row_costs_right(plan, at, battery, minutes, intervals) })
     and are_totals_right(plan, totals, battery, sums, all_earned(plan, minutes, intervals))
 }
 
@@ -310,25 +310,25 @@ fn check_costs(
   intervals: [Interval],
   cash: Integer,
 ) -> Bool {
-  proved require covered(plan.steps) == intervals.size
+  proved require covered(plan.rows) == intervals.size
   proved require cash.value() == all_earned(plan, minutes, intervals)
   claim result == are_costs_right(plan, totals, battery, minutes, intervals)
 
   per = Denominators(plan, battery)
   zero = Integer.from_int(0)
   var all = Tally { bought: zero, sold: zero, fees: zero, wear: zero }, first = 0
-  for at, step in plan.steps {
-    invariant first == covered(plan.steps[..at])
+  for at, row in plan.rows {
+    invariant first == covered(plan.rows[..at])
     invariant all.value() == sums_of(at, plan, battery, minutes, intervals)
     invariant every done in 0..at { are_row_costs_right(plan, done, battery, minutes, intervals) }
 
-    after = follow_row(all, step.action, intervals[first..first + step.span], per, battery, minutes)
-    is_right = is_within_one(Integer.from_int(step.fees.units), after.fees.sub(all.fees), per.cash)
-      and is_within_one(Integer.from_int(step.wear.units), after.wear.sub(all.wear), per.wear)
+    after = follow_row(all, row.action, intervals[first..first + row.span], per, battery, minutes)
+    is_right = is_within_one(Integer.from_int(row.fees.units), after.fees.sub(all.fees), per.cash)
+      and is_within_one(Integer.from_int(row.wear.units), after.wear.sub(all.wear), per.wear)
     if not is_right { return false }
 
     all = after
-    first += step.span
+    first += row.span
   }
 
   check_totals(plan, totals, battery, all, cash)

@@ -11,12 +11,12 @@ import ./reach
 import ./search
 import ./units { Cycles, Kwh, Minutes, Money, Reading, Scale, Span }
 
-// What to do for the whole of one step, with the power at the meter in MW.
+// What to do for the whole of one row, with the power at the meter in MW.
 pub type Action = idle | charge(Power) | discharge(Power)
 
 // One row of a plan. The charge is what the battery holds at the end of its last interval. The cash
 // is at the forecast price alone, and the fees and the wear are above zero when the owner pays.
-pub data Step {
+pub data Row {
   span: Span = 1,
   action: Action,
   charge_mwh: Reading,
@@ -36,15 +36,15 @@ pub data Totals {
 
 // The profit and each total are rounded once, so they may differ from a sum of rounded numbers.
 // There are totals if any cost was given, even as zero.
-pub data Plan { steps: List<Step>, totals: Totals? = none, profit: Money, power_places: Places }
+pub data Plan { rows: List<Row>, totals: Totals? = none, profit: Money, power_places: Places }
 
-// How many intervals these steps take. Each step begins where the ones above it end.
-pub spec fn covered(steps: [Step]) -> Int { steps.sum(step => step.span) }
+// How many intervals these rows take. Each row begins where the ones above it end.
+pub spec fn covered(rows: [Row]) -> Int { rows.sum(row => row.span) }
 
-pub spec fn Plan.intervals_of(self, row: Int, intervals: [Interval]) -> [Interval] {
-  require 0 <= row < @steps.size, covered(@steps) == intervals.size
+pub spec fn Plan.intervals_of(self, at: Int, intervals: [Interval]) -> [Interval] {
+  require 0 <= at < @rows.size, covered(@rows) == intervals.size
 
-  intervals[covered(@steps[..row])..covered(@steps[..row + 1])]
+  intervals[covered(@rows[..at])..covered(@rows[..at + 1])]
 }
 
 pub type Error = unreachable(closest_mwh: Reading) | too_much_money
@@ -84,8 +84,8 @@ fn closest_mwh(scale: Scale, intervals: Size) -> Reading {
   scale.mwh(closest, if limits.end > limits.start { :floor } else { :ceiling })
 }
 
-// The step's numbers, as they're printed, are within the ones in the battery's description.
-spec fn Step.is_safe_for(self, battery: Battery, places: Places) -> Bool {
+// The row's numbers, as they're printed, are within the ones in the battery's description.
+spec fn Row.is_safe_for(self, battery: Battery, places: Places) -> Bool {
   is_power_safe = match @action {
     :idle => true
     :charge(mw) => units.is_within(mw, places, battery.max_charge_mw)
@@ -96,8 +96,8 @@ spec fn Step.is_safe_for(self, battery: Battery, places: Places) -> Bool {
 }
 
 spec fn Plan.is_safe_for(self, battery: Battery) -> Bool {
-  (every step in @steps { step.is_safe_for(battery, @power_places) })
-    and (if @steps.last() is some(last) {
+  (every row in @rows { row.is_safe_for(battery, @power_places) })
+    and (if @rows.last() is some(last) {
       last.charge_mwh.units == battery.final_charge_mwh.units * 1000
     })
 }
@@ -109,9 +109,9 @@ spec fn left_by(first: Int, end: Int, moves: [Int], scale: Scale, rates: [Rates]
   profit(moves[..end], scale.limits(), rates) - profit(moves[..first], scale.limits(), rates)
 }
 
-// The step is the moves from `first` on, which all have its action. Its power is their average and
+// The row is the moves from `first` on, which all have its action. Its power is their average and
 // its money is their sum, and each number is rounded once, to its last place.
-spec fn Step.shows(
+spec fn Row.shows(
   self,
   first: Int,
   moves: [Int],
@@ -166,32 +166,32 @@ spec fn has_no_costs(battery: Battery, intervals: [Interval]) -> Bool {
 }
 
 spec fn Plan.shows(self, moves: [Int], scale: Scale, intervals: [Interval]) -> Bool {
-  covered(@steps) == moves.size == intervals.size
+  covered(@rows) == moves.size == intervals.size
     and scale.is_money(
       @profit,
       profit(moves, scale.limits(), intervals.map(interval => scale.rates(interval))),
     )
     and (@totals is none) == has_no_costs(scale.battery, intervals)
     and (if @totals is some(totals) { totals.shows(moves, scale, intervals) })
-    and every row in 0..@steps.size {
-      @steps[row].shows(covered(@steps[..row]), moves, scale, intervals, @power_places)
+    and every at in 0..@rows.size {
+      @rows[at].shows(covered(@rows[..at]), moves, scale, intervals, @power_places)
     }
 }
 
-// In blocks, neighbours with the same move are never parted. Otherwise each interval has a step.
+// In blocks, neighbours with the same move are never parted. Otherwise each interval has a row.
 spec fn Plan.is_laid_out(self, moves: [Int], in_blocks: Bool) -> Bool {
   if in_blocks {
-    every row in 0..@steps.size {
-      end = covered(@steps[..row + 1])
+    every at in 0..@rows.size {
+      end = covered(@rows[..at + 1])
       if 0 < end < moves.size { moves[end] != moves[end - 1] }
     }
   } else {
-    @steps.size == moves.size and every step in @steps { step.span == 1 }
+    @rows.size == moves.size and every row in @rows { row.span == 1 }
   }
 }
 
-// `before` is the charge at the start of the step.
-fn step_for(
+// `before` is the charge at the start of the row.
+fn row_for(
   first: Int,
   span: Span,
   before: Int,
@@ -199,7 +199,7 @@ fn step_for(
   scale: Scale,
   intervals: [Interval],
   places: Places,
-) -> Step {
+) -> Row {
   proved require 0 <= first and first + span <= moves.size == intervals.size
   proved require before == scale.limits().charge_after(moves[..first])
   proved require every at in first..first + span { is_same_action(moves[at], moves[first]) }
@@ -234,7 +234,7 @@ fn step_for(
     wear -= scale.wear_rates().gain(move, charge)
   }
 
-  Step {
+  Row {
     span,
     action: action(scale, charge - before, span, places),
     charge_mwh: scale.mwh(charge),
@@ -288,29 +288,29 @@ fn describe(
   claim result.shows(moves, scale, intervals) and result.is_safe_for(scale.battery)
   claim result.is_laid_out(moves, joining is not :unjoined)
 
-  var steps = List<Step>(), first = 0, charge = scale.limits().start
+  var rows = List<Row>(), first = 0, charge = scale.limits().start
   while first < moves.size {
-    invariant first == covered(steps) and charge == scale.limits().charge_after(moves[..first])
-    invariant every row in 0..steps.size {
-      steps[row].shows(covered(steps[..row]), moves, scale, intervals, places)
+    invariant first == covered(rows) and charge == scale.limits().charge_after(moves[..first])
+    invariant every at in 0..rows.size {
+      rows[at].shows(covered(rows[..at]), moves, scale, intervals, places)
     }
 
     invariant if joining is :unjoined {
-      steps.size == first and every step in steps { step.span == 1 }
+      rows.size == first and every row in rows { row.span == 1 }
     }
 
-    invariant every step in steps { step.is_safe_for(scale.battery, places) }
-    invariant if steps.last() is some(last) { last.charge_mwh == scale.mwh(charge) }
+    invariant every row in rows { row.is_safe_for(scale.battery, places) }
+    invariant if rows.last() is some(last) { last.charge_mwh == scale.mwh(charge) }
 
     span = blocks.first_span(joining, moves[first..], intervals[first..], scale, charge)
-    steps.push(step_for(first, span, charge, moves, scale, intervals, places))
+    rows.push(row_for(first, span, charge, moves, scale, intervals, places))
     charge += moves[first..first + span].sum()
     first += span
   }
 
   rates = intervals.map(interval => scale.rates(interval))
   Plan {
-    steps,
+    rows,
     totals: if has_costs(scale.battery, intervals) {
       totals_for(moves, scale, intervals)
     } else {
@@ -364,7 +364,7 @@ pub fn make(
   spec given_rates = intervals.map(interval => given.rates(interval))
   claim terminates
   claim if succeeds {
-    covered(result.steps) == intervals.size and result.is_safe_for(battery)
+    covered(result.rows) == intervals.size and result.is_safe_for(battery)
   }
 
   claim if succeeds { can_be_followed(result, battery, minutes, intervals) }

@@ -26,15 +26,15 @@ fn plan_at(battery: Battery, minutes: Minutes, prices: [Price]) -> Plan {
 fn actions(battery: Battery, prices: [Price]) -> List<Action> {
   plan = plan_at(battery, 60, prices)
   expect plan.power_places == 6
-  plan.steps.map(step => step.action)
+  plan.rows.map(row => row.action)
 }
 
 test "buys low and sells high, with a loss each way" {
   expect plan_at(lossy, 60, [10, 20, 100]) == Plan {
-    steps: [
-      Step { action: charge(10), charge_mwh: 8, cash: -100 },
-      Step { action: charge(2.5), charge_mwh: 10, cash: -50 },
-      Step { action: discharge(5), charge_mwh: 0, cash: 500 },
+    rows: [
+      Row { action: charge(10), charge_mwh: 8, cash: -100 },
+      Row { action: charge(2.5), charge_mwh: 10, cash: -50 },
+      Row { action: discharge(5), charge_mwh: 0, cash: 500 },
     ],
     profit: 350,
     power_places: 6,
@@ -53,9 +53,9 @@ test "passes up a gap that only just covers the losses and costs, and takes the 
   expect actions(battery, [40, 136]) == [:idle, :idle]
   expect actions(battery, [40, 136.0001]) == [charge(10), discharge(4)]
   expect plan_at(battery, 60, [40, 200]) == Plan {
-    steps: [
-      Step { action: charge(10), charge_mwh: 8, cash: -400, fees: 40 },
-      Step { action: discharge(4), charge_mwh: 0, cash: 800, fees: 24, wear: 80 },
+    rows: [
+      Row { action: charge(10), charge_mwh: 8, cash: -400, fees: 40 },
+      Row { action: discharge(4), charge_mwh: 0, cash: 800, fees: 24, wear: 80 },
     ],
     totals: Totals {
       bought_kwh: 10_000,
@@ -96,7 +96,7 @@ test "a battery that can't move still pays for a high charge, exactly" {
 
   (rows, wear): (Int, Money) = each((3, 0), (4, 0.01), (9, 0.02), (15, 0.02), (600, 1))
   plan = plan_at(battery, 1, List.filled(rows, Price(5)))
-  expect plan.steps.all(step => step.wear == 0)
+  expect plan.rows.all(row => row.wear == 0)
   expect plan.totals?.wear == wear and plan.profit == -wear
 }
 
@@ -221,7 +221,7 @@ test "a battery with no room or no power rests" {
 test "a power gets more places if six would miss the charge" {
   leaky = Battery { ..lossless, start_charge_mwh: 0.004, discharge_loss_percent: 99.99 }
   expect plan_at(leaky, 60, [1]) == Plan {
-    steps: [Step { action: :discharge(4), charge_mwh: 0, cash: 0 }],
+    rows: [Row { action: :discharge(4), charge_mwh: 0, cash: 0 }],
     profit: 0,
     power_places: 7,
   }
@@ -231,7 +231,7 @@ test "a power gets more places if six would miss the charge" {
 test "a power gets more places if six would miss the profit" {
   battery = Battery { ..lossless, final_charge_mwh: 1, charge_loss_percent: 10 }
   expect plan_at(battery, 60, [2_000_000]) == Plan {
-    steps: [Step { action: :charge(111_111_111), charge_mwh: 1, cash: -2_222_222.22 }],
+    rows: [Row { action: :charge(111_111_111), charge_mwh: 1, cash: -2_222_222.22 }],
     profit: -2_222_222.22,
     power_places: 8,
   }
@@ -248,7 +248,7 @@ test "a power gets more places if six would show it as zero" {
 
   plan = plan_at(battery, 60, [1, 2])
   expect plan.power_places == 7
-  expect plan.steps.map(step => step.action) == [:charge(10_000), :charge(1)]
+  expect plan.rows.map(row => row.action) == [:charge(10_000), :charge(1)]
 }
 
 // Each cycle buys 11.111… MWh, so at six places, each would store a tenth of a Wh too little.
@@ -276,7 +276,7 @@ test "the most extreme batteries get a plan at every price that can be counted" 
     price = Price.units(1 << bits)
     prices = [-price, price, -price, price]
     if Scale { battery: extreme, minutes }.can_count(priced(prices)) {
-      expect plan_at(extreme, minutes, prices).steps[0].action is :charge(_)
+      expect plan_at(extreme, minutes, prices).rows[0].action is :charge(_)
     }
   }
 }
@@ -430,10 +430,10 @@ fn Physics.wear(self, sold: F64, ending_charge: F64) -> F64 {
     + excess * @hours * F64(@battery.high_charge_cost_per_mwh_hour else 0)
 }
 
-// Returns the MWh that the step buys and sells.
-fn Physics.metered(self, step: Step, places: Places) -> (F64, F64) {
+// Returns the MWh that the row buys and sells.
+fn Physics.metered(self, row: Row, places: Places) -> (F64, F64) {
   per_mw = F64(10.pow(places))
-  match step.action {
+  match row.action {
     :idle => (0.0, 0.0)
     :charge(count) => (F64(Int(count)) / per_mw * @hours, 0.0)
     :discharge(count) => (0.0, F64(Int(count)) / per_mw * @hours)
@@ -448,13 +448,13 @@ fn expect_within_one(printed: F64, followed: F64, last_place: F64) {
 fn Physics.check_costs(self, intervals: [Interval], plan: Plan) -> F64 {
   var charge = F64(@battery.start_charge_mwh)
   var all_bought = 0.0, all_sold = 0.0, cash = 0.0, fees = 0.0, wear = 0.0
-  for at, step in plan.steps {
-    (bought, sold) = @metered(step, plan.power_places)
+  for at, row in plan.rows {
+    (bought, sold) = @metered(row, plan.power_places)
     charge += @stored(bought) - @drawn(sold)
-    expect_within_one(F64(step.charge_mwh), charge, 0.000001)
-    expect_within_one(F64(step.cash), (sold - bought) * F64(intervals[at].price), 0.01)
-    expect_within_one(F64(step.fees), @fees(intervals[at], bought, sold), 0.01)
-    expect_within_one(F64(step.wear), @wear(sold, charge), 0.01)
+    expect_within_one(F64(row.charge_mwh), charge, 0.000001)
+    expect_within_one(F64(row.cash), (sold - bought) * F64(intervals[at].price), 0.01)
+    expect_within_one(F64(row.fees), @fees(intervals[at], bought, sold), 0.01)
+    expect_within_one(F64(row.wear), @wear(sold, charge), 0.01)
     all_bought += bought
     all_sold += sold
     cash += (sold - bought) * F64(intervals[at].price)
@@ -478,11 +478,11 @@ fn Physics.check_costs(self, intervals: [Interval], plan: Plan) -> F64 {
 // of half, at a price of at most 200. `followed` never looks at a printed charge, so it keeps every
 // earlier row's error, and gets a Wh.
 fn Physics.check(self, prices: [Price], plan: Plan) {
-  expect plan.steps.size == prices.size
+  expect plan.rows.size == prices.size
   per_mw = F64(10.pow(plan.power_places))
   var before = F64(@battery.start_charge_mwh), followed = before, profit = 0.0
-  for interval, step in plan.steps {
-    (bought_mw, sold_mw) = match step.action {
+  for interval, row in plan.rows {
+    (bought_mw, sold_mw) = match row.action {
       :idle => (0.0, 0.0)
       :charge(count) => (F64(Int(count)) / per_mw, 0.0)
       :discharge(count) => (0.0, F64(Int(count)) / per_mw)
@@ -490,7 +490,7 @@ fn Physics.check(self, prices: [Price], plan: Plan) {
 
     expect 0.0 <= bought_mw <= F64(@battery.max_charge_mw)
     expect 0.0 <= sold_mw <= F64(@battery.max_discharge_mw)
-    after = F64(step.charge_mwh)
+    after = F64(row.charge_mwh)
     expect 0.0 <= after <= F64(@battery.capacity_mwh)
 
     bought = bought_mw * @hours
@@ -499,7 +499,7 @@ fn Physics.check(self, prices: [Price], plan: Plan) {
     followed += @stored(bought) - @drawn(sold)
     expect (followed - after).abs() <= 0.000001 + 1e-12
     cash = (sold - bought) * F64(prices[interval])
-    expect (cash - F64(step.cash)).abs() <= 0.005 + 0.0002
+    expect (cash - F64(row.cash)).abs() <= 0.005 + 0.0002
     before = after
     profit += cash
   }
@@ -599,7 +599,7 @@ test "costs of zero give the same moves as no costs" (seed: u32, heights: List<F
   intervals = priced(heights.map(height => Price(height * 20)))
   before = make(plain, 60, intervals)
   after = make(free, 60, intervals.map(each => Interval { ..each, buy_fee: 0, sell_fee: 0 }))
-  expect after.steps.map(step => step.charge_mwh) == before.steps.map(step => step.charge_mwh)
+  expect after.rows.map(row => row.charge_mwh) == before.rows.map(row => row.charge_mwh)
   expect after.profit == before.profit and after.totals?.cash == before.profit
 }
 
@@ -612,10 +612,10 @@ const slow = Battery { ..lossless, capacity_mwh: 15 }
 
 test "a block has its intervals' average power, their last charge and all their cash" {
   expect blocks_at(slow, [10, 10, 40, 50, 80, 80]) == Plan {
-    steps: [
-      Step { span: 2, action: charge(7.5), charge_mwh: 15, cash: -150 },
-      Step { span: 2, action: :idle, charge_mwh: 15, cash: 0 },
-      Step { span: 2, action: discharge(7.5), charge_mwh: 0, cash: 1200 },
+    rows: [
+      Row { span: 2, action: charge(7.5), charge_mwh: 15, cash: -150 },
+      Row { span: 2, action: :idle, charge_mwh: 15, cash: 0 },
+      Row { span: 2, action: discharge(7.5), charge_mwh: 0, cash: 1200 },
     ],
     profit: 1050,
     power_places: 6,
@@ -624,24 +624,24 @@ test "a block has its intervals' average power, their last charge and all their 
 
 // Holding 7.5 MW through both of the first two hours would cost 225.
 test "a run is cut if its average power wouldn't give its cash, and the other runs aren't" {
-  expect blocks_at(slow, [10, 20, 80, 80]).steps == [
-    Step { action: charge(10), charge_mwh: 10, cash: -100 },
-    Step { action: charge(5), charge_mwh: 15, cash: -100 },
-    Step { span: 2, action: discharge(7.5), charge_mwh: 0, cash: 1200 },
+  expect blocks_at(slow, [10, 20, 80, 80]).rows == [
+    Row { action: charge(10), charge_mwh: 10, cash: -100 },
+    Row { action: charge(5), charge_mwh: 15, cash: -100 },
+    Row { span: 2, action: discharge(7.5), charge_mwh: 0, cash: 1200 },
   ]
 }
 
 // At these second prices, the average costs 0.005, 0.01 and 0.015 more than the plan.
 test "a run stays whole if its average power misses by no more than a cent" {
   (price, rows): (Price, Int) = each((10.002, 2), (10.004, 2), (10.006, 3))
-  expect blocks_at(slow, [10, price, 80, 80]).steps.size == rows
+  expect blocks_at(slow, [10, price, 80, 80]).rows.size == rows
 }
 
 test "runs that each miss by half a cent are cut once that adds up to too much" {
   (cycles, rows_in_each) = each((2, 2), (3, 3))
   day: [Price; 4] = [10, 10.002, 80, 80]
   prices = List.filled_by(4 * cycles, at => day[at % 4])
-  expect blocks_at(slow, prices).steps.size == cycles * rows_in_each
+  expect blocks_at(slow, prices).rows.size == cycles * rows_in_each
 }
 
 // At six places, the average would miss the charge by 2 Wh after six hours.
@@ -651,7 +651,7 @@ test "a block's power gets more places before its run is cut" {
   expect plan_at(battery, 60, prices).power_places == 6
 
   plan = blocks_at(battery, prices)
-  expect plan.steps.map(step => step.action) == [:charge(88_333_333)] and plan.power_places == 7
+  expect plan.rows.map(row => row.action) == [:charge(88_333_333)] and plan.power_places == 7
 }
 
 // Each hour's cash is 0.005, its fees 0.015 and its wear 0.025.
@@ -666,8 +666,8 @@ test "a block's money is rounded once, with a tie going to the even digit" {
     sell_fee_per_mwh: 0.015,
   }
 
-  expect blocks_at(battery, List.filled(hours, Price(0.005))).steps
-    == [Step { span: hours, action: discharge(1), charge_mwh: 0, cash, fees, wear }]
+  expect blocks_at(battery, List.filled(hours, Price(0.005))).rows
+    == [Row { span: hours, action: discharge(1), charge_mwh: 0, cash, fees, wear }]
 }
 
 // Runs need a battery that's slow to fill, and neighbours that often share a price or a fee.
@@ -694,11 +694,11 @@ test "blocks are the same plan, and holding their powers gives every figure" (se
 // Holds each block's power through its intervals, and compares it with their own rows too.
 fn Physics.check_blocks(self, intervals: [Interval], joined: Plan, plain: Plan) {
   var first = 0, charge = F64(@battery.start_charge_mwh), profit = 0.0
-  for block in joined.steps {
+  for block in joined.rows {
     (bought, sold) = @metered(block, joined.power_places)
     var cash = 0.0, fees = 0.0, wear = 0.0
     for at in first..first + block.span {
-      (own_bought, own_sold) = @metered(plain.steps[at], plain.power_places)
+      (own_bought, own_sold) = @metered(plain.rows[at], plain.power_places)
       expect (own_bought > 0.0, own_sold > 0.0) == (bought > 0.0, sold > 0.0)
       charge += @stored(bought) - @drawn(sold)
       cash += (sold - bought) * F64(intervals[at].price)
@@ -708,7 +708,7 @@ fn Physics.check_blocks(self, intervals: [Interval], joined: Plan, plain: Plan) 
 
     first += block.span
     profit += cash - fees - wear
-    expect block.charge_mwh == plain.steps[first - 1].charge_mwh
+    expect block.charge_mwh == plain.rows[first - 1].charge_mwh
     expect_within_one(F64(block.charge_mwh), charge, 0.000001)
     expect_within_one(F64(block.cash), cash, 0.01)
     expect_within_one(F64(block.fees), fees, 0.01)

@@ -1,15 +1,15 @@
 // Lays a plan out as a table.
 import unicode
 import ./forecast { Interval }
-import ./plan { Plan, Step, Totals, covered }
+import ./plan { Plan, Row, Totals, covered }
 import ./power { Places }
 import ./units { Kwh, Minutes }
 
-// The cell under each heading has that part of the step or its first interval, in full.
-spec fn is_row_for(
+// The cell under each heading has that part of the row or its first interval, in full.
+spec fn are_cells_for(
   cells: [Text],
   interval: Interval,
-  step: Step,
+  row: Row,
   places: Places,
   has_costs: Bool,
   block_minutes: Minutes?,
@@ -17,55 +17,55 @@ spec fn is_row_for(
   cells.size == (if has_costs { 8 } else { 6 })
     and cells[0] == interval.time
     and match block_minutes {
-      none => step.span == 1 and cells[1] == fixed_point_text(interval.price.units, 4)
-      some(minutes) => cells[1] == fixed_point_text(minutes * step.span, 0)
+      none => row.span == 1 and cells[1] == fixed_point_text(interval.price.units, 4)
+      some(minutes) => cells[1] == fixed_point_text(minutes * row.span, 0)
     }
-    and match step.action {
+    and match row.action {
       :idle => cells[2] == "idle" and cells[3] == fixed_point_text(0, places)
       :charge(mw) => cells[2] == "charge" and cells[3] == fixed_point_text(mw, places)
       :discharge(mw) => cells[2] == "discharge" and cells[3] == fixed_point_text(mw, places)
     }
-    and cells[4] == fixed_point_text(step.charge_mwh.units, 6)
-    and cells[5] == fixed_point_text(step.cash.units, 2)
+    and cells[4] == fixed_point_text(row.charge_mwh.units, 6)
+    and cells[5] == fixed_point_text(row.cash.units, 2)
     and if has_costs {
-      cells[6] == fixed_point_text(step.fees.units, 2)
-        and cells[7] == fixed_point_text(step.wear.units, 2)
+      cells[6] == fixed_point_text(row.fees.units, 2)
+        and cells[7] == fixed_point_text(row.wear.units, 2)
     }
 }
 
-// There are the headings, and then one row for each step, in order.
-spec fn are_rows_for(
-  rows: [List<Text>],
+// There are the headings, and then the cells of each row, in order.
+spec fn is_grid_for(
+  grid: [List<Text>],
   intervals: [Interval],
   plan: Plan,
   block_minutes: Minutes?,
 ) -> Bool {
   has_costs = plan.totals is not none
   second = if block_minutes is none { "price" } else { "minutes" }
-  intervals.size == covered(plan.steps)
-    and rows.size == plan.steps.size + 1
+  intervals.size == covered(plan.rows)
+    and grid.size == plan.rows.size + 1
     and (if has_costs {
-      rows[0] == ["time", second, "action", "power_mw", "charge_mwh", "cash", "fees", "wear"]
+      grid[0] == ["time", second, "action", "power_mw", "charge_mwh", "cash", "fees", "wear"]
     } else {
-      rows[0] == ["time", second, "action", "power_mw", "charge_mwh", "cash"]
+      grid[0] == ["time", second, "action", "power_mw", "charge_mwh", "cash"]
     })
-    and every at in 0..plan.steps.size {
-      first = intervals[covered(plan.steps[..at])]
-      is_row_for(rows[at + 1], first, plan.steps[at], plan.power_places, has_costs, block_minutes)
+    and every at in 0..plan.rows.size {
+      first = intervals[covered(plan.rows[..at])]
+      are_cells_for(grid[at + 1], first, plan.rows[at], plan.power_places, has_costs, block_minutes)
     }
 }
 
-fn row(
+fn cells_for(
   interval: Interval,
-  step: Step,
+  row: Row,
   places: Places,
   has_costs: Bool,
   block_minutes: Minutes?,
 ) -> List<Text> {
-  proved require block_minutes is not none or step.span == 1
-  claim is_row_for(result, interval, step, places, has_costs, block_minutes)
+  proved require block_minutes is not none or row.span == 1
+  claim are_cells_for(result, interval, row, places, has_costs, block_minutes)
 
-  (action, mw) = match step.action {
+  (action, mw) = match row.action {
     :idle => ("idle", i128(0))
     :charge(mw) => ("charge", mw)
     :discharge(mw) => ("discharge", mw)
@@ -73,14 +73,14 @@ fn row(
 
   var cells: List<Text> = [
     interval.time,
-    if block_minutes is some(minutes) { "{i128(minutes) * step.span}" } else { "{interval.price}" },
+    if block_minutes is some(minutes) { "{i128(minutes) * row.span}" } else { "{interval.price}" },
     action,
     power.text(mw, places),
-    "{step.charge_mwh}",
-    "{step.cash}",
+    "{row.charge_mwh}",
+    "{row.cash}",
   ]
 
-  if has_costs { cells.append(["{step.fees}", "{step.wear}"]) }
+  if has_costs { cells.append(["{row.fees}", "{row.wear}"]) }
   cells
 }
 
@@ -125,10 +125,10 @@ fn totals_text(given: Totals?) -> Text {
 // For a plan in blocks, `block_minutes` is the length of one interval. Each row then shows its
 // whole length in place of a price.
 pub fn format(intervals: [Interval], plan: Plan, block_minutes: Minutes? = none) -> Text {
-  require plan.steps.sum(step => step.span) == intervals.size
-  require block_minutes is not none or plan.steps.all(step => step.span == 1)
+  require plan.rows.sum(row => row.span) == intervals.size
+  require block_minutes is not none or plan.rows.all(row => row.span == 1)
   claim any unicode.format_table(cells, _) returned lines {
-    are_rows_for(cells, intervals, plan, block_minutes)
+    is_grid_for(cells, intervals, plan, block_minutes)
       and result
         == lines.bytes
           + "\n".bytes
@@ -143,26 +143,26 @@ pub fn format(intervals: [Interval], plan: Plan, block_minutes: Minutes? = none)
   var headings: List<Text> = ["time", second, "action", "power_mw", "charge_mwh", "cash"]
   if has_costs { headings.append(["fees", "wear"]) }
   spec top = headings
-  var rows: List<List<Text>> = [headings], first = 0
-  for at, step in plan.steps {
-    invariant first == covered(plan.steps[..at]) and rows.size == at + 1 and rows[0] == top
+  var grid: List<List<Text>> = [headings], first = 0
+  for at, row in plan.rows {
+    invariant first == covered(plan.rows[..at]) and grid.size == at + 1 and grid[0] == top
     invariant every done in 0..at {
-      interval = intervals[covered(plan.steps[..done])]
-      is_row_for(
-        rows[done + 1],
+      interval = intervals[covered(plan.rows[..done])]
+      are_cells_for(
+        grid[done + 1],
         interval,
-        plan.steps[done],
+        plan.rows[done],
         plan.power_places,
         has_costs,
         block_minutes,
       )
     }
 
-    rows.push(row(intervals[first], step, plan.power_places, has_costs, block_minutes))
-    first += step.span
+    grid.push(cells_for(intervals[first], row, plan.power_places, has_costs, block_minutes))
+    first += row.span
   }
 
   columns =
-    unicode.format_table(rows, [:left, :right, :left, :right, :right, :right, :right, :right])
+    unicode.format_table(grid, [:left, :right, :left, :right, :right, :right, :right, :right])
   "{columns}\n{totals_text(plan.totals)}Expected profit: {plan.profit}\n"
 }

@@ -12,7 +12,7 @@ data Sample {
   cash: Money,
 }
 
-fn Sample.step(self) -> Step {
+fn Sample.row(self) -> Row {
   action: Action = if @mw == 0 {
     :idle
   } else if @is_charging {
@@ -21,11 +21,11 @@ fn Sample.step(self) -> Step {
     :discharge(@mw)
   }
 
-  Step { action, charge_mwh: @charge_mwh, cash: @cash }
+  Row { action, charge_mwh: @charge_mwh, cash: @cash }
 }
 
 // Reads from the right, since a time may have any number of words.
-fn read_row(line: Str, places: Places) -> (Price, Step)? {
+fn read_row(line: Str, places: Places) -> (Price, Row)? {
   [price, name, mw, charge_mwh, cash] = line.words().list().last_items(5) else return none
   (whole, some(fraction)) = mw.cut('.') else return none
   if fraction.size != places { return none }
@@ -39,7 +39,7 @@ fn read_row(line: Str, places: Places) -> (Price, Step)? {
 
   (
     try Price.read(price),
-    Step { action, charge_mwh: try Reading.read(charge_mwh), cash: try Money.read(cash) },
+    Row { action, charge_mwh: try Reading.read(charge_mwh), cash: try Money.read(cash) },
   )
 }
 
@@ -49,13 +49,13 @@ test "the table reads back as the plan, whatever the times are" (
   power_places: Places,
 ) {
   intervals = samples.map(sample => Interval { time: sample.time, price: sample.price })
-  steps = samples.map(sample => sample.step())
-  lines = format(intervals, Plan { steps, profit, power_places }).lines()
+  rows = samples.map(sample => sample.row())
+  lines = format(intervals, Plan { rows, profit, power_places }).lines()
 
   expect lines.size == samples.size + 3
   expect lines[0].words().list() == ["time", "price", "action", "power_mw", "charge_mwh", "cash"]
   for at, sample in samples {
-    expect read_row(lines[at + 1], power_places) == (sample.price, steps[at])
+    expect read_row(lines[at + 1], power_places) == (sample.price, rows[at])
     if sample.time.bytes.all(byte => byte is ' '..='~') {
       expect lines[at + 1].starts_with(sample.time)
     }
@@ -71,8 +71,8 @@ test "with totals, each row ends in its fees and wear, and the totals come befor
   money: [Money; 4],
 ) {
   intervals = samples.map(((sample, _, _)) => Interval { time: sample.time, price: sample.price })
-  steps = samples.map(((sample, fees, wear)) => Step { ..sample.step(), fees, wear })
-  plain = Plan { steps, profit: money[3], power_places: 6 }
+  rows = samples.map(((sample, fees, wear)) => Row { ..sample.row(), fees, wear })
+  plain = Plan { rows, profit: money[3], power_places: 6 }
   totals = Totals {
     bought_kwh: kwh[0],
     sold_kwh: kwh[1],
@@ -86,9 +86,9 @@ test "with totals, each row ends in its fees and wear, and the totals come befor
   lines = format(intervals, Plan { ..plain, totals }).lines()
   expect lines.size == samples.size + 9
   expect lines[0].strip_prefix(before[0])?.words().list() == ["fees", "wear"]
-  for at, step in steps {
+  for at, row in rows {
     added = lines[at + 1].strip_prefix(before[at + 1]) else panic("the other columns stay")
-    expect added.words().list().join(" ") == "{step.fees} {step.wear}"
+    expect added.words().list().join(" ") == "{row.fees} {row.wear}"
     expect added.size == lines[0].size - before[0].size and not added.ends_with(" ")
   }
 

@@ -2,11 +2,11 @@
 // get the curve of the profit that's still to be made after each interval, and then goes forward
 // and takes the best move in each.
 import ./curve { Line, Piece, Point, is_under }
+import ./lookahead
 import ./model {
   Limits, Rates, has_no_plan, is_best_plan, is_plan, profit, wins_every_tie, wins_tie,
 }
 import ./reach
-import ./step
 
 // Once `done` intervals have passed, a battery with this point's charge can still make its profit.
 spec fn can_make(point: Point, limits: Limits, rates: [Rates], done: Int) -> Bool {
@@ -16,7 +16,7 @@ spec fn can_make(point: Point, limits: Limits, rates: [Rates], done: Int) -> Boo
   if done == rates.size { return point.charge == limits.end and point.profit <= 0 }
   limits.holds(point.charge) and any move in -limits.max_fall..=limits.max_rise {
     can_make(
-      step.plus_high_charge_cost(step.after(point, rates[done], move), rates[done]),
+      lookahead.plus_high_charge_cost(lookahead.after(point, rates[done], move), rates[done]),
       limits,
       rates,
       done + 1,
@@ -66,8 +66,8 @@ fn work_back(limits: Limits, rates: [Rates], later: Outlook, done: Size) -> Outl
 
   var pieces = copy later.curve
   for interval in reverse done..later.done {
-    pieces = step.curve_before(
-      step.less_high_charge_cost(pieces, rates[interval]),
+    pieces = lookahead.curve_before(
+      lookahead.less_high_charge_cost(pieces, rates[interval]),
       limits,
       rates[interval],
     )
@@ -112,7 +112,7 @@ pub fn best_moves(limits: Limits, rates: [Rates]) -> List<Int>? {
   claim if result is none { has_no_plan(limits, rates.size) }
 
   // The curves are the slow part, and none is worked out just to find that there's no plan.
-  claim if result is none { step.curve_before never called }
+  claim if result is none { lookahead.curve_before never called }
 
   if reach.closest_charge(limits, rates.size) != limits.end { return none }
   spec direct = limits.full_power_moves(rates.size)
@@ -176,8 +176,8 @@ pub fn best_moves(limits: Limits, rates: [Rates]) -> List<Int>? {
 
     prove can_make(left, limits, rates, interval)
     outlook = outlooks.take_after(limits, rates, interval + 1)
-    later = step.less_high_charge_cost(take outlook.curve, rates[interval])
-    found = step.best_choice(later, limits, rates[interval], charge)
+    later = lookahead.less_high_charge_cost(take outlook.curve, rates[interval])
+    found = lookahead.best_choice(later, limits, rates[interval], charge)
 
     // This step rules the panic out, which the claims alone wouldn't.
     prove found is not none
@@ -186,7 +186,7 @@ pub fn best_moves(limits: Limits, rates: [Rates]) -> List<Int>? {
     // A plan that has come this same way offers its own next move, and the choice beats it.
     prove every rival: List<Int> {
       if is_plan(rival, limits, rates.size) and rival[..interval] == moves {
-        step.beats(
+        lookahead.beats(
           choice,
           rival[interval],
           profit(rival, limits, rates) - profit(moves, limits, rates),
@@ -194,8 +194,8 @@ pub fn best_moves(limits: Limits, rates: [Rates]) -> List<Int>? {
       }
     } by {
       rest_can_be_made(rival, limits, rates, interval + 1)
-      prove step.plus_high_charge_cost(
-        step.after(
+      prove lookahead.plus_high_charge_cost(
+        lookahead.after(
           Point { charge, profit: profit(rival, limits, rates) - profit(moves, limits, rates) },
           rates[interval],
           rival[interval],
