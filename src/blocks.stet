@@ -5,8 +5,9 @@
 import ./forecast { Interval }
 import ./units { Scale, Span }
 
-// A run is as many neighbours as have the same action.
-pub type Joining = unjoined | whole_runs | same_money
+// A run is as many neighbours as have the same action. Either each run is one block, or runs are
+// cut wherever their average power would change their money.
+pub type Joining = whole_runs | same_money
 
 pub spec fn is_same_action(move: Int, other: Int) -> Bool {
   (move > 0) == (other > 0) and (move < 0) == (other < 0)
@@ -46,12 +47,9 @@ pub fn first_span(
   require moves.size == intervals.size >= 1
   claim result <= moves.size and every at in 0..result { is_same_action(moves[at], moves[0]) }
   claim match joining {
-    :unjoined => result == 1
     :whole_runs => result == moves.size or not is_same_action(moves[result], moves[0])
     :same_money => result == moves.size or moves[result] != moves[result - 1]
   }
-
-  if joining is :unjoined { return 1 }
 
   run = moves.find_where(move => move.sign() != moves[0].sign()) else moves.size
   if joining is :whole_runs { return run }

@@ -30,7 +30,6 @@ test "a run ends where the action changes, or the plan does" {
   expect span_of(:whole_runs, [5, 9, 1, -1], intervals) == 3
   expect span_of(:whole_runs, [-5, -9, 0, -1], intervals) == 2
   expect span_of(:whole_runs, [0, 0, 0, 0], intervals) == 4
-  expect span_of(:unjoined, [0, 0, 0, 0], intervals) == 1
 }
 
 test "equal moves join at any prices, and unequal ones if their average has the same cash" {

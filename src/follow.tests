@@ -14,6 +14,7 @@ const lossy = Battery {
 
 // Half an hour at 10 MW buys 5 MWh and stores 4. Half an hour at 6 MW sells 3 and gives up 6.
 const exact = Plan {
+  minutes: 30,
   rows: [
     Row { action: :charge(10_000_000), charge_mwh: 6, cash: -50 },
     Row { action: :idle, charge_mwh: 6, cash: 0 },
@@ -101,6 +102,8 @@ test "each cost and total may be off by one in its last place, and no more" {
 
 // Each half hour at 10 MW buys 5 MWh, so the charge is 6 MWh, and then 10.
 const joined = Plan {
+  layout: :in_blocks(:whole_runs),
+  minutes: 30,
   rows: [
     Row { span: 2, action: :charge(10_000_000), charge_mwh: 10, cash: -250 },
     Row { action: :discharge(10_000_000), charge_mwh: 0, cash: 500 },

@@ -123,14 +123,15 @@ fn run(options: Options) {
   }
 
   // What's printed is the table of that plan, and nothing else.
-  claim before report.format(intervals, best, block_minutes) {
+  claim before report.format(intervals, best) {
     was_forecast_in(options.prices, intervals)
       and plan.make returned best
-      and if options.blocks { block_minutes == options.minutes } else { block_minutes is none }
+      and best.in_blocks() == options.blocks
+      and best.minutes == options.minutes
   }
 
   claim if succeeds {
-    any report.format(_, _, _) returned table { io.printed() == table.bytes }
+    any report.format(_, _) returned table { io.printed() == table.bytes }
   }
 
   claim if fails Failure.unreachable(_) | Failure.bad_input(_) { io.printed() == "".bytes }
@@ -153,8 +154,7 @@ fn run(options: Options) {
     fail explain(e, description, intervals)
   }
 
-  block_minutes: units.Minutes? = if options.blocks { options.minutes } else { none }
-  io.with_stdout(add => add(report.format(intervals, best, block_minutes))) catch e {
+  io.with_stdout(add => add(report.format(intervals, best))) catch e {
     fail Failure.write_failed("the plan is incomplete: {e}")
   }
 }

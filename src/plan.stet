@@ -34,9 +34,25 @@ pub data Totals {
   wear: Money,
 }
 
+// Whether each interval has a row of its own, or neighbours share one.
+pub type Layout = by_interval | in_blocks(Joining)
+
 // The profit and each total are rounded once, so they may differ from a sum of rounded numbers.
 // There are totals if any cost was given, even as zero.
-pub data Plan { rows: List<Row>, totals: Totals? = none, profit: Money, power_places: Places }
+pub data Plan {
+  layout: Layout = :by_interval,
+  minutes: Minutes,  // The length of one interval.
+  rows: List<Row>,
+  totals: Totals? = none,
+  profit: Money,
+  power_places: Places,
+}
+
+pub fn Plan.in_blocks(self) -> Bool {
+  claim result == (@layout is not :by_interval)
+
+  @layout is :in_blocks(_)
+}
 
 // How many intervals these rows take. Each row begins where the ones above it end.
 pub spec fn covered(rows: [Row]) -> Int { rows.sum(row => row.span) }
@@ -179,8 +195,8 @@ spec fn Plan.shows(self, moves: [Int], scale: Scale, intervals: [Interval]) -> B
 }
 
 // In blocks, neighbours with the same move are never parted. Otherwise each interval has a row.
-spec fn Plan.is_laid_out(self, moves: [Int], in_blocks: Bool) -> Bool {
-  if in_blocks {
+spec fn Plan.is_laid_out(self, moves: [Int]) -> Bool {
+  if @in_blocks() {
     every at in 0..@rows.size {
       end = covered(@rows[..at + 1])
       if 0 < end < moves.size { moves[end] != moves[end - 1] }
@@ -281,12 +297,12 @@ fn describe(
   moves: [Int],
   scale: Scale,
   intervals: [Interval],
-  joining: Joining,
+  layout: Layout,
   places: Places,
 ) -> Plan {
   proved require is_plan(moves, scale.limits(), intervals.size)
   claim result.shows(moves, scale, intervals) and result.is_safe_for(scale.battery)
-  claim result.is_laid_out(moves, joining is not :unjoined)
+  claim result.layout == layout and result.minutes == scale.minutes and result.is_laid_out(moves)
 
   var rows = List<Row>(), first = 0, charge = scale.limits().start
   while first < moves.size {
@@ -295,14 +311,19 @@ fn describe(
       rows[at].shows(covered(rows[..at]), moves, scale, intervals, places)
     }
 
-    invariant if joining is :unjoined {
+    invariant if layout is :by_interval {
       rows.size == first and every row in rows { row.span == 1 }
     }
 
     invariant every row in rows { row.is_safe_for(scale.battery, places) }
     invariant if rows.last() is some(last) { last.charge_mwh == scale.mwh(charge) }
 
-    span = blocks.first_span(joining, moves[first..], intervals[first..], scale, charge)
+    span: Span = match layout {
+      :by_interval => 1
+      :in_blocks(joining) =>
+        blocks.first_span(joining, moves[first..], intervals[first..], scale, charge)
+    }
+
     rows.push(row_for(first, span, charge, moves, scale, intervals, places))
     charge += moves[first..first + span].sum()
     first += span
@@ -310,6 +331,8 @@ fn describe(
 
   rates = intervals.map(interval => scale.rates(interval))
   Plan {
+    layout,
+    minutes: scale.minutes,
     rows,
     totals: if has_costs(scale.battery, intervals) {
       totals_for(moves, scale, intervals)
@@ -323,14 +346,14 @@ fn describe(
 
 // Gives the powers to the fewest places at which the plan can be followed. A rounded power misses
 // the exact charge by a little, and losses, long intervals and many rows all make that larger.
-fn describe_closely(moves: [Int], scale: Scale, intervals: [Interval], joining: Joining) -> Plan {
+fn describe_closely(moves: [Int], scale: Scale, intervals: [Interval], layout: Layout) -> Plan {
   proved require is_plan(moves, scale.limits(), intervals.size)
   claim result.shows(moves, scale, intervals) and result.is_safe_for(scale.battery)
-  claim result.is_laid_out(moves, joining is not :unjoined)
+  claim result.layout == layout and result.minutes == scale.minutes and result.is_laid_out(moves)
   claim can_be_followed(result, scale.battery, scale.minutes, intervals)
 
   for places in power.fewest_places..=power.most_places {
-    plan = describe(moves, scale, intervals, joining, places)
+    plan = describe(moves, scale, intervals, layout, places)
     if follow.check(plan, scale.battery, scale.minutes, intervals) { return plan }
   }
 
@@ -344,9 +367,8 @@ fn describe_closely(moves: [Int], scale: Scale, intervals: [Interval], joining: 
 // tried at so many places that a miss comes from the averaging, and not from the rounding.
 fn choose_joining(moves: [Int], scale: Scale, intervals: [Interval]) -> Joining {
   proved require is_plan(moves, scale.limits(), intervals.size)
-  claim result is not :unjoined
 
-  plan = describe(moves, scale, intervals, :whole_runs, power.places_that_always_fit)
+  plan = describe(moves, scale, intervals, :in_blocks(:whole_runs), power.places_that_always_fit)
   if follow.check(plan, scale.battery, scale.minutes, intervals) {
     :whole_runs
   } else {
@@ -367,13 +389,17 @@ pub fn make(
     covered(result.rows) == intervals.size and result.is_safe_for(battery)
   }
 
+  claim if succeeds {
+    result.minutes == minutes and result.in_blocks() == in_blocks
+  }
+
   claim if succeeds { can_be_followed(result, battery, minutes, intervals) }
   claim if succeeds {
     any moves: List<Int> {
       is_best_plan(moves, given.limits(), given_rates)
         and wins_every_tie(moves, given.limits(), given_rates)
         and result.shows(moves, given, intervals)
-        and result.is_laid_out(moves, in_blocks)
+        and result.is_laid_out(moves)
     }
   }
 
@@ -407,8 +433,13 @@ pub fn make(
   moves =
     search.best_moves(limits, rates) else fail Error.unreachable(closest_mwh(scale, intervals.size))
   prove if limits.start == limits.end and is_free_to_rest { profit(moves, limits, rates) >= 0 }
-  joining: Joining = if in_blocks { choose_joining(moves, scale, intervals) } else { :unjoined }
-  plan = describe_closely(moves, scale, intervals, joining)
+  layout: Layout = if in_blocks {
+    :in_blocks(choose_joining(moves, scale, intervals))
+  } else {
+    :by_interval
+  }
+
+  plan = describe_closely(moves, scale, intervals, layout)
 
   // Rounding can't turn a profit into a loss. The prover is slow to see that unless it's told.
   prove scale.is_money(plan.profit, profit(moves, limits, rates))

@@ -31,6 +31,7 @@ fn actions(battery: Battery, prices: [Price]) -> List<Action> {
 
 test "buys low and sells high, with a loss each way" {
   expect plan_at(lossy, 60, [10, 20, 100]) == Plan {
+    minutes: 60,
     rows: [
       Row { action: charge(10), charge_mwh: 8, cash: -100 },
       Row { action: charge(2.5), charge_mwh: 10, cash: -50 },
@@ -53,6 +54,7 @@ test "passes up a gap that only just covers the losses and costs, and takes the 
   expect actions(battery, [40, 136]) == [:idle, :idle]
   expect actions(battery, [40, 136.0001]) == [charge(10), discharge(4)]
   expect plan_at(battery, 60, [40, 200]) == Plan {
+    minutes: 60,
     rows: [
       Row { action: charge(10), charge_mwh: 8, cash: -400, fees: 40 },
       Row { action: discharge(4), charge_mwh: 0, cash: 800, fees: 24, wear: 80 },
@@ -221,6 +223,7 @@ test "a battery with no room or no power rests" {
 test "a power gets more places if six would miss the charge" {
   leaky = Battery { ..lossless, start_charge_mwh: 0.004, discharge_loss_percent: 99.99 }
   expect plan_at(leaky, 60, [1]) == Plan {
+    minutes: 60,
     rows: [Row { action: :discharge(4), charge_mwh: 0, cash: 0 }],
     profit: 0,
     power_places: 7,
@@ -231,6 +234,7 @@ test "a power gets more places if six would miss the charge" {
 test "a power gets more places if six would miss the profit" {
   battery = Battery { ..lossless, final_charge_mwh: 1, charge_loss_percent: 10 }
   expect plan_at(battery, 60, [2_000_000]) == Plan {
+    minutes: 60,
     rows: [Row { action: :charge(111_111_111), charge_mwh: 1, cash: -2_222_222.22 }],
     profit: -2_222_222.22,
     power_places: 8,
@@ -612,6 +616,8 @@ const slow = Battery { ..lossless, capacity_mwh: 15 }
 
 test "a block has its intervals' average power, their last charge and all their cash" {
   expect blocks_at(slow, [10, 10, 40, 50, 80, 80]) == Plan {
+    layout: :in_blocks(:whole_runs),
+    minutes: 60,
     rows: [
       Row { span: 2, action: charge(7.5), charge_mwh: 15, cash: -150 },
       Row { span: 2, action: :idle, charge_mwh: 15, cash: 0 },

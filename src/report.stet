@@ -2,23 +2,17 @@
 import unicode
 import ./forecast { Interval }
 import ./plan { Plan, Row, Totals, covered }
-import ./power { Places }
-import ./units { Kwh, Minutes }
+import ./power
+import ./units { Kwh }
 
 // The cell under each heading has that part of the row or its first interval, in full.
-spec fn are_cells_for(
-  cells: [Text],
-  interval: Interval,
-  row: Row,
-  places: Places,
-  has_costs: Bool,
-  block_minutes: Minutes?,
-) -> Bool {
+spec fn are_cells_for(cells: [Text], interval: Interval, row: Row, plan: Plan) -> Bool {
+  (places, has_costs) = (plan.power_places, plan.totals is not none)
   cells.size == (if has_costs { 8 } else { 6 })
     and cells[0] == interval.time
-    and match block_minutes {
-      none => row.span == 1 and cells[1] == fixed_point_text(interval.price.units, 4)
-      some(minutes) => cells[1] == fixed_point_text(minutes * row.span, 0)
+    and match plan.layout {
+      :by_interval => row.span == 1 and cells[1] == fixed_point_text(interval.price.units, 4)
+      :in_blocks(_) => cells[1] == fixed_point_text(plan.minutes * row.span, 0)
     }
     and match row.action {
       :idle => cells[2] == "idle" and cells[3] == fixed_point_text(0, places)
@@ -34,14 +28,9 @@ spec fn are_cells_for(
 }
 
 // There are the headings, and then the cells of each row, in order.
-spec fn is_grid_for(
-  grid: [List<Text>],
-  intervals: [Interval],
-  plan: Plan,
-  block_minutes: Minutes?,
-) -> Bool {
+spec fn is_grid_for(grid: [List<Text>], intervals: [Interval], plan: Plan) -> Bool {
   has_costs = plan.totals is not none
-  second = if block_minutes is none { "price" } else { "minutes" }
+  second = if plan.in_blocks() { "minutes" } else { "price" }
   intervals.size == covered(plan.rows)
     and grid.size == plan.rows.size + 1
     and (if has_costs {
@@ -51,19 +40,13 @@ spec fn is_grid_for(
     })
     and every at in 0..plan.rows.size {
       first = intervals[covered(plan.rows[..at])]
-      are_cells_for(grid[at + 1], first, plan.rows[at], plan.power_places, has_costs, block_minutes)
+      are_cells_for(grid[at + 1], first, plan.rows[at], plan)
     }
 }
 
-fn cells_for(
-  interval: Interval,
-  row: Row,
-  places: Places,
-  has_costs: Bool,
-  block_minutes: Minutes?,
-) -> List<Text> {
-  proved require block_minutes is not none or row.span == 1
-  claim are_cells_for(result, interval, row, places, has_costs, block_minutes)
+fn cells_for(interval: Interval, row: Row, plan: Plan) -> List<Text> {
+  proved require plan.in_blocks() or row.span == 1
+  claim are_cells_for(result, interval, row, plan)
 
   (action, mw) = match row.action {
     :idle => ("idle", i128(0))
@@ -73,14 +56,14 @@ fn cells_for(
 
   var cells: List<Text> = [
     interval.time,
-    if block_minutes is some(minutes) { "{i128(minutes) * row.span}" } else { "{interval.price}" },
+    if plan.in_blocks() { "{i128(plan.minutes) * row.span}" } else { "{interval.price}" },
     action,
-    power.text(mw, places),
+    power.text(mw, plan.power_places),
     "{row.charge_mwh}",
     "{row.cash}",
   ]
 
-  if has_costs { cells.append(["{row.fees}", "{row.wear}"]) }
+  if plan.totals is not none { cells.append(["{row.fees}", "{row.wear}"]) }
   cells
 }
 
@@ -122,13 +105,12 @@ fn totals_text(given: Totals?) -> Text {
     + "Wear: {totals.wear}\n"
 }
 
-// For a plan in blocks, `block_minutes` is the length of one interval. Each row then shows its
-// whole length in place of a price.
-pub fn format(intervals: [Interval], plan: Plan, block_minutes: Minutes? = none) -> Text {
+// A block shows its whole length in place of a price.
+pub fn format(intervals: [Interval], plan: Plan) -> Text {
   require plan.rows.sum(row => row.span) == intervals.size
-  require block_minutes is not none or plan.rows.all(row => row.span == 1)
+  require plan.in_blocks() or plan.rows.all(row => row.span == 1)
   claim any unicode.format_table(cells, _) returned lines {
-    is_grid_for(cells, intervals, plan, block_minutes)
+    is_grid_for(cells, intervals, plan)
       and result
         == lines.bytes
           + "\n".bytes
@@ -139,7 +121,7 @@ pub fn format(intervals: [Interval], plan: Plan, block_minutes: Minutes? = none)
   }
 
   has_costs = plan.totals is not none
-  second = if block_minutes is none { "price" } else { "minutes" }
+  second = if plan.in_blocks() { "minutes" } else { "price" }
   var headings: List<Text> = ["time", second, "action", "power_mw", "charge_mwh", "cash"]
   if has_costs { headings.append(["fees", "wear"]) }
   spec top = headings
@@ -148,17 +130,10 @@ pub fn format(intervals: [Interval], plan: Plan, block_minutes: Minutes? = none)
     invariant first == covered(plan.rows[..at]) and grid.size == at + 1 and grid[0] == top
     invariant every done in 0..at {
       interval = intervals[covered(plan.rows[..done])]
-      are_cells_for(
-        grid[done + 1],
-        interval,
-        plan.rows[done],
-        plan.power_places,
-        has_costs,
-        block_minutes,
-      )
+      are_cells_for(grid[done + 1], interval, plan.rows[done], plan)
     }
 
-    grid.push(cells_for(intervals[first], row, plan.power_places, has_costs, block_minutes))
+    grid.push(cells_for(intervals[first], row, plan))
     first += row.span
   }
 

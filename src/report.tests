@@ -25,7 +25,7 @@ fn Sample.row(self) -> Row {
 }
 
 // Reads from the right, since a time may have any number of words.
-fn read_row(line: Str, places: Places) -> (Price, Row)? {
+fn read_row(line: Str, places: power.Places) -> (Price, Row)? {
   [price, name, mw, charge_mwh, cash] = line.words().list().last_items(5) else return none
   (whole, some(fraction)) = mw.cut('.') else return none
   if fraction.size != places { return none }
@@ -46,11 +46,11 @@ fn read_row(line: Str, places: Places) -> (Price, Row)? {
 test "the table reads back as the plan, whatever the times are" (
   samples: List<Sample>,
   profit: Money,
-  power_places: Places,
+  power_places: power.Places,
 ) {
   intervals = samples.map(sample => Interval { time: sample.time, price: sample.price })
   rows = samples.map(sample => sample.row())
-  lines = format(intervals, Plan { rows, profit, power_places }).lines()
+  lines = format(intervals, Plan { minutes: 60, rows, profit, power_places }).lines()
 
   expect lines.size == samples.size + 3
   expect lines[0].words().list() == ["time", "price", "action", "power_mw", "charge_mwh", "cash"]
@@ -72,7 +72,7 @@ test "with totals, each row ends in its fees and wear, and the totals come befor
 ) {
   intervals = samples.map(((sample, _, _)) => Interval { time: sample.time, price: sample.price })
   rows = samples.map(((sample, fees, wear)) => Row { ..sample.row(), fees, wear })
-  plain = Plan { rows, profit: money[3], power_places: 6 }
+  plain = Plan { minutes: 60, rows, profit: money[3], power_places: 6 }
   totals = Totals {
     bought_kwh: kwh[0],
     sold_kwh: kwh[1],
