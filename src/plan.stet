@@ -92,7 +92,7 @@ spec fn is_closest_mwh(mwh: Reading, scale: Scale, intervals: Int) -> Bool {
 
 // This rounds toward the start, so that a near miss never prints as the final charge itself.
 fn closest_mwh(scale: Scale, intervals: Size) -> Reading {
-  proved require intervals <= 1 << 48, has_no_plan(scale.limits(), intervals)
+  proved require has_no_plan(scale.limits(), intervals)
   claim is_closest_mwh(result, scale, intervals)
 
   limits = scale.limits()
@@ -104,8 +104,8 @@ fn closest_mwh(scale: Scale, intervals: Size) -> Reading {
 spec fn Row.is_safe_for(self, battery: Battery, places: Places) -> Bool {
   is_power_safe = match @action {
     :idle => true
-    :charge(mw) => units.is_within(mw, places, battery.max_charge_mw)
-    :discharge(mw) => units.is_within(mw, places, battery.max_discharge_mw)
+    :charge(mw) => units.is_within_top_power(mw, places, battery.max_charge_mw)
+    :discharge(mw) => units.is_within_top_power(mw, places, battery.max_discharge_mw)
   }
 
   is_power_safe and 0 <= @charge_mwh.units <= battery.capacity_mwh.units * 1000

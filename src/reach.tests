@@ -10,5 +10,5 @@ test "the battery heads for the final charge at full power, and stops there" {
 test "the largest moves in the most intervals don't overflow" {
   most = Int.max_value()
   limits = Limits { capacity: most, max_rise: most, max_fall: most, start: most, end: 0 }
-  expect closest_charge(limits, 1 << 48) == 0
+  expect closest_charge(limits, each(1 << 48, 1 << 56)) == 0
 }
