@@ -1,173 +1,233 @@
 // Follows a plan as the owner would: from the starting charge, holding each printed power for all
 // of its row's intervals, and never correcting for the printed charge. It's exact, and uses none of
 // the search's units.
-part follow_costs
-
 import big { Integer }
-import ./battery { Battery }
-import ./forecast { Interval, Price }
-import ./plan { Action, Plan, Totals, covered }
+import ./battery { Amount, Battery, Loss }
+import ./follow_spec { Sums, Terms, can_be_followed, is_close }
+import ./forecast { Interval }
+import ./plan { Action, Plan, Row, Totals, covered }
 import ./power
-import ./units { Minutes }
 
-// The printed number is within one in its last place of numerator / denominator.
-spec fn is_close(printed: Int, numerator: Int, denominator: Int) -> Bool {
-  opaque
-  -denominator <= printed * denominator - numerator <= denominator
+const whole_share = 10_000  // A share of some energy is in hundredths of a percent.
+const minutes_per_hour = 60
+const kw_per_mw = 1000
+const kwh_per_mwh = 1000
+const wh_per_mwh = 1_000_000
+const price_units_per_cent = 100  // A price, a fee or a cost has two more places than money has.
+const hundredths_per_cycle = 100
+
+// The charge that has been reached, and what the intervals so far add up to. Each is the numerator
+// of an exact fraction.
+data Tally {
+  charge: Integer,
+  bought: Integer,
+  sold: Integer,
+  cash: Integer,
+  fees: Integer,
+  wear: Integer,
 }
 
-// What an action adds to the charge, in Wh, over the denominator in `is_charge_right`. Charging
-// stores a share of what the meter sees, and discharging takes out what it sees divided by a share.
-spec fn stored(action: Action, battery: Battery, minutes: Minutes) -> Int {
-  share_in = 10_000 - battery.charge_loss_percent.units
-  share_out = 10_000 - battery.discharge_loss_percent.units
-  match action {
-    :idle => 0
-    :charge(mw) => mw * (1_000_000 * minutes * share_in * share_out)
-    :discharge(mw) => -mw * (1_000_000 * minutes * 10_000 * 10_000)
+spec fn Tally.value(self) -> Sums {
+  Sums {
+    charge: @charge.value(),
+    bought: @bought.value(),
+    sold: @sold.value(),
+    cash: @cash.value(),
+    fees: @fees.value(),
+    wear: @wear.value(),
   }
 }
 
-// What an action earns, in cents, over the denominator in `is_cash_right`.
-spec fn earned(action: Action, price: Price, minutes: Minutes) -> Int {
-  match action {
-    :idle => 0
-    :charge(mw) => -mw * price.units * minutes
-    :discharge(mw) => mw * price.units * minutes
+// A plan's terms, with the denominators of its Tally, and two charges that are counted as it does.
+type Follower {
+  terms: Terms,
+  per_metered_mwh: Integer,  // For what's bought and sold.
+  per_stored_mwh: Integer,   // For a charge.
+  per_cent: Integer,         // For cash and fees.
+  per_wear_cent: Integer,
+  start_charge: Integer,
+  high_charge: Integer,
+}
+  claim @per_metered_mwh.value() == @terms.per_metered_mwh()
+  claim @per_stored_mwh.value() == @terms.per_stored_mwh()
+  claim @per_cent.value() == @terms.per_cent()
+  claim @per_wear_cent.value() == @terms.per_wear_cent()
+  claim @start_charge.value() == @terms.charge_of(@terms.battery.start_charge_mwh)
+  claim @high_charge.value() == @terms.charge_of(@terms.battery.high_charge_mwh else 0)
+
+fn share_kept(loss: Loss) -> Int { whole_share - loss.units }
+
+// Stored energy is counted this much more finely than the meter's, so that both losses divide it.
+fn stored_scale(battery: Battery) -> Int {
+  whole_share * share_kept(battery.discharge_loss_percent)
+}
+
+// Wear is counted this much more finely than cash, since it's on stored energy, and by the hour.
+fn wear_scale(battery: Battery) -> Int { stored_scale(battery) * minutes_per_hour }
+
+fn charge_of(mwh: Amount, battery: Battery, per_metered_mwh: Integer) -> Integer {
+  share_out = share_kept(battery.discharge_loss_percent)
+  per_metered_mwh.mul_int(mwh.units * (whole_share / kwh_per_mwh) * share_out)
+}
+
+fn Follower.new(terms: Terms) -> Follower {
+  claim result.terms == terms
+
+  battery = terms.battery
+  per_kw = Integer.from_i128(power.per_kw(terms.power_places))
+  per_metered_mwh = per_kw.mul_int(kw_per_mw * minutes_per_hour)
+  per_cent = per_metered_mwh.mul_int(price_units_per_cent)
+  Follower {
+    terms,
+    per_metered_mwh,
+    per_stored_mwh: per_metered_mwh.mul_int(stored_scale(battery)),
+    per_cent,
+    per_wear_cent: per_cent.mul_int(wear_scale(battery)),
+    start_charge: charge_of(battery.start_charge_mwh, battery, per_metered_mwh),
+    high_charge: charge_of(battery.high_charge_mwh else 0, battery, per_metered_mwh),
   }
 }
 
-spec fn is_charge_right(plan: Plan, at: Int, battery: Battery, minutes: Minutes) -> Bool {
-  require 0 <= at < plan.rows.size
+fn Follower.at_start(self) -> Tally {
+  claim result.value() == @terms.at_start()
 
-  share_out = 10_000 - battery.discharge_loss_percent.units
-  is_close(
-    plan.rows[at].charge_mwh.units - battery.start_charge_mwh.units * 1000,
-    plan.rows[..at + 1].sum(row => row.span * stored(row.action, battery, minutes)),
-    pow10(plan.power_places) * 60 * 10_000 * share_out,
+  zero = Integer.from_int(0)
+  Tally { charge: @start_charge, bought: zero, sold: zero, cash: zero, fees: zero, wear: zero }
+}
+
+// Adds what this much energy comes to at a rate. Most plans have several costs of zero.
+fn add_money(edit sum: Integer, energy: Integer, rate: i128) {
+  claim sum.value() == (old sum).value() + energy.value() * rate
+
+  if rate != 0 { sum = sum.add(energy.mul(Integer.from_i128(rate))) }
+}
+
+fn Follower.trade(self, edit tally: Tally, action: Action, interval: Interval) {
+  claim tally.value() == @terms.after_trade((old tally).value(), action, interval)
+
+  battery = @terms.battery
+  price = i128(interval.price.units)
+  match action {
+    :idle => {}
+    :charge(mw) => {
+      bought = Integer.from_i128(mw).mul_int(@terms.minutes)
+      shares = share_kept(battery.charge_loss_percent) * share_kept(battery.discharge_loss_percent)
+      fee = i128((battery.buy_fee_per_mwh else 0).units) + (interval.buy_fee else 0).units
+      tally.charge = tally.charge.add(bought.mul_int(shares))
+      tally.bought = tally.bought.add(bought)
+      add_money(edit tally.cash, bought, -price)
+      add_money(edit tally.fees, bought, fee)
+    }
+    :discharge(mw) => {
+      sold = Integer.from_i128(mw).mul_int(@terms.minutes)
+      drawn = sold.mul_int(whole_share * whole_share)
+      fee = i128((battery.sell_fee_per_mwh else 0).units) + (interval.sell_fee else 0).units
+      tally.charge = tally.charge.sub(drawn)
+      tally.sold = tally.sold.add(sold)
+      add_money(edit tally.cash, sold, price)
+      add_money(edit tally.fees, sold, fee)
+      add_money(edit tally.wear, drawn, (battery.wear_cost_per_mwh else 0).units * minutes_per_hour)
+    }
+  }
+}
+
+fn Follower.pay_for_high_charge(self, edit wear: Integer, charge: Integer) {
+  claim wear.value() == (old wear).value() + @terms.high_charge_cost(charge.value())
+
+  rate = (@terms.battery.high_charge_cost_per_mwh_hour else 0).units
+  if rate != 0 and charge.compare(@high_charge) > 0 {
+    wear = wear.add(charge.sub(@high_charge).mul_int(rate).mul_int(@terms.minutes))
+  }
+}
+
+fn Follower.after_row(self, before: Tally, action: Action, intervals: [Interval]) -> Tally {
+  claim result.value() == @terms.after_row(before.value(), action, intervals)
+
+  var tally = before
+  for at, interval in intervals {
+    invariant tally.value() == @terms.after_row(before.value(), action, intervals[..at])
+
+    @trade(edit tally, action, interval)
+    @pay_for_high_charge(edit tally.wear, tally.charge)
+  }
+
+  tally
+}
+
+fn is_within_one(printed: i128, numerator: Integer, denominator: Integer) -> Bool {
+  claim result == is_close(printed, numerator.value(), denominator.value())
+
+  Integer.from_i128(printed).mul(denominator).sub(numerator).abs().compare(denominator) <= 0
+}
+
+fn Follower.is_row_right(self, row: Row, before: Tally, after: Tally) -> Bool {
+  claim result == @terms.is_row_right(row, before.value(), after.value())
+
+  has_right_costs = not @terms.shows_costs
+    or (is_within_one(row.fees.units, after.fees.sub(before.fees), @per_cent)
+      and is_within_one(row.wear.units, after.wear.sub(before.wear), @per_wear_cent))
+  row.action is not :charge(0) | :discharge(0)
+    and is_within_one(row.charge_mwh.units, after.charge.mul_int(wh_per_mwh), @per_stored_mwh)
+    and is_within_one(row.cash.units, after.cash.sub(before.cash), @per_cent)
+    and has_right_costs
+}
+
+fn Follower.are_cycles_right(self, totals: Totals, all: Tally) -> Bool {
+  claim result == @terms.are_cycles_right(totals, all.value())
+
+  capacity_kwh = @terms.battery.capacity_mwh.units
+  if capacity_kwh == 0 { return totals.full_cycles == 0 }
+
+  // What was taken out is what was sold, divided by the share that isn't lost.
+  share_out = share_kept(@terms.battery.discharge_loss_percent)
+  is_within_one(
+    totals.full_cycles.units,
+    all.sold.mul_int(whole_share * kwh_per_mwh * hundredths_per_cycle),
+    @per_metered_mwh.mul_int(share_out).mul_int(capacity_kwh),
   )
 }
 
-// A price has two more places than money has.
-spec fn is_cash_right(plan: Plan, cents: Int, earnings: Int) -> Bool {
-  is_close(cents, earnings, pow10(plan.power_places) * 60 * 100)
+fn Follower.are_totals_right(self, plan: Plan, all: Tally) -> Bool {
+  claim result == @terms.are_totals_right(plan, all.value())
+
+  totals = plan.totals else return is_within_one(plan.profit.units, all.cash, @per_cent)
+  profit = all.cash.sub(all.fees).mul_int(wear_scale(@terms.battery)).sub(all.wear)
+  is_within_one(totals.bought_kwh, all.bought.mul_int(kwh_per_mwh), @per_metered_mwh)
+    and is_within_one(totals.sold_kwh, all.sold.mul_int(kwh_per_mwh), @per_metered_mwh)
+    and @are_cycles_right(totals, all)
+    and is_within_one(totals.cash.units, all.cash, @per_cent)
+    and is_within_one(totals.fees.units, all.fees, @per_cent)
+    and is_within_one(totals.wear.units, all.wear, @per_wear_cent)
+    and is_within_one(plan.profit.units, profit, @per_wear_cent)
 }
 
-// Following the printed powers gives every printed charge to within a Wh, and every row's cash and
-// the profit to within a cent. No row asks for a charge or a discharge at no power. If the plan has
-// totals, the same goes for them, and for every row's fees and wear.
-pub spec fn can_be_followed(
-  plan: Plan,
-  battery: Battery,
-  minutes: Minutes,
-  intervals: [Interval],
-) -> Bool {
-  covered(plan.rows) == intervals.size
-    and (every at in 0..plan.rows.size { is_row_right(plan, at, battery, minutes, intervals) })
-    and match plan.totals {
-      none => is_cash_right(plan, plan.profit.units, all_earned(plan, minutes, intervals))
-      some(totals) => are_costs_right(plan, totals, battery, minutes, intervals)
-    }
-}
-
-spec fn row_earned(plan: Plan, at: Int, minutes: Minutes, intervals: [Interval]) -> Int {
-  require 0 <= at < plan.rows.size, covered(plan.rows) == intervals.size
-
-  plan.intervals_of(at, intervals).sum(held => earned(plan.rows[at].action, held.price, minutes))
-}
-
-spec fn all_earned(plan: Plan, minutes: Minutes, intervals: [Interval]) -> Int {
-  require covered(plan.rows) == intervals.size
-
-  range_list(0, plan.rows.size).sum(at => row_earned(plan, at, minutes, intervals))
-}
-
-spec fn is_row_right(
-  plan: Plan,
-  at: Int,
-  battery: Battery,
-  minutes: Minutes,
-  intervals: [Interval],
-) -> Bool {
-  require 0 <= at < plan.rows.size, covered(plan.rows) == intervals.size
-
-  row = plan.rows[at]
-  row.action is not :charge(0) | :discharge(0)
-    and is_charge_right(plan, at, battery, minutes)
-    and is_cash_right(plan, row.cash.units, row_earned(plan, at, minutes, intervals))
-}
-
-fn is_within_one(printed: Integer, numerator: Integer, denominator: Integer) -> Bool {
-  claim result == is_close(printed.value(), numerator.value(), denominator.value())
-
-  printed.mul(denominator).sub(numerator).abs().compare(denominator) <= 0
-}
-
-// The power that an action sells at, which is below zero if it buys.
-fn selling_power(action: Action) -> Integer {
-  match action {
-    :idle => Integer.from_int(0)
-    :charge(mw) => Integer.from_i128(mw).neg()
-    :discharge(mw) => Integer.from_i128(mw)
-  }
-}
-
-fn follow_cash(action: Action, block: [Interval], minutes: Minutes) -> Integer {
-  claim result.value() == block.sum(held => earned(action, held.price, minutes))
-
-  var prices: i128 = 0
-  for at, interval in block {
-    invariant block[..at].sum(held => earned(action, held.price, minutes))
-      == selling_power(action).value() * prices * minutes
-
-    prices += interval.price.units
-  }
-
-  selling_power(action).mul(Integer.from_i128(prices)).mul_int(minutes)
-}
-
-pub fn check(plan: Plan, battery: Battery, minutes: Minutes, intervals: [Interval]) -> Bool {
+pub fn check(plan: Plan, battery: Battery, intervals: [Interval]) -> Bool {
   require plan.rows.sum(row => row.span) == intervals.size
-  claim result == can_be_followed(plan, battery, minutes, intervals)
+  claim result == can_be_followed(plan, battery, intervals)
 
-  share_in = 10_000 - battery.charge_loss_percent.units
-  share_out = 10_000 - battery.discharge_loss_percent.units
-  per_mw = Integer.from_i128(power.per_kw(plan.power_places)).mul_int(1000)
-  per_wh = per_mw.mul_int(60 * 10_000 * share_out)
-  per_cent = per_mw.mul_int(60 * 100)
-  rise = Integer.from_i128(i128(minutes) * 1_000_000 * share_in * share_out)
-  fall = Integer.from_i128(i128(minutes) * 1_000_000 * 10_000 * 10_000)
+  terms = Terms {
+    battery,
+    minutes: plan.minutes,
+    power_places: plan.power_places,
+    shows_costs: plan.totals is not none,
+  }
 
-  var gained = Integer.from_int(0), earnings = Integer.from_int(0), first = 0
+  follower = Follower(terms)
+  var tally = follower.at_start(), first = 0
   for at, row in plan.rows {
     invariant first == covered(plan.rows[..at])
-    invariant gained.value()
-      == plan.rows[..at].sum(done => done.span * stored(done.action, battery, minutes))
-    invariant earnings.value()
-      == range_list(0, at).sum(done => row_earned(plan, done, minutes, intervals))
-    invariant every done in 0..at { is_row_right(plan, done, battery, minutes, intervals) }
+    invariant tally.value() == terms.after_rows(at, plan, intervals)
+    invariant every done in 0..at { terms.can_follow_row(done, plan, intervals) }
 
-    sold = selling_power(row.action).mul_int(row.span)
-    gained = gained.sub(sold.mul(if row.action is :charge(_) { rise } else { fall }))
-    cash = follow_cash(row.action, intervals[first..first + row.span], minutes)
-    first += row.span
-    earnings = earnings.add(cash)
-    printed_gain =
-      Integer.from_int(row.charge_mwh.units).sub_int(battery.start_charge_mwh.units * 1000)
-    prove per_wh.value() == pow10(plan.power_places) * 60 * 10_000 * share_out
-    prove per_cent.value() == pow10(plan.power_places) * 60 * 100
-    prove gained.value()
-      == plan.rows[..at + 1].sum(done => done.span * stored(done.action, battery, minutes))
-    prove cash.value() == row_earned(plan, at, minutes, intervals)
-    is_right = row.action is not :charge(0) | :discharge(0)
-      and is_within_one(printed_gain, gained, per_wh)
-      and is_within_one(Integer.from_int(row.cash.units), cash, per_cent)
-    prove is_right == is_row_right(plan, at, battery, minutes, intervals)
+    after = follower.after_row(tally, row.action, intervals[first..first + row.span])
+    is_right = follower.is_row_right(row, tally, after)
+    prove after.value() == terms.after_rows(at + 1, plan, intervals)
+    prove is_right == terms.can_follow_row(at, plan, intervals)
     if not is_right { return false }
+
+    tally = after
+    first += row.span
   }
 
-  match plan.totals {
-    none => is_within_one(Integer.from_int(plan.profit.units), earnings, per_cent)
-    some(totals) => check_costs(plan, totals, battery, minutes, intervals, earnings)
-  }
+  follower.are_totals_right(plan, tally)
 }

@@ -1,5 +1,4 @@
 import ./helpers { priced }
-import ./plan { Row }
 import ./units { Cycles, Money, Reading }
 
 const lossy = Battery {
@@ -24,7 +23,7 @@ const exact = Plan {
   power_places: 6,
 }
 
-fn passes(plan: Plan) -> Bool { check(plan, lossy, 30, priced([10, 40, 100])) }
+fn passes(plan: Plan) -> Bool { check(plan, lossy, priced([10, 40, 100])) }
 
 test "each printed number may be off by one in its last place, and no more" {
   (at, error) = (each(0..3), each(-2..=2))
@@ -97,7 +96,7 @@ test "each cost and total may be off by one in its last place, and no more" {
   }
 
   plan.totals = totals
-  expect check(plan, costly, 30, priced([10, 40, 100])) == (error.abs() <= 1)
+  expect check(plan, costly, priced([10, 40, 100])) == (error.abs() <= 1)
 }
 
 // Each half hour at 10 MW buys 5 MWh, so the charge is 6 MWh, and then 10.
@@ -114,8 +113,8 @@ const joined = Plan {
 
 test "a row's power is held through each of its intervals, at that interval's price" {
   expect passes(joined)
-  expect check(joined, lossy, 30, priced([25, 25, 100]))
-  expect not check(joined, lossy, 30, priced([10, 10, 100]))
+  expect check(joined, lossy, priced([25, 25, 100]))
+  expect not check(joined, lossy, priced([10, 10, 100]))
 }
 
 // The first row buys 5 MWh at a fee of 2 and 5 at 3. It ends its intervals 1 and 5 MWh too high.
@@ -142,5 +141,5 @@ test "a row pays the fees and the cost of a high charge in each of its intervals
     else => plan.rows[0].wear += Money.units(error)
   }
 
-  expect check(plan, costly, 30, intervals) == (error.abs() <= 1)
+  expect check(plan, costly, intervals) == (error.abs() <= 1)
 }

@@ -1,7 +1,8 @@
 // Makes the plan that the owner reads, in her units.
 import ./battery { Battery }
 import ./blocks { Joining, is_same_action }
-import ./follow { can_be_followed }
+import ./follow
+import ./follow_spec { can_be_followed }
 import ./forecast { Interval }
 import ./model {
   Rates, add_up, has_no_plan, is_best_plan, is_closest_end, is_plan, profit, wins_every_tie,
@@ -350,11 +351,11 @@ fn describe_closely(moves: [Int], scale: Scale, intervals: [Interval], layout: L
   proved require is_plan(moves, scale.limits(), intervals.size)
   claim result.shows(moves, scale, intervals) and result.is_safe_for(scale.battery)
   claim result.layout == layout and result.minutes == scale.minutes and result.is_laid_out(moves)
-  claim can_be_followed(result, scale.battery, scale.minutes, intervals)
+  claim can_be_followed(result, scale.battery, intervals)
 
   for places in power.fewest_places..=power.most_places {
     plan = describe(moves, scale, intervals, layout, places)
-    if follow.check(plan, scale.battery, scale.minutes, intervals) { return plan }
+    if follow.check(plan, scale.battery, intervals) { return plan }
   }
 
   // At worst, the charge needs 28 places and one more for each digit in the number of rows. The
@@ -369,11 +370,7 @@ fn choose_joining(moves: [Int], scale: Scale, intervals: [Interval]) -> Joining 
   proved require is_plan(moves, scale.limits(), intervals.size)
 
   plan = describe(moves, scale, intervals, :in_blocks(:whole_runs), power.places_that_always_fit)
-  if follow.check(plan, scale.battery, scale.minutes, intervals) {
-    :whole_runs
-  } else {
-    :same_money
-  }
+  if follow.check(plan, scale.battery, intervals) { :whole_runs } else { :same_money }
 }
 
 pub fn make(
@@ -393,7 +390,7 @@ pub fn make(
     result.minutes == minutes and result.in_blocks() == in_blocks
   }
 
-  claim if succeeds { can_be_followed(result, battery, minutes, intervals) }
+  claim if succeeds { can_be_followed(result, battery, intervals) }
   claim if succeeds {
     any moves: List<Int> {
       is_best_plan(moves, given.limits(), given_rates)
