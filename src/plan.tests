@@ -444,72 +444,79 @@ fn Physics.metered(self, row: Row, places: Places) -> (F64, F64) {
   }
 }
 
+// The MWh at the meter and the money, for some intervals.
+data Flows { bought: F64 = 0.0, sold: F64 = 0.0, cash: F64 = 0.0, fees: F64 = 0.0, wear: F64 = 0.0 }
+
+fn Flows.add(edit self, other: Flows) {
+  @bought += other.bought
+  @sold += other.sold
+  @cash += other.cash
+  @fees += other.fees
+  @wear += other.wear
+}
+
 fn expect_within_one(printed: F64, followed: F64, last_place: F64) {
   expect (printed - followed).abs() <= last_place * 1.000001
 }
 
-// Holds the printed powers, and returns the profit that they leave.
-fn Physics.check_costs(self, intervals: [Interval], plan: Plan) -> F64 {
-  var charge = F64(@battery.start_charge_mwh)
-  var all_bought = 0.0, all_sold = 0.0, cash = 0.0, fees = 0.0, wear = 0.0
-  for at, row in plan.rows {
+// The most that rounding a power changes an interval's cash by: half of its last place, for at most
+// two hours, at a price of at most 200.
+const cash_slack = 0.0002
+
+// Holds each printed power through its row's intervals, and checks every limit and figure. `charge`
+// never looks at a printed charge, so it keeps every earlier row's error.
+fn Physics.follow(self, intervals: [Interval], plan: Plan) {
+  var first = 0, charge = F64(@battery.start_charge_mwh), printed_charge = charge, all = Flows {}
+  for row in plan.rows {
     (bought, sold) = @metered(row, plan.power_places)
-    charge += @stored(bought) - @drawn(sold)
-    expect_within_one(F64(row.charge_mwh), charge, 0.000001)
-    expect_within_one(F64(row.cash), (sold - bought) * F64(intervals[at].price), 0.01)
-    expect_within_one(F64(row.fees), @fees(intervals[at], bought, sold), 0.01)
-    expect_within_one(F64(row.wear), @wear(sold, charge), 0.01)
-    all_bought += bought
-    all_sold += sold
-    cash += (sold - bought) * F64(intervals[at].price)
-    fees += @fees(intervals[at], bought, sold)
-    wear += @wear(sold, charge)
-  }
+    expect 0.0 <= bought <= F64(@battery.max_charge_mw) * @hours
+    expect 0.0 <= sold <= F64(@battery.max_discharge_mw) * @hours
+    expect plan.in_blocks() or row.span == 1
 
-  totals = plan.totals else panic("a cost was given")
-  capacity = F64(@battery.capacity_mwh)
-  cycles = if capacity == 0.0 { 0.0 } else { @drawn(all_sold) / capacity }
-  expect_within_one(F64(Int(totals.bought_kwh)) / 1000.0, all_bought, 0.001)
-  expect_within_one(F64(Int(totals.sold_kwh)) / 1000.0, all_sold, 0.001)
-  expect_within_one(F64(totals.full_cycles), cycles, 0.01)
-  expect_within_one(F64(totals.cash), cash, 0.01)
-  expect_within_one(F64(totals.fees), fees, 0.01)
-  expect_within_one(F64(totals.wear), wear, 0.01)
-  cash - fees - wear
-}
-
-// The tolerances are half of the last printed place, carried through at most two hours and a loss
-// of half, at a price of at most 200. `followed` never looks at a printed charge, so it keeps every
-// earlier row's error, and gets a Wh.
-fn Physics.check(self, prices: [Price], plan: Plan) {
-  expect plan.rows.size == prices.size
-  per_mw = F64(10.pow(plan.power_places))
-  var before = F64(@battery.start_charge_mwh), followed = before, profit = 0.0
-  for interval, row in plan.rows {
-    (bought_mw, sold_mw) = match row.action {
-      :idle => (0.0, 0.0)
-      :charge(count) => (F64(Int(count)) / per_mw, 0.0)
-      :discharge(count) => (0.0, F64(Int(count)) / per_mw)
+    rise = @stored(bought) - @drawn(sold)
+    var own = Flows {}
+    for interval in intervals[first..first + row.span] {
+      charge += rise
+      cash = (sold - bought) * F64(interval.price)
+      fees = @fees(interval, bought, sold)
+      own.add(Flows { bought, sold, cash, fees, wear: @wear(sold, charge) })
     }
 
-    expect 0.0 <= bought_mw <= F64(@battery.max_charge_mw)
-    expect 0.0 <= sold_mw <= F64(@battery.max_discharge_mw)
-    after = F64(row.charge_mwh)
-    expect 0.0 <= after <= F64(@battery.capacity_mwh)
+    expect (printed_charge + rise * F64(row.span) - F64(row.charge_mwh)).abs() <= 0.000003
+    printed_charge = F64(row.charge_mwh)
+    expect 0.0 <= printed_charge <= F64(@battery.capacity_mwh)
+    expect_within_one(printed_charge, charge, 0.000001)
+    expect_within_one(F64(row.cash), own.cash, 0.01)
+    expect_within_one(F64(row.fees), own.fees, 0.01)
+    expect_within_one(F64(row.wear), own.wear, 0.01)
 
-    bought = bought_mw * @hours
-    sold = sold_mw * @hours
-    expect (before + @stored(bought) - @drawn(sold) - after).abs() <= 0.000003
-    followed += @stored(bought) - @drawn(sold)
-    expect (followed - after).abs() <= 0.000001 + 1e-12
-    cash = (sold - bought) * F64(prices[interval])
-    expect (cash - F64(row.cash)).abs() <= 0.005 + 0.0002
-    before = after
-    profit += cash
+    // A power that isn't an average only misses by its rounding.
+    if row.span == 1 {
+      expect (F64(row.cash) - own.cash).abs() <= 0.005 + cash_slack
+    }
+
+    all.add(own)
+    first += row.span
   }
 
-  expect before == F64(@battery.final_charge_mwh)
-  expect (profit - F64(plan.profit)).abs() <= 0.005 + 0.0002 * F64(prices.size)
+  expect first == intervals.size and printed_charge == F64(@battery.final_charge_mwh)
+  @expect_totals(plan, all)
+}
+
+fn Physics.expect_totals(self, plan: Plan, all: Flows) {
+  expect_within_one(F64(plan.profit), all.cash - all.fees - all.wear, 0.01)
+  if plan.totals is some(totals) {
+    capacity = F64(@battery.capacity_mwh)
+    cycles = if capacity == 0.0 { 0.0 } else { @drawn(all.sold) / capacity }
+    expect_within_one(F64(Int(totals.bought_kwh)) / 1000.0, all.bought, 0.001)
+    expect_within_one(F64(Int(totals.sold_kwh)) / 1000.0, all.sold, 0.001)
+    expect_within_one(F64(totals.full_cycles), cycles, 0.01)
+    expect_within_one(F64(totals.cash), all.cash, 0.01)
+    expect_within_one(F64(totals.fees), all.fees, 0.01)
+    expect_within_one(F64(totals.wear), all.wear, 0.01)
+  } else if not plan.in_blocks() {
+    expect (F64(plan.profit) - all.cash).abs() <= 0.005 + cash_slack * F64(plan.rows.size)
+  }
 }
 
 // The most profit from this charge, with real-valued energy. Some best plan is a corner of a linear
@@ -560,7 +567,8 @@ test "a plan obeys physics, and earns what a search in floats does" (seed: u32) 
   physics = Physics { battery, hours: F64(minutes) / 60.0 }
   if physics.most_profit(priced(prices)) is some(most) {
     plan = plan_at(battery, minutes, prices)
-    physics.check(prices, plan)
+    expect plan.rows.size == prices.size and plan.totals is none
+    physics.follow(priced(prices), plan)
     expect (F64(plan.profit) - most).abs() <= 0.005001
   } else {
     expect plan_at(battery, minutes, prices) fails Error.unreachable(_)
@@ -576,7 +584,8 @@ test "a plan accounts for every cost, and leaves what a search in floats does" (
   physics = Physics { battery, hours: F64(minutes) / 60.0 }
   if physics.most_profit(intervals) is some(most) {
     plan = make(battery, minutes, intervals)
-    expect_within_one(F64(plan.profit), physics.check_costs(intervals, plan), 0.01)
+    expect plan.totals is not none
+    physics.follow(intervals, plan)
     expect (F64(plan.profit) - most).abs() <= 0.005001
   } else {
     expect make(battery, minutes, intervals) fails Error.unreachable(_)
@@ -694,35 +703,20 @@ test "blocks are the same plan, and holding their powers gives every figure" (se
 
   joined = make(battery, minutes, intervals, in_blocks: true)
   expect joined.totals == plain.totals and joined.profit == plain.profit
-  Physics { battery, hours: F64(minutes) / 60.0 }.check_blocks(intervals, joined, plain)
-}
+  physics = Physics { battery, hours: F64(minutes) / 60.0 }
+  physics.follow(intervals, joined)
 
-// Holds each block's power through its intervals, and compares it with their own rows too.
-fn Physics.check_blocks(self, intervals: [Interval], joined: Plan, plain: Plan) {
-  var first = 0, charge = F64(@battery.start_charge_mwh), profit = 0.0
+  var first = 0
   for block in joined.rows {
-    (bought, sold) = @metered(block, joined.power_places)
-    var cash = 0.0, fees = 0.0, wear = 0.0
-    for at in first..first + block.span {
-      (own_bought, own_sold) = @metered(plain.rows[at], plain.power_places)
+    (bought, sold) = physics.metered(block, joined.power_places)
+    for row in plain.rows[first..first + block.span] {
+      (own_bought, own_sold) = physics.metered(row, plain.power_places)
       expect (own_bought > 0.0, own_sold > 0.0) == (bought > 0.0, sold > 0.0)
-      charge += @stored(bought) - @drawn(sold)
-      cash += (sold - bought) * F64(intervals[at].price)
-      fees += @fees(intervals[at], bought, sold)
-      wear += @wear(sold, charge)
     }
 
     first += block.span
-    profit += cash - fees - wear
     expect block.charge_mwh == plain.rows[first - 1].charge_mwh
-    expect_within_one(F64(block.charge_mwh), charge, 0.000001)
-    expect_within_one(F64(block.cash), cash, 0.01)
-    expect_within_one(F64(block.fees), fees, 0.01)
-    expect_within_one(F64(block.wear), wear, 0.01)
   }
-
-  expect first == intervals.size
-  expect_within_one(F64(joined.profit), profit, 0.01)
 }
 
 // The battery takes two and a half intervals to fill, as nearly as its power allows. The price
