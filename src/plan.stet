@@ -92,12 +92,12 @@ spec fn is_closest_mwh(mwh: Reading, scale: Scale, intervals: Int) -> Bool {
 }
 
 // This rounds toward the start, so that a near miss never prints as the final charge itself.
-fn closest_mwh(scale: Scale, intervals: Size) -> Reading {
-  proved require has_no_plan(scale.limits(), intervals)
-  claim is_closest_mwh(result, scale, intervals)
+fn closest_mwh(scale: Scale, intervals: [Interval]) -> Reading {
+  proved require has_no_plan(scale.limits(), intervals.size)
+  claim is_closest_mwh(result, scale, intervals.size)
 
   limits = scale.limits()
-  closest = reach.closest_charge(limits, intervals)
+  closest = reach.closest_charge(limits, intervals.size)
   scale.mwh(closest, if limits.end > limits.start { :floor } else { :ceiling })
 }
 
@@ -195,13 +195,15 @@ spec fn Plan.shows(self, moves: [Int], scale: Scale, intervals: [Interval]) -> B
     }
 }
 
+// The move here differs from the one before it, if there are both.
+spec fn is_change_of_move(at: Int, moves: [Int]) -> Bool {
+  if 0 < at < moves.size { moves[at] != moves[at - 1] }
+}
+
 // In blocks, neighbours with the same move are never parted. Otherwise each interval has a row.
 spec fn Plan.is_laid_out(self, moves: [Int]) -> Bool {
   if @in_blocks() {
-    every at in 0..@rows.size {
-      end = covered(@rows[..at + 1])
-      if 0 < end < moves.size { moves[end] != moves[end - 1] }
-    }
+    every at in 0..@rows.size { is_change_of_move(covered(@rows[..at + 1]), moves) }
   } else {
     @rows.size == moves.size and every row in @rows { row.span == 1 }
   }
@@ -316,6 +318,10 @@ fn describe(
       rows.size == first and every row in rows { row.span == 1 }
     }
 
+    invariant if layout is :in_blocks(_) {
+      every at in 0..rows.size { is_change_of_move(covered(rows[..at + 1]), moves) }
+    }
+
     invariant every row in rows { row.is_safe_for(scale.battery, places) }
     invariant if rows.last() is some(last) { last.charge_mwh == scale.mwh(charge) }
 
@@ -325,6 +331,7 @@ fn describe(
         blocks.first_span(joining, moves[first..], intervals[first..], scale, charge)
     }
 
+    prove if layout is :in_blocks(_) { is_change_of_move(first + span, moves) }
     rows.push(row_for(first, span, charge, moves, scale, intervals, places))
     charge += moves[first..first + span].sum()
     first += span
@@ -428,7 +435,7 @@ pub fn make(
 
   proof model.resting_is_a_plan(limits, rates)
   moves =
-    search.best_moves(limits, rates) else fail Error.unreachable(closest_mwh(scale, intervals.size))
+    search.best_moves(limits, rates) else fail Error.unreachable(closest_mwh(scale, intervals))
   prove if limits.start == limits.end and is_free_to_rest { profit(moves, limits, rates) >= 0 }
   layout: Layout = if in_blocks {
     :in_blocks(choose_joining(moves, scale, intervals))
