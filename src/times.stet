@@ -143,7 +143,7 @@ pub fn check_last(intervals: [Interval], minutes: Minutes, first_line: Int, last
 
   [.., above, last] = intervals else return
   match (read(above.time), read(last.time)) {
-    (none, none) => if is_number(intervals[0].time) and not is_number(last.time) {
+    (none, none) => if not is_number(last.time) and is_number(intervals[0].time) {
       fail Error.bad_time(last_line, :not_a_number)
     }
 
