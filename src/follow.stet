@@ -41,6 +41,7 @@ spec fn Tally.value(self) -> Sums {
 // A plan's terms, with the denominators of its Tally, and two charges that are counted as it does.
 type Follower {
   terms: Terms,
+  minutes: Integer,          // The length of one interval.
   per_metered_mwh: Integer,  // For what's bought and sold.
   per_stored_mwh: Integer,   // For a charge.
   per_cent: Integer,         // For cash and fees.
@@ -48,6 +49,7 @@ type Follower {
   start_charge: Integer,
   high_charge: Integer,
 }
+  claim @minutes.value() == @terms.minutes
   claim @per_metered_mwh.value() == @terms.per_metered_mwh()
   claim @per_stored_mwh.value() == @terms.per_stored_mwh()
   claim @per_cent.value() == @terms.per_cent()
@@ -79,6 +81,7 @@ fn Follower.new(terms: Terms) -> Follower {
   per_cent = per_metered_mwh.mul_int(price_units_per_cent)
   Follower {
     terms,
+    minutes: Integer.from_int(terms.minutes),
     per_metered_mwh,
     per_stored_mwh: per_metered_mwh.mul_int(stored_scale(battery)),
     per_cent,
@@ -95,11 +98,19 @@ fn Follower.at_start(self) -> Tally {
   Tally { charge: @start_charge, bought: zero, sold: zero, cash: zero, fees: zero, wear: zero }
 }
 
+// Nearly every factor fits in an Int, which saves making an Integer of it.
+fn multiply(number: Integer, factor: i128) -> Integer {
+  claim result.value() == number.value() * factor
+
+  small = Int.of(factor) else return number.mul(Integer.from_i128(factor))
+  number.mul_int(small)
+}
+
 // Adds what this much energy comes to at a rate. Most plans have several costs of zero.
 fn add_money(edit sum: Integer, energy: Integer, rate: i128) {
   claim sum.value() == (old sum).value() + energy.value() * rate
 
-  if rate != 0 { sum = sum.add(energy.mul(Integer.from_i128(rate))) }
+  if rate != 0 { sum = sum.add(multiply(energy, rate)) }
 }
 
 fn Follower.trade(self, edit tally: Tally, action: Action, interval: Interval) {
@@ -110,7 +121,7 @@ fn Follower.trade(self, edit tally: Tally, action: Action, interval: Interval) {
   match action {
     :idle => {}
     :charge(mw) => {
-      bought = Integer.from_i128(mw).mul_int(@terms.minutes)
+      bought = multiply(@minutes, mw)
       shares = share_kept(battery.charge_loss_percent) * share_kept(battery.discharge_loss_percent)
       fee = i128((battery.buy_fee_per_mwh else 0).units) + (interval.buy_fee else 0).units
       tally.charge = tally.charge.add(bought.mul_int(shares))
@@ -119,7 +130,7 @@ fn Follower.trade(self, edit tally: Tally, action: Action, interval: Interval) {
       add_money(edit tally.fees, bought, fee)
     }
     :discharge(mw) => {
-      sold = Integer.from_i128(mw).mul_int(@terms.minutes)
+      sold = multiply(@minutes, mw)
       drawn = sold.mul_int(whole_share * whole_share)
       fee = i128((battery.sell_fee_per_mwh else 0).units) + (interval.sell_fee else 0).units
       tally.charge = tally.charge.sub(drawn)
@@ -140,35 +151,39 @@ fn Follower.pay_for_high_charge(self, edit wear: Integer, charge: Integer) {
   }
 }
 
-fn Follower.after_row(self, before: Tally, action: Action, intervals: [Interval]) -> Tally {
-  claim result.value() == @terms.after_row(before.value(), action, intervals)
+fn Follower.carry_out(self, edit tally: Tally, action: Action, intervals: [Interval]) {
+  claim tally.value() == @terms.after_row((old tally).value(), action, intervals)
 
-  var tally = before
   for at, interval in intervals {
-    invariant tally.value() == @terms.after_row(before.value(), action, intervals[..at])
+    invariant tally.value() == @terms.after_row((old tally).value(), action, intervals[..at])
 
     @trade(edit tally, action, interval)
     @pay_for_high_charge(edit tally.wear, tally.charge)
   }
-
-  tally
 }
 
 fn is_within_one(printed: i128, numerator: Integer, denominator: Integer) -> Bool {
   claim result == is_close(printed, numerator.value(), denominator.value())
 
-  Integer.from_i128(printed).mul(denominator).sub(numerator).abs().compare(denominator) <= 0
+  // This runs for every figure of every row, and `abs` would make a copy.
+  miss = multiply(denominator, printed).sub(numerator)
+  denominator.sign() >= 0 and miss.magnitude.compare(denominator.magnitude) <= 0
 }
 
-fn Follower.is_row_right(self, row: Row, before: Tally, after: Tally) -> Bool {
-  claim result == @terms.is_row_right(row, before.value(), after.value())
+// Adds the row to the tally, and returns whether its printed figures are right.
+fn Follower.follow_row(self, edit tally: Tally, row: Row, intervals: [Interval]) -> Bool {
+  claim tally.value() == @terms.after_row((old tally).value(), row.action, intervals)
+  claim result == @terms.is_row_right(row, (old tally).value(), tally.value())
+
+  (cash_before, fees_before, wear_before) = (tally.cash, tally.fees, tally.wear)
+  @carry_out(edit tally, row.action, intervals)
 
   has_right_costs = not @terms.shows_costs
-    or (is_within_one(row.fees.units, after.fees.sub(before.fees), @per_cent)
-      and is_within_one(row.wear.units, after.wear.sub(before.wear), @per_wear_cent))
+    or (is_within_one(row.fees.units, tally.fees.sub(fees_before), @per_cent)
+      and is_within_one(row.wear.units, tally.wear.sub(wear_before), @per_wear_cent))
   row.action is not :charge(0) | :discharge(0)
-    and is_within_one(row.charge_mwh.units, after.charge.mul_int(wh_per_mwh), @per_stored_mwh)
-    and is_within_one(row.cash.units, after.cash.sub(before.cash), @per_cent)
+    and is_within_one(row.charge_mwh.units, tally.charge.mul_int(wh_per_mwh), @per_stored_mwh)
+    and is_within_one(row.cash.units, tally.cash.sub(cash_before), @per_cent)
     and has_right_costs
 }
 
@@ -219,13 +234,10 @@ pub fn check(plan: Plan, battery: Battery, intervals: [Interval]) -> Bool {
     invariant tally.value() == terms.after_rows(at, plan, intervals)
     invariant every done in 0..at { terms.can_follow_row(done, plan, intervals) }
 
-    after = follower.after_row(tally, row.action, intervals[first..first + row.span])
-    is_right = follower.is_row_right(row, tally, after)
-    prove after.value() == terms.after_rows(at + 1, plan, intervals)
+    is_right = follower.follow_row(edit tally, row, intervals[first..first + row.span])
+    prove tally.value() == terms.after_rows(at + 1, plan, intervals)
     prove is_right == terms.can_follow_row(at, plan, intervals)
     if not is_right { return false }
-
-    tally = after
     first += row.span
   }
 
