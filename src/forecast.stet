@@ -147,6 +147,7 @@ fn read_header(edit reader: csv.Reader, ignored: [IgnoredName]) -> Header {
   }
 
   claim if succeeds { is_one_line(reader.row) }
+  claim if fails Error.line_break(line) { line == reader.line and not is_one_line(reader.row) }
 
   // No column with a heading is passed over, unless the owner named it.
   claim if succeeds {
@@ -277,6 +278,11 @@ pub fn parse(
   claim if succeeds { csv.Reader.next.calls.size == result.size + 2 }
 
   // A row is only refused for a fault that it has, and by its own line.
+  claim if fails Error.line_break(line) {
+    read_header failed Error.line_break(line)
+      or (last next_row returned some(row) and row.line == line and row.has_line_break)
+  }
+
   claim if fails Error.bad_price(line) {
     last next_row returned some(row)
       and row.line == line
