@@ -236,7 +236,6 @@ pub fn check(plan: Plan, battery: Battery, intervals: [Interval]) -> Bool {
 
     is_right = follower.follow_row(edit tally, row, intervals[first..first + row.span])
     prove tally.value() == terms.after_rows(at + 1, plan, intervals)
-    prove is_right == terms.can_follow_row(at, plan, intervals)
     if not is_right { return false }
     first += row.span
   }

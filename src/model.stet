@@ -106,8 +106,10 @@ pub proof fn one_plan_wins(moves: List<Int>, rival: List<Int>, limits: Limits, r
   require is_best_plan(rival, limits, rates), wins_every_tie(rival, limits, rates)
   claim moves == rival
 
-  // They earn the same, so each would have to beat the other where they first differ.
+  // Each is a best plan, so they earn the same.
   prove profit(moves, limits, rates) == profit(rival, limits, rates)
+
+  // Then each would have to beat the other where they first differ.
   prove every at in 0..moves.size {
     if moves[..at] == rival[..at] { moves[at] == rival[at] }
   }
